@@ -1,4 +1,5 @@
 // Who blocks whom. A case is braced if a chain of contacts leads from it to a wall.
+import ./geometry
 import ./grid { Direction, Floor }
 import ./layout { Layout }
 import ./luggage { Piece }
@@ -6,12 +7,12 @@ import ./luggage { Piece }
 // Positions in a layout's pieces. Each of them leans on the next, and the last one on a wall.
 pub type Chain = List<Int>
 
-pub fn meets_wall(piece: Piece, floor: Floor, direction: Direction) -> Bool {
-  not piece.next(direction).is_on(floor)
+pub spec fn meets_wall(piece: Piece, floor: Floor, direction: Direction) -> Bool {
+  not geometry.stands_on(piece, floor, direction.dx, direction.dy)
 }
 
-pub fn leans_on(piece: Piece, other: Piece, direction: Direction) -> Bool {
-  piece.next(direction).overlaps(other)
+pub spec fn leans_on(piece: Piece, other: Piece, direction: Direction) -> Bool {
+  geometry.collides(piece, other, direction.dx, direction.dy)
 }
 
 pub spec fn is_chain(layout: Layout, direction: Direction, chain: [Int]) -> Bool {
@@ -37,6 +38,8 @@ pub fn chains(layout: Layout, direction: Direction) -> List<Chain> {
   loop {
     invariant found.size == layout.pieces.size and are_genuine(layout, direction, found)
 
+    decreases found.count(it => it.is_empty())
+
     chain = another_chain(layout, direction, found) else break
     found[chain[0]] = chain
   }
@@ -61,9 +64,10 @@ fn another_chain(layout: Layout, direction: Direction, found: [Chain]) -> Chain?
 
   for i, piece in layout.pieces {
     if not found[i].is_empty() { continue }
-    if meets_wall(piece, layout.floor, direction) { return [i] }
+    pushed = piece.next(direction)
+    if not pushed.is_on(layout.floor) { return [i] }
     for j, other in layout.pieces {
-      if not found[j].is_empty() and leans_on(piece, other, direction) { return [i] + found[j] }
+      if not found[j].is_empty() and pushed.overlaps(other) { return [i] + found[j] }
     }
   }
 

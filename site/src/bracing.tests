@@ -16,7 +16,7 @@ test "touching side by side, or corner to corner, holds nothing" {
 
 test "two cases that block each other are still loose together" {
   (saddle, hatbox) = (piece(:saddle, 1, 0), piece(:hatbox, 2, 0))
-  expect leans_on(saddle, hatbox, :front) and leans_on(hatbox, saddle, :front)
+  expect saddle.next(:front).overlaps(hatbox) and hatbox.next(:front).overlaps(saddle)
   expect chains(packed(5, 2, [saddle, hatbox]), :front) == [[], []]
 }
 

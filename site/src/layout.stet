@@ -1,15 +1,24 @@
 // The cases that are aboard, and the only ways to change them.
+import ./geometry { collides, stands_on }
 import ./grid { Cell, Floor }
 import ./luggage { Case, Piece }
 
 pub type Layout { pub readonly floor: Floor, pub readonly pieces: List<Piece> }
-  // No case is in a wall, on top of another, or aboard twice.
-  claim every piece in @pieces { piece.is_on(@floor) }
-  claim every i, a in @pieces {
-    every j, b in @pieces { i == j or (a.case != b.case and not a.overlaps(b)) }
-  }
+  claim is_possible(@floor, @pieces)
 
-pub fn Layout.new(floor: Floor) -> Layout { Layout { floor, pieces: [] } }
+// No case is in a wall, on top of another, or aboard twice.
+pub spec fn is_possible(floor: Floor, pieces: [Piece]) -> Bool {
+  every i, a in pieces {
+    stands_on(a, floor, 0, 0)
+      and every j, b in pieces { i == j or (a.case != b.case and not collides(a, b, 0, 0)) }
+  }
+}
+
+pub fn Layout.new(take floor: Floor, pieces: [Piece] = []) -> Layout {
+  proved require is_possible(floor, pieces)
+
+  Layout { floor, pieces }
+}
 
 // Puts the pieces down in order, and leaves out any that don't fit.
 pub fn Layout.of(floor: Floor, pieces: [Piece]) -> Layout {

@@ -1,5 +1,6 @@
 // The cases, their shapes, and how one stands on a floor.
 import json { Json }
+import ./geometry
 import ./grid { Cell, Direction, Floor }
 
 // In a drawing, a slash begins the next row.
@@ -67,10 +68,14 @@ pub fn Piece.cells(self) -> List<Cell> { @shape().cells.map(cell => cell.plus(@a
 pub fn Piece.next(self, direction: Direction) -> Piece { Piece { ..self, at: @at.next(direction) } }
 
 pub fn Piece.is_on(self, floor: Floor) -> Bool {
+  claim result == geometry.stands_on(self, floor, 0, 0)
+
   @shape().cells.all(cell => floor.is_open(cell.plus(@at)))
 }
 
 pub fn Piece.overlaps(self, other: Piece) -> Bool {
+  claim result == geometry.collides(self, other, 0, 0)
+
   @shape().cells
     .any(mine => other.shape().cells.any(theirs => mine.plus(@at) == theirs.plus(other.at)))
 }
