@@ -29,6 +29,10 @@ pub fn Slide.moved(self) -> List<Case> {
 
 pub data Score { bare: Int, cases: Int }
 
+pub fn Score.of(layout: Layout) -> Score {
+  Score { bare: layout.bare_cells().size, cases: layout.pieces.size }
+}
+
 // More bare floor wins, and fewer cases break a tie.
 pub fn Score.beats(self, other: Score) -> Bool {
   @bare > other.bare or (@bare == other.bare and @cases < other.cases)
@@ -66,8 +70,7 @@ pub fn Ride.new(layout: Layout, required: [Case]) -> Ride {
 
   left_behind = required.filter(case => not layout.has(case))
   does_score = left_behind.is_empty() and slides.all(slide => slide.after == layout)
-  score = Score { bare: layout.bare_cells().size, cases: layout.pieces.size }
-  Ride { slides, left_behind, score: if does_score { score } else { none } }
+  Ride { slides, left_behind, score: if does_score { Score.of(layout) } else { none } }
 }
 
 fn lurched(layout: Layout, lurch: Lurch) -> Slide {

@@ -1,0 +1,58 @@
+// One puzzle: a car, a passenger, a rack of cases, and the best that can be done with them.
+import ./grid { Cell, Floor }
+import ./layout { Layout }
+import ./luggage { Case, Piece }
+import ./ride { Score }
+
+// A layout this many squares short of perfect still earns two stars.
+pub const two_star_margin = 1
+
+pub type Stars = Int where 0 <= it <= 3
+pub type Landscape = meadow | orchard | forest | snow
+
+pub data Leg {
+  key station: Text,
+  landscape: Landscape,
+  passenger: Text,
+  remark: Text,
+  required: List<Case>,
+  spares: List<Case>,
+  // The floor with a perfect layout on it. A # is a wall, and the rack's cases are a, b, c and so
+  // on.
+  plan: Text,
+}
+
+pub fn Leg.rack(self) -> List<Case> { @required + @spares }
+
+pub fn Leg.floor(self) -> Floor {
+  rows = @plan.lines()
+  Floor { width: rows[0].size, height: rows.size, walls: grid.marked_cells(rows, '#') }
+}
+
+pub fn Leg.perfect_layout(self) -> Layout {
+  var pieces = List<Piece>()
+  for i, case in @rack() {
+    cells = grid.marked_cells(@plan.lines(), u8(Int('a') + i))
+    if not cells.is_empty() { pieces.push(piece_covering(case, cells)) }
+  }
+
+  Layout.of(@floor(), pieces)
+}
+
+fn piece_covering(case: Case, cells: [Cell]) -> Piece {
+  for turns in 0..4 {
+    first = case.shape(turns).cells[0]
+    piece = Piece { case, turns, at: Cell(cells[0].x - first.x, cells[0].y - first.y) }
+    if piece.cells() == cells { return piece }
+  }
+
+  panic("a plan draws a case in the wrong shape")
+}
+
+pub fn Leg.perfect_score(self) -> Score { Score.of(@perfect_layout()) }
+
+pub fn Leg.stars(self, score: Score?) -> Stars {
+  earned = score else return 0
+  shortfall = @perfect_score().bare - earned.bare
+  if shortfall <= 0 { 3 } else if shortfall <= two_star_margin { 2 } else { 1 }
+}
