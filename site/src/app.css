@@ -1,0 +1,34 @@
+.game { display: grid; grid-template: auto 1fr / minmax(0, 1fr); min-height: 100dvh }
+
+header {
+  display: flex;
+  align-items: center;
+  justify-content: space-between;
+  gap: 4px 28px;
+  padding: 10px 20px 8px;
+  border-bottom: 3px solid var(--brass);
+  background: var(--livery-dark);
+  color: var(--paper);
+}
+
+h1 { margin: 0; color: inherit; font-size: 1.6rem; white-space: nowrap }
+h1 i { color: var(--brass); font-weight: 400 }
+
+main { display: grid; grid-template: "stage side" minmax(300px, 1fr) "rack side" auto / minmax(0, 1fr) 340px }
+
+aside {
+  grid-area: side;
+  display: flex;
+  flex-direction: column;
+  gap: 14px;
+  padding: 18px 20px;
+  border-left: 3px solid var(--brass);
+  background: var(--paper);
+}
+
+@media (max-width: 860px) {
+  header { flex-wrap: wrap; column-gap: 4px; padding: 6px 8px 4px }
+  h1 { font-size: 1.15rem }
+  main { grid-template: "stage" min(80vw, 70dvh) "rack" auto "side" 1fr / minmax(0, 1fr) }
+  aside { border-left: 0 }
+}

@@ -1,0 +1,32 @@
+nav { flex: 1; display: grid; grid-template-columns: repeat(12, 1fr); gap: 0; max-width: 720px }
+
+/* Each stop draws its own stretch of track. */
+.stop {
+  display: grid;
+  justify-items: center;
+  gap: 1px;
+  min-width: 0;
+  padding: 2px 0;
+  border-radius: 0;
+  background: linear-gradient(#d9b45f77 0 0) 0 15px / 100% 3px no-repeat;
+  color: var(--paper);
+}
+
+.stop b {
+  display: grid;
+  place-items: center;
+  width: 28px;
+  height: 28px;
+  border: 2px solid var(--brass);
+  border-radius: 50%;
+  background: var(--livery-dark);
+  font-size: 0.8rem;
+}
+
+.stop:hover b { background: var(--livery) }
+.stop[aria-current="step"] b { background: var(--brass); color: var(--livery-dark) }
+
+@media (max-width: 860px) {
+  nav { order: 1; flex-basis: 100%; max-width: none }
+  .stop b { width: 25px; height: 25px; margin-top: 2px }
+}

@@ -1,0 +1,18 @@
+// The map of the line, on which the player chooses a leg.
+import ./packing
+import ./route
+
+pub view LineMap() {
+  <nav aria-label="The line">
+    for i, leg in route.legs {
+      <button
+        class="plain stop"
+        aria-label={leg.station}
+        aria-current={if i == packing.leg_index { "step" } else { "false" }}
+        on.click={packing.open(i)}
+      >
+        <b>"{i + 1}"</b>
+      </button>
+    }
+  </nav>
+}

@@ -1,0 +1,29 @@
+// The rack, which keeps a slot for each case even while that's aboard.
+import ./case_art { CaseArt }
+import ./luggage { Case }
+import ./packing
+
+pub view Rack() {
+  <section class="rack" aria-label="The rack">
+    for case in packing.leg.rack() { <Slot case={case}/> }
+  </section>
+}
+
+view Slot(case: Case) {
+  is_required = packing.leg.required.has(case)
+
+  <button
+    id="rack-{case.name}"
+    class="plain slot"
+    class.required={is_required}
+    aria-label="{case.label}, on the rack"
+  >
+    <svg viewBox="-205 -205 410 410" aria-hidden="true">
+      <CaseArt case={case} turns={0} is_tagged={is_required}/>
+    </svg>
+    <span>{case.label}</span>
+    <small>
+      if is_required { "must travel" } else { {case.area().with_noun("square", "squares")} }
+    </small>
+  </button>
+}
