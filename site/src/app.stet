@@ -1,10 +1,13 @@
+import widgets/toasts
+import ./keys
 import ./line_map { LineMap }
 import ./rack { Rack }
 import ./stage { Stage }
 import ./ticket { Ticket }
+import ./toolbar { Toolbar }
 
 view Page() {
-  <div class="game light">
+  <div class="game light" on.keydown={keys.press_on_page(event)}>
     <header>
       <h1>"Luggage " <i>"Around the Bend"</i></h1>
       <LineMap/>
@@ -14,7 +17,9 @@ view Page() {
       <Rack/>
       <aside>
         <Ticket/>
+        <Toolbar/>
       </aside>
     </main>
+    <toasts.ToastList/>
   </div>
 }

@@ -1,5 +1,6 @@
 // The rack, which keeps a slot for each case even while that's aboard.
 import ./case_art { CaseArt }
+import ./keys
 import ./luggage { Case }
 import ./packing
 
@@ -17,9 +18,12 @@ view Slot(case: Case) {
     class="plain slot"
     class.required={is_required}
     aria-label="{case.label}, on the rack"
+    class.taken={packing.aboard.has(case)}
+    disabled={packing.aboard.has(case)}
+    on.keydown={keys.press_on_case(event, case)}
   >
     <svg viewBox="-205 -205 410 410" aria-hidden="true">
-      <CaseArt case={case} turns={0} is_tagged={is_required}/>
+      <CaseArt case={case} turns={packing.turns_on_rack(case)} is_tagged={is_required}/>
     </svg>
     <span>{case.label}</span>
     <small>

@@ -1,5 +1,6 @@
 // The picture of the train.
 import ./car { Car }
+import ./cargo { PackedCases }
 import ./outline { unit }
 import ./packing
 
@@ -19,6 +20,7 @@ pub view Stage() {
       aria-label="The luggage car"
     >
       <Car floor={floor}/>
+      <PackedCases/>
     </svg>
   </div>
 }

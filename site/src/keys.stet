@@ -1,0 +1,67 @@
+// Playing by the keyboard.
+import widgets/shortcuts { Command }
+import widgets/toasts
+import ./grid { Direction }
+import ./luggage { Case }
+import ./packing
+import ./placing
+
+pub type CaseKey = turn | nudge(Direction) | place | unload
+pub type PageKey = undo | redo
+
+// These act on the case that has the focus.
+pub const case_commands: List<Command<CaseKey>> = [
+  Command { id: :place, label: "Load it, or try its next place", keys: "enter" },
+  Command { id: :turn, label: "Turn it", keys: "r" },
+  Command { id: :unload, label: "Put it back on the rack", keys: "delete" },
+]
+
+const unlisted_commands: List<Command<CaseKey>> = [
+  Command { id: :nudge(:rear), label: "Move it left", keys: "left" },
+  Command { id: :nudge(:front), label: "Move it right", keys: "right" },
+  Command { id: :nudge(:left), label: "Move it up", keys: "up" },
+  Command { id: :nudge(:right), label: "Move it down", keys: "down" },
+  Command { id: :place, label: "Load it", keys: "space" },
+  Command { id: :unload, label: "Put it back", keys: "backspace" },
+]
+
+pub const page_commands: List<Command<PageKey>> = [
+  Command { id: :undo, label: "Undo", keys: "mod+z" },
+  Command { id: :redo, label: "Redo", keys: "mod+shift+z" },
+]
+
+var listener = shortcuts.Listener()
+
+pub fn press_on_page(event: KeyEvent) {
+  command = @listener.press(event, page_commands) else return
+  match command {
+    :undo => packing.undo_change()
+    :redo => packing.redo_change()
+  }
+}
+
+pub fn press_on_case(event: KeyEvent, case: Case) {
+  command = @listener.press(event, case_commands + unlisted_commands) else return
+  match (command, packing.aboard.find(case)) {
+    (:turn, _) => packing.turn(case)
+    (:place, none) => load(case)
+    (:place, some(piece)) => packing.put(placing.following(packing.aboard, piece))
+    (:nudge(direction), some(piece)) =>
+      packing.put(placing.nudged(packing.aboard, piece, direction) else piece)
+    (:unload, some(piece)) => {
+      packing.return_to_rack(case, piece.turns)
+      Window.focus("rack-{case.name}")
+    }
+    else => {}
+  }
+}
+
+pub fn load(case: Case) {
+  piece = placing.anywhere(packing.aboard, case, packing.turns_on_rack(case)) else {
+    toasts.show("There's no room for the {case.label}.")
+    return
+  }
+
+  packing.put(piece)
+  Window.focus("floor-{case.name}")
+}

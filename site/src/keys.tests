@@ -1,0 +1,42 @@
+import test_tabs { css }
+import ./playing { on_floor, on_rack, open_leg, place_of, press_all }
+
+with test_tabs
+
+test "a case is loaded, moved, turned and put back by the keys, and the focus goes with it" {
+  tab = open_leg("Jostle Green")
+  tab.press_in(on_rack(:banjo), "enter")
+  expect place_of(tab, :banjo) == "column 2, row 2, turned 0°"
+  expect tab.is_focused(on_floor(:banjo))
+  press_all(tab, "right right up r")
+  expect place_of(tab, :banjo) == "column 3, row 1, turned 90°"
+  expect tab.attribute(on_floor(:banjo), "transform") == "translate(300 150)"
+  expect tab.attribute(css("#floor-banjo .case-art"), "transform") == "matrix(0 1 -1 0 0 0)"
+  press_all(tab, "down left left enter")
+  expect place_of(tab, :banjo) == "column 2, row 2, turned 90°"
+  tab.press("delete")
+  expect place_of(tab, :banjo) == "rack" and tab.is_focused(on_rack(:banjo))
+}
+
+test "the page says so when a case has no room" {
+  tab = open_leg("Little Wobbling")
+  tab.press_in(on_rack(:saddle), "enter")
+  tab.press_in(on_rack(:tuba), "enter")
+  expect place_of(tab, :tuba) == "rack" and tab.is_visible("There's no room for the tuba case.")
+}
+
+test "Undo takes back a move or a Clear, skips a move that did nothing, and stays on its leg" {
+  tab = open_leg("Jostle Green")
+  expect tab.is_disabled("Undo") and tab.is_disabled("Clear")
+  tab.press_in(on_rack(:banjo), "enter")
+  press_all(tab, "up up up")
+  tab.click("Clear")
+  expect place_of(tab, :banjo) == "rack"
+  tab.click("Undo")
+  tab.press("ctrl+z")
+  expect place_of(tab, :banjo) == "column 2, row 2, turned 0°"
+  tab.click("Redo")
+  expect place_of(tab, :banjo) == "column 2, row 1, turned 0°"
+  tab.click(css(".stop:first-child"))
+  expect tab.is_disabled("Undo") and tab.is_disabled("Redo")
+}

@@ -1,0 +1,23 @@
+// Steps and questions that the page tests share.
+import test_tabs { BrowserTab, css, open_tab }
+import ./luggage { Case }
+
+pub fn open_leg(station: Str) -> BrowserTab {
+  tab = open_tab("/")
+  tab.click(css("nav [aria-label^=\"{station}\"]"))
+  tab
+}
+
+pub fn on_rack(case: Case) -> Text { css("#rack-{case.name}") }
+
+pub fn on_floor(case: Case) -> Text { css("#floor-{case.name}") }
+
+// Where the page says that a case is.
+pub fn place_of(tab: BrowserTab, case: Case) -> Text {
+  if tab.count(on_floor(case)) == 0 { return "rack" }
+  tab.name_of(on_floor(case)).replace("{case.label}, ", "")
+}
+
+pub fn press_all(tab: BrowserTab, keys: Str) {
+  for key in keys.split(' ') { tab.press(key) }
+}
