@@ -1,4 +1,6 @@
 import widgets/toasts
+import ./cargo { CaseInHand }
+import ./hand
 import ./keys
 import ./line_map { LineMap }
 import ./rack { Rack }
@@ -7,7 +9,12 @@ import ./ticket { Ticket }
 import ./toolbar { Toolbar }
 
 view Page() {
-  <div class="game light" on.keydown={keys.press_on_page(event)}>
+  <div
+    class="game light"
+    on.keydown={keys.press_on_page(event)}
+    on.pointerup={hand.release(event)}
+    on.pointercancel={hand.cancel()}
+  >
     <header>
       <h1>"Luggage " <i>"Around the Bend"</i></h1>
       <LineMap/>
@@ -20,6 +27,7 @@ view Page() {
         <Toolbar/>
       </aside>
     </main>
+    <CaseInHand/>
     <toasts.ToastList/>
   </div>
 }

@@ -1,5 +1,6 @@
 // The cases on the car's floor.
 import ./case_art { CaseArt }
+import ./hand
 import ./keys
 import ./luggage { Piece }
 import ./outline { unit }
@@ -15,6 +16,9 @@ pub view PackedCases() {
       role="button"
       tabindex="0"
       aria-label={describe(piece)}
+      class.lifted={hand.lifted == case}
+      on.pointerdown={hand.press(event, case)}
+      on.pointermove={hand.move(event)}
       on.keydown={keys.press_on_case(event, case)}
     >
       <CaseArt case={case} turns={piece.turns} is_tagged={packing.leg.required.has(case)}/>
@@ -30,4 +34,26 @@ fn placement(piece: Piece) -> Text {
 
 fn describe(piece: Piece) -> Text {
   "{piece.case.label}, column {piece.at.x + 1}, row {piece.at.y + 1}, turned {piece.turns * 90}°"
+}
+
+pub view Landing() {
+  piece = hand.landing else return
+
+  <path class="landing" fill={piece.case.color} d={outline.path(piece.cells())}/>
+}
+
+// The case that's being dragged is drawn over the whole page, so that it can leave the picture.
+pub view CaseInHand() {
+  held = hand.grip else return
+
+  if not held.is_lifted { return }
+
+  pixels = hand.cell_pixels(held)
+  (x, y) = (held.now.x + held.offset.x * pixels, held.now.y + held.offset.y * pixels)
+
+  <svg class="in-hand" aria-hidden="true">
+    <g transform="translate({x} {y}) scale({pixels / F64(unit)})">
+      <CaseArt case={held.case} turns={held.turns} is_tagged={packing.leg.required.has(held.case)}/>
+    </g>
+  </svg>
 }

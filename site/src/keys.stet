@@ -2,12 +2,13 @@
 import widgets/shortcuts { Command }
 import widgets/toasts
 import ./grid { Direction }
+import ./hand
 import ./luggage { Case }
 import ./packing
 import ./placing
 
 pub type CaseKey = turn | nudge(Direction) | place | unload
-pub type PageKey = undo | redo
+pub type PageKey = undo | redo | turn_held | let_go
 
 // These act on the case that has the focus.
 pub const case_commands: List<Command<CaseKey>> = [
@@ -30,17 +31,26 @@ pub const page_commands: List<Command<PageKey>> = [
   Command { id: :redo, label: "Redo", keys: "mod+shift+z" },
 ]
 
+const dragging_commands: List<Command<PageKey>> = [
+  Command { id: :turn_held, label: "Turn it", keys: "r" },
+  Command { id: :let_go, label: "Leave it where it was", keys: "escape" },
+]
+
 var listener = shortcuts.Listener()
 
 pub fn press_on_page(event: KeyEvent) {
-  command = @listener.press(event, page_commands) else return
+  commands = if hand.grip is none { page_commands } else { dragging_commands }
+  command = @listener.press(event, commands) else return
   match command {
     :undo => packing.undo_change()
     :redo => packing.redo_change()
+    :turn_held => hand.turn()
+    :let_go => hand.cancel()
   }
 }
 
 pub fn press_on_case(event: KeyEvent, case: Case) {
+  if hand.grip is not none { return }
   command = @listener.press(event, case_commands + unlisted_commands) else return
   match (command, packing.aboard.find(case)) {
     (:turn, _) => packing.turn(case)

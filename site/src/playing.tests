@@ -21,3 +21,12 @@ pub fn place_of(tab: BrowserTab, case: Case) -> Text {
 pub fn press_all(tab: BrowserTab, keys: Str) {
   for key in keys.split(' ') { tab.press(key) }
 }
+
+// Points at a place on the floor, which is measured in cells.
+pub fn point(tab: BrowserTab, x: F64, y: F64) { tab.point_at(css("#train"), x * 100.0, y * 100.0) }
+
+pub fn lift_from_rack(tab: BrowserTab, case: Case, x: F64, y: F64) {
+  tab.hover(on_rack(case))
+  tab.pointer_down()
+  point(tab, x, y)
+}

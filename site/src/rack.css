@@ -26,6 +26,10 @@
   text-align: center;
 }
 
+.slot:enabled { cursor: grab; touch-action: none }
+.slot:enabled:hover { background: #ffffff14 }
+.slot:focus-visible { outline: 2px solid var(--brass) }
+
 .slot svg { width: 100%; max-width: 116px; height: auto; overflow: visible }
 .slot.taken svg { opacity: 0.3 }
 .slot span::first-letter { text-transform: uppercase }

@@ -1,5 +1,6 @@
 // The rack, which keeps a slot for each case even while that's aboard.
 import ./case_art { CaseArt }
+import ./hand
 import ./keys
 import ./luggage { Case }
 import ./packing
@@ -10,6 +11,7 @@ pub view Rack() {
   </section>
 }
 
+// A click that no pointer made comes from a screen reader, and does what Enter does.
 view Slot(case: Case) {
   is_required = packing.leg.required.has(case)
 
@@ -18,8 +20,11 @@ view Slot(case: Case) {
     class="plain slot"
     class.required={is_required}
     aria-label="{case.label}, on the rack"
-    class.taken={packing.aboard.has(case)}
+    class.taken={packing.aboard.has(case) or hand.lifted == case}
     disabled={packing.aboard.has(case)}
+    on.pointerdown={hand.press(event, case)}
+    on.pointermove={hand.move(event)}
+    on.click={if event.click_count == 0 { keys.load(case) }}
     on.keydown={keys.press_on_case(event, case)}
   >
     <svg viewBox="-205 -205 410 410" aria-hidden="true">

@@ -1,6 +1,6 @@
 // The picture of the train.
 import ./car { Car }
-import ./cargo { PackedCases }
+import ./cargo { Landing, PackedCases }
 import ./outline { unit }
 import ./packing
 
@@ -21,6 +21,7 @@ pub view Stage() {
     >
       <Car floor={floor}/>
       <PackedCases/>
+      <Landing/>
     </svg>
   </div>
 }
