@@ -3,6 +3,7 @@ import ./cargo { CaseInHand }
 import ./hand
 import ./keys
 import ./line_map { LineMap }
+import ./lurches { Lurches }
 import ./rack { Rack }
 import ./stage { Stage }
 import ./ticket { Ticket }
@@ -24,6 +25,7 @@ view Page() {
       <Rack/>
       <aside>
         <Ticket/>
+        <Lurches/>
         <Toolbar/>
       </aside>
     </main>

@@ -5,7 +5,7 @@ with test_tabs
 test "each stop on the line has its own car and rack" {
   tab = open_tab("/")
   expect tab.texts(css("h2")) == ["Little Wobbling"]
-  expect tab.texts(css(".slot span")) == ["trombone case", "boot box", "tuba case", "saddle trunk"]
+  expect tab.texts(css(".slot span")) == ["Trombone case", "Boot box", "Tuba case", "Saddle trunk"]
   expect tab.texts(css(".slot small")) == ["must travel", "4 squares", "5 squares", "5 squares"]
   expect tab.count(css(".parquet")) == 12 and tab.count(css(".slot .tag")) == 1
 

@@ -1,6 +1,6 @@
 // Steps and questions that the page tests share.
 import test_tabs { BrowserTab, css, open_tab }
-import ./luggage { Case }
+import ./luggage { Case, Piece }
 
 pub fn open_leg(station: Str) -> BrowserTab {
   tab = open_tab("/")
@@ -29,4 +29,15 @@ pub fn lift_from_rack(tab: BrowserTab, case: Case, x: F64, y: F64) {
   tab.hover(on_rack(case))
   tab.pointer_down()
   point(tab, x, y)
+}
+
+// Turns each case on the rack, which must have it unturned, and drags it to its place.
+pub fn pack(tab: BrowserTab, pieces: [Piece]) {
+  for piece in pieces {
+    for _ in 0..piece.turns { tab.click(on_rack(piece.case)) }
+    x = F64(piece.at.x) + F64(piece.shape().width) / 2.0
+    y = F64(piece.at.y) + F64(piece.shape().height) / 2.0
+    lift_from_rack(tab, piece.case, x, y)
+    tab.pointer_up()
+  }
 }

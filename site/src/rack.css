@@ -32,7 +32,6 @@
 
 .slot svg { width: 100%; max-width: 116px; height: auto; overflow: visible }
 .slot.taken svg { opacity: 0.3 }
-.slot span::first-letter { text-transform: uppercase }
 .slot small { padding: 1px 8px; border-radius: 9px; color: #e6d2b0; font-size: 0.75rem }
 .slot.required small { background: #c12b2b; color: #fff }
 

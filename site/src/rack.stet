@@ -4,6 +4,7 @@ import ./hand
 import ./keys
 import ./luggage { Case }
 import ./packing
+import ./words
 
 pub view Rack() {
   <section class="rack" aria-label="The rack">
@@ -30,7 +31,7 @@ view Slot(case: Case) {
     <svg viewBox="-205 -205 410 410" aria-hidden="true">
       <CaseArt case={case} turns={packing.turns_on_rack(case)} is_tagged={is_required}/>
     </svg>
-    <span>{case.label}</span>
+    <span>{words.capitalized(case.label)}</span>
     <small>
       if is_required { "must travel" } else { {case.area().with_noun("square", "squares")} }
     </small>

@@ -62,10 +62,10 @@ pub fn Ride.new(layout: Layout, required: [Case]) -> Ride {
     every slide in result.slides { slide.after == layout }
   }
 
-  brake = lurched(layout, :brake)
-  surge = lurched(brake.after, :surge)
-  left_bend = lurched(surge.after, :left_bend)
-  right_bend = lurched(left_bend.after, :right_bend)
+  brake = Slide(layout, :brake)
+  surge = Slide(brake.after, :surge)
+  left_bend = Slide(surge.after, :left_bend)
+  right_bend = Slide(left_bend.after, :right_bend)
   slides: List<Slide> = [brake, surge, left_bend, right_bend]
 
   left_behind = required.filter(case => not layout.has(case))
@@ -73,7 +73,7 @@ pub fn Ride.new(layout: Layout, required: [Case]) -> Ride {
   Ride { slides, left_behind, score: if does_score { Score.of(layout) } else { none } }
 }
 
-fn lurched(layout: Layout, lurch: Lurch) -> Slide {
+pub fn Slide.new(layout: Layout, lurch: Lurch) -> Slide {
   claim (result.after == layout)
     == every i, _ in layout.pieces { is_braced(layout, lurch.direction, i) }
 

@@ -1,6 +1,9 @@
 // The picture of the train.
 import ./car { Car }
 import ./cargo { Landing, PackedCases }
+import ./chalk { Chains, LooseCases }
+import ./hand
+import ./journey
 import ./outline { unit }
 import ./packing
 
@@ -21,6 +24,10 @@ pub view Stage() {
     >
       <Car floor={floor}/>
       <PackedCases/>
+      if journey.followed is some(slide) and hand.lifted is none {
+        <LooseCases slide={slide}/>
+        <Chains slide={slide}/>
+      }
       <Landing/>
     </svg>
   </div>

@@ -1,13 +1,27 @@
 // The passenger's ticket, which says what this leg asks for.
 import ./packing
+import ./ride { Score }
 import ./route
 
 pub view Ticket() {
   leg = packing.leg
+  (now, perfect) = (Score.of(packing.aboard), leg.perfect_score())
 
   <hgroup>
     <p class="eyebrow">"Leg {packing.leg_index + 1} of {route.legs.size}, to"</p>
     <h2>{leg.station}</h2>
   </hgroup>
   <p class="remark"><q>{leg.remark}</q> <cite>{leg.passenger}</cite></p>
+  <dl class="figures">
+    <Figure label="Bare squares" value={now.bare} perfect={perfect.bare}/>
+    <Figure label="Cases aboard" value={now.cases} perfect={perfect.cases}/>
+  </dl>
+}
+
+view Figure(label: Str, value: Int, perfect: Int) {
+  <div>
+    <dt class="eyebrow">{label}</dt>
+    <dd>"{value}"</dd>
+    <dd class="muted">"perfect: {perfect}"</dd>
+  </div>
 }

@@ -1,0 +1,39 @@
+import test_tabs { css }
+import ./helpers { piece }
+import ./playing { open_leg, pack }
+
+with test_tabs
+
+test "the page counts, lists and draws who blocks whom" {
+  tab = open_leg("Teeter Cross")
+  expect tab.texts(css(".lurch small")) == ["–", "–", "–", "–"]
+
+  // .hssss
+  // tt....
+  // ttt...
+  pack(tab, [piece(:hatbox, 1, 0), piece(:skis, 2, 0), piece(:tuba, 0, 1)])
+  expect tab.texts(css(".lurch small")) == ["1 loose", "2 loose", "1 loose", "all held"]
+
+  tab.click(css(".lurch", showing: "Braking"))
+  expect tab.texts(css(".fates li"))
+    == ["Hatbox → ski bag → wall", "Ski bag → wall", "Tuba case slides 3 squares"]
+  expect tab.attribute(css(".chain"), "d")
+    == "M 150 50 L 250 50 L 350 50 L 450 50 L 550 50 M 550 50"
+  expect (tab.attribute(css(".loose"), "d") else "").starts_with("M 4 120 ")
+  expect (tab.attribute(css(".resting-place"), "d") else "").starts_with("M 309 125 ")
+
+  tab.click(css(".lurch", showing: "Left bend"))
+  expect tab.texts(css(".fates li"))
+    == ["Hatbox → tuba case → wall", "Ski bag slides 1 square", "Tuba case → wall"]
+  expect tab.attribute(css(".contact:first-of-type"), "transform") == "translate(150 50) rotate(90)"
+
+  tab.click(css(".lurch", showing: "Left bend"))
+  expect tab.count(css(".fates, .chalk")) == 0
+}
+
+test "the ticket counts the bare floor and the cases, beside a perfect layout's" {
+  tab = open_leg("Cider Halt")
+  expect tab.texts(css(".figures dd")) == ["24", "perfect: 12", "0", "perfect: 3"]
+  pack(tab, [piece(:tuba, 2, 1), piece(:golf, 0, 3)])
+  expect tab.texts(css(".figures dd")) == ["16", "perfect: 12", "2", "perfect: 3"]
+}
