@@ -14,10 +14,19 @@ header {
 h1 { margin: 0; color: inherit; font-size: 1.6rem; white-space: nowrap }
 h1 i { color: var(--brass); font-weight: 400 }
 
-main { display: grid; grid-template: "stage side" minmax(300px, 1fr) "rack side" auto / minmax(0, 1fr) 340px }
+main {
+  display: grid;
+  grid-template:
+    "stage side" minmax(280px, 1fr)
+    "rack side" auto
+    "rack tools" 122px
+    / minmax(0, 1fr) 340px;
+}
 
 aside {
   grid-area: side;
+  contain: size;
+  overflow-y: auto;
   display: flex;
   flex-direction: column;
   gap: 14px;
@@ -29,6 +38,6 @@ aside {
 @media (max-width: 860px) {
   header { flex-wrap: wrap; column-gap: 4px; padding: 6px 8px 4px }
   h1 { font-size: 1.15rem }
-  main { grid-template: "stage" min(80vw, 70dvh) "rack" auto "side" 1fr / minmax(0, 1fr) }
-  aside { border-left: 0 }
+  main { grid-template: "stage" min(80vw, 70dvh) "rack" auto "tools" auto "side" 1fr / minmax(0, 1fr) }
+  aside { contain: none; border-left: 0 }
 }

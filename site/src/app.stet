@@ -1,6 +1,7 @@
 import widgets/toasts
 import ./cargo { CaseInHand }
 import ./hand
+import ./journey
 import ./keys
 import ./line_map { LineMap }
 import ./lurches { Lurches }
@@ -8,6 +9,7 @@ import ./rack { Rack }
 import ./stage { Stage }
 import ./ticket { Ticket }
 import ./toolbar { Toolbar }
+import ./verdict { Announcements }
 
 view Page() {
   <div
@@ -23,11 +25,12 @@ view Page() {
     <main>
       <Stage/>
       <Rack/>
+      if journey.trip is some(ride) { <Announcements ride={ride}/> }
       <aside>
         <Ticket/>
         <Lurches/>
-        <Toolbar/>
       </aside>
+      <Toolbar/>
     </main>
     <CaseInHand/>
     <toasts.ToastList/>

@@ -1,10 +1,13 @@
 // The cases on the car's floor.
 import ./case_art { CaseArt }
 import ./hand
+import ./journey
 import ./keys
 import ./luggage { Piece }
 import ./outline { unit }
 import ./packing
+import ./ride { Lurch, Ride }
+import ./timetable
 
 pub view PackedCases() {
   for piece in packing.aboard.pieces {
@@ -26,10 +29,11 @@ pub view PackedCases() {
   }
 }
 
-fn placement(piece: Piece) -> Text {
-  x = piece.at.x * unit + piece.shape().width * unit / 2
-  y = piece.at.y * unit + piece.shape().height * unit / 2
-  "translate({x} {y})"
+// Takes the origin to the middle of the piece, once that's shifted by this many cells.
+fn placement(piece: Piece, dx: F64 = 0.0, dy: F64 = 0.0) -> Text {
+  x = (F64(piece.at.x) + F64(piece.shape().width) / 2.0 + dx) * F64(unit)
+  y = (F64(piece.at.y) + F64(piece.shape().height) / 2.0 + dy) * F64(unit)
+  "translate({x.to_fixed(0)} {y.to_fixed(0)})"
 }
 
 fn describe(piece: Piece) -> Text {
@@ -56,4 +60,29 @@ pub view CaseInHand() {
       <CaseArt case={held.case} turns={held.turns} is_tagged={packing.leg.required.has(held.case)}/>
     </g>
   </svg>
+}
+
+// During a ride the cases can't be touched, and are drawn partway through the latest slide.
+pub view RidingCases(ride: Ride) {
+  live slide = journey.slides.last() else ride.slides[0]
+  live distances = @slide.distances()
+
+  for i, piece in @slide.before.pieces {
+    <g
+      id="riding-{piece.case.name}"
+      class="piece"
+      transform={sliding_placement(piece, @slide.lurch, @distances[i])}
+    >
+      <CaseArt
+        case={piece.case}
+        turns={piece.turns}
+        is_tagged={packing.leg.required.has(piece.case)}
+      />
+    </g>
+  }
+}
+
+fn sliding_placement(piece: Piece, lurch: Lurch, distance: Int) -> Text {
+  cells = min(timetable.cells_slid(lurch, journey.time), F64(distance))
+  placement(piece, dx: cells * F64(lurch.direction.dx), dy: cells * F64(lurch.direction.dy))
 }

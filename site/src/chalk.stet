@@ -57,3 +57,15 @@ pub view LooseCases(slide: Slide) {
     }
   </g>
 }
+
+// Counts out the bare floor, a square at a time.
+pub view BareFloor(cells: [Cell]) {
+  for i, cell in cells key i {
+    <g transform={outline.centered_on(cell)}>
+      <g class="bare" style.animation-delay="{i * 30}ms">
+        <circle r="33"/>
+        <text y="12">"{i + 1}"</text>
+      </g>
+    </g>
+  }
+}

@@ -2,6 +2,7 @@
 // interrupted loses nothing.
 import page
 import widgets/toasts
+import ./journey
 import ./luggage { Case, Piece, Turns }
 import ./packing
 import ./placing
@@ -116,9 +117,9 @@ pub fn turn() {
 
 pub fn cancel() { @grip = none }
 
-// A release in another window is never reported, and a second finger may change the leg or undo.
+// A release in another window is never reported, and a second finger may press any button.
 task let_go_when_interrupted {
-  restart on packing.leg_index, packing.aboard
+  restart on packing.leg_index, packing.aboard, journey.is_packing
 
   loop {
     cancel()

@@ -1,13 +1,71 @@
-// The lurch that the player is following.
+// The ride that's being shown, if there is one, and the lurch that the player is following.
 import ./packing
-import ./ride { Lurch, Slide }
+import ./ride { Lurch, Ride, Slide }
+import ./timetable
+
+// A ride is worked out in full when the train leaves, and is then played back. It has its own copy
+// of the layout, so the player's packing is still there afterward.
+pub var trip: Ride? = none
+pub var time = 0.0
 
 var chosen: Lurch? = none
 
-// What each lurch would do to the cases as they're packed now.
-pub live slides = Lurch.all.map(lurch => Slide(packing.aboard, lurch))
-pub live followed: Slide? = @slides.first_where(slide => slide.lurch == @chosen)
+pub live is_packing = @trip is none
+pub live has_arrived = not @is_packing and @time >= timetable.arrival
+pub live is_moving = not @is_packing and not @has_arrived
+pub live lurch: Lurch? = if @is_packing { @chosen } else { timetable.lurch_at(@time) }
 
-pub fn toggle(lurch: Lurch) {
-  @chosen = if @chosen == lurch { none } else { lurch }
+live lurches_begun = Lurch.all.count(it => timetable.start_of(it) <= @time)
+
+// What the lurches have done so far, or before a ride, what each would do if it came first.
+pub live slides: List<Slide> = match @trip {
+  some(ride) => ride.slides[..@lurches_begun]
+  none => Lurch.all.map(it => Slide(packing.aboard, it))
+}
+
+pub live followed: Slide? = @slides.first_where(slide => slide.lurch == @lurch)
+
+pub fn toggle(choice: Lurch) {
+  @chosen = if @chosen == choice { none } else { choice }
+}
+
+pub fn depart() {
+  if not @is_packing or packing.aboard.pieces.is_empty() { return }
+  @trip = Ride(packing.aboard, packing.leg.required)
+  Window.scroll("html", 0, 0)
+  if Window.matches_media("(prefers-reduced-motion: reduce)") { arrive() }
+}
+
+task play {
+  run while @is_moving
+
+  var last_frame = await Window.next_frame()
+  loop {
+    now = await Window.next_frame()
+
+    // A hidden tab gets no frames, and the ride waits for it.
+    later = @time + min(now - last_frame, 250.0) / 1000.0
+    last_frame = now
+    if later < timetable.arrival { @time = later } else { arrive() }
+  }
+}
+
+pub fn arrive() {
+  ride = @trip else return
+  @time = timetable.arrival
+
+  // Back on the platform, the player is shown the first thing that went wrong.
+  @chosen = ride.slides.first_where(slide => slide.after != slide.before)?.lurch
+}
+
+pub fn repack() {
+  @trip = none
+  @time = 0.0
+}
+
+pub fn go_to(leg_index: Int) {
+  repack()
+  if leg_index == packing.leg_index { return }
+  @chosen = none
+  packing.open(leg_index)
 }

@@ -3,12 +3,13 @@ import widgets/shortcuts { Command }
 import widgets/toasts
 import ./grid { Direction }
 import ./hand
+import ./journey
 import ./luggage { Case }
 import ./packing
 import ./placing
 
 pub type CaseKey = turn | nudge(Direction) | place | unload
-pub type PageKey = undo | redo | turn_held | let_go
+pub type PageKey = undo | redo | turn_held | let_go | depart | repack
 
 // These act on the case that has the focus.
 pub const case_commands: List<Command<CaseKey>> = [
@@ -27,6 +28,7 @@ const unlisted_commands: List<Command<CaseKey>> = [
 ]
 
 pub const page_commands: List<Command<PageKey>> = [
+  Command { id: :depart, label: "Depart", keys: "d" },
   Command { id: :undo, label: "Undo", keys: "mod+z" },
   Command { id: :redo, label: "Redo", keys: "mod+shift+z" },
 ]
@@ -36,16 +38,29 @@ const dragging_commands: List<Command<PageKey>> = [
   Command { id: :let_go, label: "Leave it where it was", keys: "escape" },
 ]
 
+const riding_commands: List<Command<PageKey>> = [
+  Command { id: :repack, label: "Repack", keys: "escape" },
+]
+
 var listener = shortcuts.Listener()
 
 pub fn press_on_page(event: KeyEvent) {
-  commands = if hand.grip is none { page_commands } else { dragging_commands }
+  commands = if not journey.is_packing {
+    riding_commands
+  } else if hand.grip is none {
+    page_commands
+  } else {
+    dragging_commands
+  }
+
   command = @listener.press(event, commands) else return
   match command {
     :undo => packing.undo_change()
     :redo => packing.redo_change()
     :turn_held => hand.turn()
     :let_go => hand.cancel()
+    :depart => journey.depart()
+    :repack => journey.repack()
   }
 }
 

@@ -1,4 +1,5 @@
 // The map of the line, on which the player chooses a leg.
+import ./journey
 import ./packing
 import ./route
 
@@ -9,7 +10,7 @@ pub view LineMap() {
         class="plain stop"
         aria-label={leg.station}
         aria-current={if i == packing.leg_index { "step" } else { "false" }}
-        on.click={packing.open(i)}
+        on.click={journey.go_to(i)}
       >
         <b>"{i + 1}"</b>
       </button>

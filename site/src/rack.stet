@@ -1,6 +1,7 @@
 // The rack, which keeps a slot for each case even while that's aboard.
 import ./case_art { CaseArt }
 import ./hand
+import ./journey
 import ./keys
 import ./luggage { Case }
 import ./packing
@@ -22,7 +23,7 @@ view Slot(case: Case) {
     class.required={is_required}
     aria-label="{case.label}, on the rack"
     class.taken={packing.aboard.has(case) or hand.lifted == case}
-    disabled={packing.aboard.has(case)}
+    disabled={packing.aboard.has(case) or not journey.is_packing}
     on.pointerdown={hand.press(event, case)}
     on.pointermove={hand.move(event)}
     on.click={if event.click_count == 0 { keys.load(case) }}

@@ -7,7 +7,7 @@
 }
 
 /* The view box is fitted to the car, and the scenery spills out of it to fill the stage. */
-#train { position: absolute; inset: 0; margin: auto; width: 100%; height: 100%; overflow: visible; touch-action: none }
+#train { position: absolute; inset: 0; margin: auto; width: 100%; height: 100%; overflow: visible; outline: none; touch-action: none }
 
 .meadow { --ground: #a9c873; --patch: #b9d483; --leaf: #5c9450; --leaf-light: #7cb05e; --speck: #fffbe6 }
 .orchard { --ground: #d3bd6c; --patch: #dfcc81; --leaf: #c5672f; --leaf-light: #e18f3c; --speck: #b83a2c }

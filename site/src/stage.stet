@@ -1,11 +1,13 @@
 // The picture of the train.
 import ./car { Car }
-import ./cargo { Landing, PackedCases }
-import ./chalk { Chains, LooseCases }
+import ./cargo { Landing, PackedCases, RidingCases }
+import ./chalk { BareFloor, Chains, LooseCases }
 import ./hand
 import ./journey
 import ./outline { unit }
 import ./packing
+import ./ride { Ride }
+import ./timetable
 
 const side_margin = 45
 const top_margin = 105
@@ -19,16 +21,35 @@ pub view Stage() {
       id="train"
       viewBox="{-side_margin} {-top_margin} {width} {height}"
       style.max-width="{width * 3 / 4}px"
+      tabindex="-1"
       role="group"
       aria-label="The luggage car"
     >
       <Car floor={floor}/>
-      <PackedCases/>
-      if journey.followed is some(slide) and hand.lifted is none {
-        <LooseCases slide={slide}/>
-        <Chains slide={slide}/>
-      }
-      <Landing/>
+      if journey.trip is some(ride) { <OnTheMove ride={ride}/> } else { <AtThePlatform/> }
     </svg>
   </div>
+}
+
+view AtThePlatform() {
+  <PackedCases/>
+  if journey.followed is some(slide) and hand.lifted is none {
+    <LooseCases slide={slide}/>
+    <Chains slide={slide}/>
+  }
+  <Landing/>
+}
+
+view OnTheMove(ride: Ride) {
+  live is_clinging =
+    journey.lurch is some(lurch) and timetable.cells_slid(lurch, journey.time) == 0.0
+
+  <RidingCases ride={ride}/>
+  if journey.followed is some(slide) {
+    if @is_clinging { <LooseCases slide={slide}/> }
+    <Chains slide={slide}/>
+  }
+  if journey.has_arrived and ride.score is not none {
+    <BareFloor cells={packing.aboard.bare_cells()}/>
+  }
 }

@@ -1,25 +1,46 @@
 // The buttons that act on the whole layout.
 import icons { Icon }
+import ./journey
 import ./packing
 
 pub view Toolbar() {
-  <div class="tools">
+  live has_cases = not packing.aboard.pieces.is_empty()
+
+  <div class="toolbar">
+    <div class="tools">
+      <Tool
+        label="Undo"
+        icon={icons.undo_2}
+        applies={packing.history.can_undo()}
+        on.use={packing.undo_change()}
+      />
+      <Tool
+        label="Redo"
+        icon={icons.redo_2}
+        applies={packing.history.can_redo()}
+        on.use={packing.redo_change()}
+      />
+      <Tool label="Clear" icon={icons.eraser} applies={@has_cases} on.use={packing.clear()}/>
+    </div>
     <button
-      class="ghost"
-      disabled={not packing.history.can_undo()}
-      on.click={packing.undo_change()}
+      class="primary depart"
+      disabled={not @has_cases or journey.has_arrived}
+      on.click={depart_or_skip(event)}
     >
-      <Icon name={icons.undo_2}/>"Undo"
-    </button>
-    <button
-      class="ghost"
-      disabled={not packing.history.can_redo()}
-      on.click={packing.redo_change()}
-    >
-      <Icon name={icons.redo_2}/>"Redo"
-    </button>
-    <button class="ghost" disabled={packing.aboard.pieces.is_empty()} on.click={packing.clear()}>
-      <Icon name={icons.eraser}/>"Clear"
+      <Icon name={if journey.is_moving { icons.fast_forward } else { icons.train_front }}/>
+      if journey.is_moving { "Skip ahead" } else { "Depart" }
     </button>
   </div>
+}
+
+// The second half of a double click on Depart doesn't skip the ride.
+fn depart_or_skip(event: PointerEvent) {
+  if journey.is_packing { journey.depart() } else if event.click_count < 2 { journey.arrive() }
+}
+
+view Tool(label: Str, icon: icons.Drawing, applies: Bool, on.use) {
+  <button class="ghost" disabled={not applies or not journey.is_packing} on.click={on.use()}>
+    <Icon name={icon}/>
+    {label}
+  </button>
 }

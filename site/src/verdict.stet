@@ -1,0 +1,99 @@
+// The board that covers the rack during a ride. It calls each lurch, and then gives the verdict.
+import ./journey
+import ./leg { Leg, Stars }
+import ./packing
+import ./ride { Ride, Slide }
+import ./route
+import ./stars { StarRow }
+import ./words { capitalized, listed }
+
+pub view Announcements(ride: Ride) {
+  live stars = packing.leg.stars(ride.score)
+
+  <section class="board" aria-label="The ride">
+    if journey.has_arrived { <div class="award"><StarRow count={@stars}/></div> }
+    <div class="call" role="status">
+      if journey.has_arrived {
+        <h3>{headline(@stars, ride.left_behind.is_empty())}</h3>
+        <p>{explain(ride, packing.leg)}</p>
+      } else if journey.followed is some(slide) {
+        <h3>"{slide.lurch.label}!"</h3>
+        <p>{commentary(slide)}</p>
+      } else {
+        <h3>
+          if journey.slides.is_empty() { "All aboard!" } else { "Pulling in…" }
+        </h3>
+        <p>"The next stop is {packing.leg.station}."</p>
+      }
+    </div>
+    <Choices has_scored={@stars > 0}/>
+  </section>
+}
+
+view Choices(has_scored: Bool) {
+  live can_go_on = has_scored and packing.leg_index + 1 < route.legs.size
+
+  fn return_to_packing(leg_index: Int) {
+    journey.go_to(leg_index)
+    Window.focus("train")
+  }
+
+  <div class="choices">
+    if journey.has_arrived {
+      <button
+        class.brass={not @can_go_on}
+        autofocus={not @can_go_on}
+        on.click={return_to_packing(packing.leg_index)}
+      >
+        "Repack"
+      </button>
+      if @can_go_on {
+        <button class="brass" autofocus on.click={return_to_packing(packing.leg_index + 1)}>
+          "Next leg"
+        </button>
+      }
+    }
+  </div>
+}
+
+table headline(stars: Stars, is_all_aboard: Bool) -> Str {
+  0 | false => "Left on the platform!"
+  0 | true  => "What a clatter!"
+  1 | _     => "Safe and sound"
+  2 | _     => "Very nearly perfect"
+  _ | _     => "Perfectly packed!"
+}
+
+fn commentary(slide: Slide) -> Text {
+  moved = slide.moved()
+  match moved.size {
+    0 => "Everything holds."
+    1 => "There goes {listed(moved)}."
+    else => "There go {listed(moved)}."
+  }
+}
+
+fn explain(ride: Ride, leg: Leg) -> Text {
+  score = ride.score else return complaints(ride, leg).join(" ")
+  perfect = leg.perfect_score()
+  cases = score.cases.with_noun("case", "cases")
+  squares = score.bare.with_noun("square", "squares")
+  advice = if score.bare < perfect.bare {
+    "It can be done with {perfect.bare} bare."
+  } else {
+    "Nobody could leave more."
+  }
+
+  "{cases} stayed put, with {squares} of bare floor. {advice}"
+}
+
+fn complaints(ride: Ride, leg: Leg) -> List<Text> {
+  var sentences = List<Text>()
+  if not ride.left_behind.is_empty() {
+    sentences.push("{leg.passenger} can't do without {listed(ride.left_behind)}.")
+  }
+
+  slid = leg.rack().filter(case => ride.slides.any(slide => slide.moved().has(case)))
+  if not slid.is_empty() { sentences.push("{capitalized(listed(slid))} slid.") }
+  sentences
+}
