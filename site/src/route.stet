@@ -1,6 +1,11 @@
 // The line, from the valley to the summit. route.tests checks that no plan can be beaten.
 import ./leg { Leg }
 
+// The station that a leg leaves from.
+pub fn origin_of(index: Int) -> Text {
+  if index == 0 { "Level Junction" } else { legs[index - 1].station }
+}
+
 pub const legs: List<Leg> = [
   Leg {
     station: "Little Wobbling",

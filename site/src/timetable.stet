@@ -29,3 +29,24 @@ pub fn strain(lurch: Lurch, time: F64) -> F64 {
   share = ((time - start_of(lurch)) / per_lurch).clamp(0.0, 1.0)
   (1.0 - (share * tau).cos()) / 2.0
 }
+
+// Each part of the ride, as how long it takes and the speed at its end, in drawing units a second.
+const speeds: List<(F64, F64)> = [
+  (pulling_out, 1200.0),
+  (per_lurch, 150.0),
+  (per_lurch, 1300.0),
+  (2.0 * per_lurch, 1300.0),
+  (pulling_in, 0.0),
+]
+
+pub fn distance_at(time: F64) -> F64 {
+  var distance = 0.0, speed = 0.0, remaining = time
+  for (duration, final_speed) in speeds {
+    spent = remaining.clamp(0.0, duration)
+    distance += spent * (speed + (final_speed - speed) * spent / duration / 2.0)
+    speed = final_speed
+    remaining -= duration
+  }
+
+  distance
+}
