@@ -1,4 +1,5 @@
 import widgets/toasts
+import widgets/tooltips
 import ./cargo { CaseInHand }
 import ./hand
 import ./journey
@@ -34,5 +35,6 @@ view Page() {
     </main>
     <CaseInHand/>
     <toasts.ToastList/>
+    <tooltips.Tooltips/>
   </div>
 }

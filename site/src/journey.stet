@@ -1,6 +1,7 @@
 // The ride that's being shown, if there is one, and the lurch that the player is following.
 import ./packing
 import ./ride { Lurch, Ride, Slide }
+import ./saved
 import ./timetable
 
 // A ride is worked out in full when the train leaves, and is then played back. It has its own copy
@@ -53,6 +54,7 @@ task play {
 pub fn arrive() {
   ride = @trip else return
   @time = timetable.arrival
+  saved.keep_if_best(packing.leg, packing.aboard)
 
   // Back on the platform, the player is shown the first thing that went wrong.
   @chosen = ride.slides.first_where(slide => slide.after != slide.before)?.lurch

@@ -1,4 +1,4 @@
-nav { flex: 1; display: grid; grid-template-columns: repeat(12, 1fr); gap: 0; max-width: 720px }
+nav { flex: 1; display: grid; grid-template-columns: repeat(12, 1fr); gap: 0; max-width: 720px; margin-left: auto }
 
 /* Each stop draws its own stretch of track. */
 .stop {
@@ -10,6 +10,7 @@ nav { flex: 1; display: grid; grid-template-columns: repeat(12, 1fr); gap: 0; ma
   border-radius: 0;
   background: linear-gradient(#d9b45f77 0 0) 0 15px / 100% 3px no-repeat;
   color: var(--paper);
+  font-size: 0.75rem;
 }
 
 .stop b {
@@ -26,7 +27,10 @@ nav { flex: 1; display: grid; grid-template-columns: repeat(12, 1fr); gap: 0; ma
 .stop:hover b { background: var(--livery) }
 .stop[aria-current="step"] b { background: var(--brass); color: var(--livery-dark) }
 
+.total { margin: 0 0 0 auto; color: #ffd95e; font-weight: 700; white-space: nowrap }
+
 @media (max-width: 860px) {
   nav { order: 1; flex-basis: 100%; max-width: none }
+  .stop { font-size: 0.55rem }
   .stop b { width: 25px; height: 25px; margin-top: 2px }
 }

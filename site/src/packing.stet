@@ -5,19 +5,22 @@ import ./layout { Layout }
 import ./luggage { Case, Piece, Turns }
 import ./placing
 import ./route
+import ./saved
 
-pub var leg_index = 0
+pub var leg_index = saved.last_leg()
 pub live leg = route.legs[@leg_index]
-pub var aboard = Layout(route.legs[0].floor())
+pub live is_last_leg = @leg_index == route.legs.size - 1
+pub var aboard = saved.draft(route.legs[saved.last_leg()])
 pub var history = undo.History<Layout>.new()
 
 var rack_turns = Map<Case, Turns>()
 
 pub fn open(index: Int) {
   @leg_index = index
-  @aboard = Layout(@leg.floor())
+  @aboard = saved.draft(@leg)
   @history.clear()
   @rack_turns.clear()
+  saved.keep_leg(@leg)
 }
 
 pub fn turns_on_rack(case: Case) -> Turns { @rack_turns.get(case) else 0 }
@@ -48,12 +51,19 @@ pub fn turn(case: Case) {
 
 pub fn clear() { change_to(Layout(@leg.floor())) }
 
-pub fn undo_change() { @history.undo(edit @aboard) }
+pub fn restore_best() { change_to(saved.best_layout(@leg)) }
 
-pub fn redo_change() { @history.redo(edit @aboard) }
+pub fn undo_change() {
+  if @history.undo(edit @aboard) { saved.keep_draft(@leg, @aboard) }
+}
+
+pub fn redo_change() {
+  if @history.redo(edit @aboard) { saved.keep_draft(@leg, @aboard) }
+}
 
 fn change_to(next: Layout) {
   if next == @aboard { return }
   @history.record(@aboard)
   @aboard = next
+  saved.keep_draft(@leg, @aboard)
 }

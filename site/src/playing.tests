@@ -1,5 +1,5 @@
 // Steps and questions that the page tests share.
-import test_tabs { BrowserTab, css, open_tab }
+import test_tabs { BrowserTab, css, open_tab, wait }
 import ./luggage { Case, Piece }
 
 pub fn open_leg(station: Str) -> BrowserTab {
@@ -40,4 +40,10 @@ pub fn pack(tab: BrowserTab, pieces: [Piece]) {
     lift_from_rack(tab, piece.case, x, y)
     tab.pointer_up()
   }
+}
+
+pub fn ride_to_the_end(tab: BrowserTab) {
+  tab.click("Depart")
+  wait(1s)
+  tab.click("Skip ahead")
 }

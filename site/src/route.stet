@@ -1,6 +1,8 @@
 // The line, from the valley to the summit. route.tests checks that no plan can be beaten.
 import ./leg { Leg }
 
+pub const stars_on_offer: Int = 3 * legs.size
+
 // The station that a leg leaves from.
 pub fn origin_of(index: Int) -> Text {
   if index == 0 { "Level Junction" } else { legs[index - 1].station }

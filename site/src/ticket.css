@@ -9,3 +9,4 @@ cite { display: block; color: var(--muted-foreground); font-size: 0.85rem; font-
 .figures dt { flex-basis: 100% }
 .figures dd { margin: 0; font-size: 0.85rem }
 .figures dt + dd { font: 700 1.8rem / 1.1 var(--font-heading) }
+.best { display: flex; justify-content: space-between; margin: -6px 0 0; font-size: 0.85rem }

@@ -1,7 +1,9 @@
 // The passenger's ticket, which says what this leg asks for.
+import ./journey
 import ./packing
 import ./ride { Score }
 import ./route
+import ./saved
 
 pub view Ticket() {
   leg = packing.leg
@@ -16,6 +18,14 @@ pub view Ticket() {
     <Figure label="Bare squares" value={now.bare} perfect={perfect.bare}/>
     <Figure label="Cases aboard" value={now.cases} perfect={perfect.cases}/>
   </dl>
+  if saved.best_scores[packing.leg_index] is some(best) {
+    <p class="best">
+      <span>"Your best: {best.bare} bare, with {best.cases.with_noun("case", "cases")}."</span>
+      <button class="link" disabled={not journey.is_packing} on.click={packing.restore_best()}>
+        "Restore"
+      </button>
+    </p>
+  }
 }
 
 view Figure(label: Str, value: Int, perfect: Int) {

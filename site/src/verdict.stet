@@ -4,6 +4,7 @@ import ./leg { Leg, Stars }
 import ./packing
 import ./ride { Ride, Slide }
 import ./route
+import ./saved
 import ./stars { StarRow }
 import ./words { capitalized, listed }
 
@@ -16,6 +17,11 @@ pub view Announcements(ride: Ride) {
       if journey.has_arrived {
         <h3>{headline(@stars, ride.left_behind.is_empty())}</h3>
         <p>{explain(ride, packing.leg)}</p>
+        if @stars > 0 and packing.is_last_leg {
+          <p>
+            "That's the end of the line, and you have {saved.stars.sum()} of its {route.stars_on_offer} stars."
+          </p>
+        }
       } else if journey.followed is some(slide) {
         <h3>"{slide.lurch.label}!"</h3>
         <p>{commentary(slide)}</p>
@@ -31,7 +37,7 @@ pub view Announcements(ride: Ride) {
 }
 
 view Choices(has_scored: Bool) {
-  live can_go_on = has_scored and packing.leg_index + 1 < route.legs.size
+  live can_go_on = has_scored and not packing.is_last_leg
 
   fn return_to_packing(leg_index: Int) {
     journey.go_to(leg_index)

@@ -1,0 +1,24 @@
+import ./helpers { packed, piece }
+import ./route { legs }
+
+test "a record is only replaced by a better layout that scores" {
+  loose = packed(4, 3, [piece(:trombone, 0, 0)])
+  bulky = packed(4, 3, [piece(:trombone, 0, 0, turns: 1), piece(:saddle, 2, 0, turns: 3)])
+  var book = Logbook {}, records = List<Int?>()
+  for layout in [loose, bulky, legs[0].perfect_layout(), bulky, loose] {
+    book.keep_if_best(legs[0], layout)
+    records.push(book.score(legs[0])?.bare)
+  }
+
+  expect records == [none, 3, 4, 4, 4]
+  expect book.score(legs[1]) is none
+}
+
+test "saved cases that couldn't be there are left out" {
+  var book = Logbook {}
+  book.by_station[legs[0].station] = [
+    piece(:hatbox, 3, 2), piece(:boots, Int.max_value(), 0), piece(:tuba, 0, 0),
+    piece(:saddle, 0, 0),
+  ]
+  expect book.layout(legs[0]).pieces == [piece(:tuba, 0, 0)]
+}
