@@ -8,6 +8,7 @@ import ./outline { unit }
 import ./packing
 import ./ride { Lurch, Ride }
 import ./timetable
+import ./words
 
 pub view PackedCases() {
   for piece in packing.aboard.pieces {
@@ -18,7 +19,7 @@ pub view PackedCases() {
       transform={placement(piece)}
       role="button"
       tabindex="0"
-      aria-label={describe(piece)}
+      aria-label={words.whereabouts(piece)}
       class.lifted={hand.lifted == case}
       on.pointerdown={hand.press(event, case)}
       on.pointermove={hand.move(event)}
@@ -34,10 +35,6 @@ fn placement(piece: Piece, dx: F64 = 0.0, dy: F64 = 0.0) -> Text {
   x = (F64(piece.at.x) + F64(piece.shape().width) / 2.0 + dx) * F64(unit)
   y = (F64(piece.at.y) + F64(piece.shape().height) / 2.0 + dy) * F64(unit)
   "translate({x.to_fixed(0)} {y.to_fixed(0)})"
-}
-
-fn describe(piece: Piece) -> Text {
-  "{piece.case.label}, column {piece.at.x + 1}, row {piece.at.y + 1}, turned {piece.turns * 90}°"
 }
 
 pub view Landing() {

@@ -4,6 +4,7 @@ import ./cargo { Landing, PackedCases, RidingCases }
 import ./chalk { BareFloor, Chains, LooseCases }
 import ./grid { Floor }
 import ./hand
+import ./hints { Hints }
 import ./journey
 import ./neighbors { Coach, Engine }
 import ./outline { unit }
@@ -80,6 +81,7 @@ view Surroundings(width: Int, height: Int) {
 
 view AtThePlatform() {
   <PackedCases/>
+  <Hints/>
   if journey.followed is some(slide) and hand.lifted is none {
     <LooseCases slide={slide}/>
     <Chains slide={slide}/>

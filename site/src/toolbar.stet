@@ -1,5 +1,6 @@
 // The buttons that act on the whole layout.
 import icons { Icon }
+import ./hints
 import ./journey
 import ./packing
 
@@ -21,6 +22,7 @@ pub view Toolbar() {
         on.use={packing.redo_change()}
       />
       <Tool label="Clear" icon={icons.eraser} applies={@has_cases} on.use={packing.clear()}/>
+      <Tool label="Hint" icon={icons.lightbulb} applies={hints.has_more} on.use={hints.give()}/>
     </div>
     <button
       class="primary depart"

@@ -1,5 +1,5 @@
 // Helpers for the page's sentences, which begin with ASCII letters.
-import ./luggage { Case }
+import ./luggage { Case, Piece }
 
 pub fn capitalized(text: Str) -> Text {
   first = text.first_bytes(1)
@@ -17,3 +17,7 @@ pub fn listed(cases: [Case]) -> Text {
 
 expect listed([:easel]) == "the easel"
 expect listed([:hatbox, :valise, :easel]) == "the hatbox, the valise and the easel"
+
+pub fn whereabouts(piece: Piece) -> Text {
+  "{piece.case.label}, column {piece.at.x + 1}, row {piece.at.y + 1}, turned {piece.turns * 90}°"
+}
