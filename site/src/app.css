@@ -4,7 +4,7 @@ header {
   display: flex;
   align-items: center;
   justify-content: space-between;
-  gap: 4px 28px;
+  gap: 4px 20px;
   padding: 10px 20px 8px;
   border-bottom: 3px solid var(--brass);
   background: var(--livery-dark);
@@ -13,6 +13,9 @@ header {
 
 h1 { margin: 0; color: inherit; font-size: 1.6rem; white-space: nowrap }
 h1 i { color: var(--brass); font-weight: 400 }
+.settings { display: flex }
+.settings > :global(button) { color: var(--paper); font-size: 1.1rem }
+.settings > :global(button:hover) { background: var(--livery) }
 
 main {
   display: grid;

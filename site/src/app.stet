@@ -2,6 +2,7 @@ import widgets/toasts
 import widgets/tooltips
 import ./cargo { CaseInHand }
 import ./hand
+import ./help { HelpButton }
 import ./journey
 import ./keys
 import ./line_map { LineMap }
@@ -22,6 +23,7 @@ view Page() {
     <header>
       <h1>"Luggage " <i>"Around the Bend"</i></h1>
       <LineMap/>
+      <div class="settings"><HelpButton/></div>
     </header>
     <main>
       <Stage/>

@@ -13,3 +13,30 @@ test "each stop on the line has its own car and rack" {
   expect tab.is_visible("Leg 6 of 12, to") and tab.count(css(".parquet")) == 34
   expect tab.attribute(css(".fixture"), "transform") == "translate(350 250)"
 }
+
+test "the first screen says what to do, and the instructions open and close" {
+  tab = open_tab("/")
+  expect tab.has_text(css(".welcome"), "Drag them aboard")
+  tab.click("How to play")
+  expect tab.has_text(css("dialog"), "Cupboards and pillars count as walls.")
+  tab.click("Back to the train")
+  expect tab.count(css("dialog")) == 0
+}
+
+test "on a phone, the widest car, its rack and Depart are all on the first screen" {
+  tab = open_tab("/")
+  tab.resize(375, 720)
+  tab.click("St. Vertigo, 0 stars")
+  expect not tab.overflows_horizontally(css("html"))
+  expect tab.bounding_box(css("#floor")).width / 9.0 >= 35.0
+  depart = tab.bounding_box("Depart")
+  expect depart.y + depart.height <= 720.0
+}
+
+test "random steps don't make the page panic" {
+  set_time_limit(120s)
+  tab = open_tab("/")
+  tab.set_frame_rate(4)
+  tab.press_in(css("#rack-trombone"), "enter")
+  tab.run_random_steps(60)
+}

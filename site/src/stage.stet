@@ -4,6 +4,7 @@ import ./cargo { Landing, PackedCases, RidingCases }
 import ./chalk { BareFloor, Chains, LooseCases }
 import ./grid { Floor }
 import ./hand
+import ./help { Welcome }
 import ./hints { Hints }
 import ./journey
 import ./neighbors { Coach, Engine }
@@ -39,6 +40,7 @@ pub view Stage() {
         if journey.trip is some(ride) { <OnTheMove ride={ride}/> } else { <AtThePlatform/> }
       </g>
     </svg>
+    if packing.leg_index == 0 and journey.is_packing { <Welcome/> }
   </div>
 }
 
