@@ -12,6 +12,7 @@
   --font-heading: "Iowan Old Style", "Palatino Linotype", Palatino, Georgia, "Liberation Serif", serif;
 }
 
+dialog { background: var(--paper) }
 h2, h3 { font-family: var(--font-heading) }
 
 .eyebrow {

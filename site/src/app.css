@@ -41,6 +41,6 @@ aside {
 @media (max-width: 860px) {
   header { flex-wrap: wrap; column-gap: 4px; padding: 6px 8px 4px }
   h1 { font-size: 1.15rem }
-  main { grid-template: "stage" min(80vw, 70dvh) "rack" auto "tools" auto "side" 1fr / minmax(0, 1fr) }
+  main { grid-template: "stage" min(80vw, 56dvh) "rack" auto "tools" auto "side" 1fr / minmax(0, 1fr) }
   aside { contain: none; border-left: 0 }
 }

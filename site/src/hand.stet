@@ -99,6 +99,7 @@ pub fn release(event: PointerEvent) {
     packing.turn(held.case)
   } else if landing_of(held) is some(piece) {
     packing.put(piece)
+    Window.focus("floor-{piece.case.name}")
   } else if is_over_car(held) {
     toasts.show("There's no room for the {held.case.label} there.")
   } else {

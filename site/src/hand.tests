@@ -36,6 +36,12 @@ test "a click turns a case once, on the rack or the floor, and R turns it in the
   expect place_of(tab, :satchel) == "column 2, row 2, turned 270°"
 }
 
+test "the keys act on a case that has just been dropped" {
+  tab = with_banjo()
+  tab.press("right")
+  expect place_of(tab, :banjo) == "column 2, row 1, turned 0°"
+}
+
 test "a case that's dragged out of the car goes back on the rack, unless Escape is pressed" {
   tab = with_banjo()
   for escapes in [true, false] {

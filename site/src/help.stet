@@ -22,7 +22,12 @@ pub view Welcome() {
 pub view HelpButton() {
   var is_open = false
 
-  <button class="ghost icon" aria-label="How to play" data-tip="How to play" on.click={@is_open = true}>
+  <button
+    class="ghost icon"
+    aria-label="How to play"
+    data-tip="How to play"
+    on.click={@is_open = true}
+  >
     <Icon name={icons.circle_question_mark}/>
   </button>
   if @is_open {
@@ -38,9 +43,18 @@ pub view HelpButton() {
 view Instructions() {
   <h2 id="how-to-play" tabindex="-1" autofocus>"How to play"</h2>
   <ol>
-    <li><b>"Pack. "</b> "Drag cases between the rack and the floor, and tap one to turn it. Those with a red tag must all travel."</li>
-    <li><b>"Brace. "</b> "The train brakes, speeds up and swings both ways. Each time, a case stays still only if it's up against a wall, or against a case that's held itself. Cupboards and pillars count as walls."</li>
-    <li><b>"Leave room. "</b> "If nothing moves, you earn a star. The most bare floor possible earns three, and one square less earns two."</li>
+    <li>
+      <b>"Pack. "</b>
+      "Drag cases between the rack and the floor, and tap one to turn it. Those with a red tag must all travel."
+    </li>
+    <li>
+      <b>"Brace. "</b>
+      "The train brakes, speeds up and swings both ways. Each time, a case stays still only if it's up against a wall, or against a case that's held itself. Cupboards and pillars count as walls."
+    </li>
+    <li>
+      <b>"Leave room. "</b>
+      "If nothing moves, you earn a star. The most bare floor possible earns three, and one square less earns two."
+    </li>
   </ol>
   <h3 class="eyebrow">"With a keyboard"</h3>
   <p>"Tab to a case. Once it's aboard, the arrow keys move it."</p>

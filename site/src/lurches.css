@@ -18,6 +18,7 @@ p { margin: 0; font-size: 0.85rem }
   text-align: left;
 }
 
+.lurch:disabled { opacity: 1; cursor: default }
 .lurch:enabled:hover { border-color: var(--livery) }
 .lurch[aria-pressed="true"] { border-color: var(--livery-dark); box-shadow: 0 0 0 1.5px var(--livery-dark) }
 .lurch small { color: var(--tone, #75694f); font-size: 0.8rem }

@@ -3,6 +3,7 @@ import icons { Icon }
 import ./bracing
 import ./chalk
 import ./journey
+import ./packing
 import ./ride { Lurch, Slide }
 import ./words
 
@@ -18,14 +19,17 @@ pub view Lurches() {
           <li class.slides={slide.distances()[i] > 0}>{words.capitalized(fate)}</li>
         }
       </ul>
-    } else {
-      <p class="muted">"Load some cases and choose a lurch, to trace each chain to the wall."</p>
+    } else if packing.aboard.pieces.is_empty() {
+      <p class="muted">"Load a case to see which ways it would slide."</p>
+    } else if journey.is_packing {
+      <p class="muted">"Choose a lurch to trace each chain to the wall."</p>
     }
   </section>
 }
 
 view LurchButton(lurch: Lurch) {
-  slide = journey.slides.first_where(it => it.lurch == lurch and not it.before.pieces.is_empty())
+  slide: read Slide? =
+    journey.slides.first_where(it => it.lurch == lurch and not it.before.pieces.is_empty())
   loose = slide.map(it => it.moved().size)
 
   <button
@@ -33,6 +37,7 @@ view LurchButton(lurch: Lurch) {
     class.holds={loose == 0}
     class.slides={(loose else 0) > 0}
     aria-pressed={journey.followed?.lurch == lurch}
+    disabled={not journey.is_packing}
     on.click={journey.toggle(lurch)}
   >
     <span class="arrow" style.rotate="{chalk.degrees(lurch.direction)}deg">

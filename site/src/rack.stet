@@ -34,7 +34,13 @@ view Slot(case: Case) {
     </svg>
     <span>{words.capitalized(case.label)}</span>
     <small>
-      if is_required { "must travel" } else { {case.area().with_noun("square", "squares")} }
+      if packing.aboard.has(case) {
+        "aboard"
+      } else if is_required {
+        "must travel"
+      } else {
+        {case.area().with_noun("square", "squares")}
+      }
     </small>
   </button>
 }

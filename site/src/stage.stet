@@ -29,7 +29,7 @@ pub view Stage() {
     <svg
       id="train"
       viewBox="{-side_margin} {-top_margin} {width} {height}"
-      style.max-width="{width * 3 / 4}px"
+      style.max-width="{width / 10}dvh"
       tabindex="-1"
       role="group"
       aria-label="The luggage car"

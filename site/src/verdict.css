@@ -13,7 +13,7 @@
 }
 
 .award { font-size: 2.8rem; animation: stamp 450ms cubic-bezier(0.3, 1.4, 0.6, 1) }
-.call { flex: 1 1 280px; text-align: center }
+.call { flex: 0 1 400px; text-align: center }
 h3 { margin: 0; color: inherit; font-size: 1.9rem; font-style: italic; line-height: 1.2 }
 p { margin: 4px 0 0; color: #e6dcc0; font-size: 1rem; text-wrap: balance }
 .choices { display: flex; gap: 10px }
