@@ -14,7 +14,7 @@ header {
 h1 { margin: 0; color: inherit; font-size: 1.6rem; white-space: nowrap }
 h1 i { color: var(--brass); font-weight: 400 }
 .settings { display: flex }
-.settings > :global(button) { color: var(--paper); font-size: 1.1rem }
+.settings > :global(button) { background: none; color: var(--paper); font-size: 1.1rem }
 .settings > :global(button:hover) { background: var(--livery) }
 
 main {
@@ -38,9 +38,13 @@ aside {
   background: var(--paper);
 }
 
+@media (max-width: 1100px) {
+  header { column-gap: 10px; padding-inline: 12px }
+  h1 { font-size: 1.1rem }
+}
+
 @media (max-width: 860px) {
   header { flex-wrap: wrap; column-gap: 4px; padding: 6px 8px 4px }
-  h1 { font-size: 1.15rem }
   main { grid-template: "stage" min(80vw, 56dvh) "rack" auto "tools" auto "side" 1fr / minmax(0, 1fr) }
   aside { contain: none; border-left: 0 }
 }

@@ -8,6 +8,7 @@ import ./keys
 import ./line_map { LineMap }
 import ./lurches { Lurches }
 import ./rack { Rack }
+import ./sound { SoundButton }
 import ./stage { Stage }
 import ./ticket { Ticket }
 import ./toolbar { Toolbar }
@@ -23,7 +24,7 @@ view Page() {
     <header>
       <h1>"Luggage " <i>"Around the Bend"</i></h1>
       <LineMap/>
-      <div class="settings"><HelpButton/></div>
+      <div class="settings"><SoundButton/><HelpButton/></div>
     </header>
     <main>
       <Stage/>

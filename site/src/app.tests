@@ -40,3 +40,11 @@ test "random steps don't make the page panic" {
   tab.press_in(css("#rack-trombone"), "enter")
   tab.run_random_steps(60)
 }
+
+test "the sound stays off after a reload" {
+  tab = open_tab("/")
+  expect tab.attribute("Sound", "aria-pressed") == "true"
+  tab.click("Sound")
+  tab.reload()
+  expect tab.attribute("Sound", "aria-pressed") == "false"
+}

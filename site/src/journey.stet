@@ -1,7 +1,9 @@
 // The ride that's being shown, if there is one, and the lurch that the player is following.
+import ./cues
 import ./packing
 import ./ride { Lurch, Ride, Slide }
 import ./saved
+import ./sound
 import ./timetable
 
 // A ride is worked out in full when the train leaves, and is then played back. It has its own copy
@@ -34,12 +36,17 @@ pub fn depart() {
   if not @is_packing or packing.aboard.pieces.is_empty() { return }
   @trip = Ride(packing.aboard, packing.leg.required)
   Window.scroll("html", 0, 0)
-  if Window.matches_media("(prefers-reduced-motion: reduce)") { arrive() }
+  if Window.matches_media("(prefers-reduced-motion: reduce)") {
+    arrive()
+  } else {
+    sound.play(:whistle)
+  }
 }
 
 task play {
   run while @is_moving
 
+  ride = @trip else return
   var last_frame = await Window.next_frame()
   loop {
     now = await Window.next_frame()
@@ -47,6 +54,7 @@ task play {
     // A hidden tab gets no frames, and the ride waits for it.
     later = @time + min(now - last_frame, 250.0) / 1000.0
     last_frame = now
+    for cue in cues.between(ride, @time, later) { sound.play(cue) }
     if later < timetable.arrival { @time = later } else { arrive() }
   }
 }
@@ -55,6 +63,7 @@ pub fn arrive() {
   ride = @trip else return
   @time = timetable.arrival
   saved.keep_if_best(packing.leg, packing.aboard)
+  sound.play(:chime(packing.leg.stars(ride.score)))
 
   // Back on the platform, the player is shown the first thing that went wrong.
   @chosen = ride.slides.first_where(slide => slide.after != slide.before)?.lurch
