@@ -53,7 +53,7 @@ view Instructions() {
     </li>
     <li>
       <b>"Leave room. "</b>
-      "If nothing moves, you earn a star. The most bare floor possible earns three, and one square less earns two."
+      "If nothing moves, you earn a star. Come within a square of the most bare floor for two. For three, match it with the fewest cases."
     </li>
   </ol>
   <h3 class="eyebrow">"With a keyboard"</h3>

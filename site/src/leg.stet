@@ -53,6 +53,7 @@ pub fn Leg.perfect_score(self) -> Score { Score.of(@perfect_layout()) }
 
 pub fn Leg.stars(self, score: Score?) -> Stars {
   earned = score else return 0
-  shortfall = @perfect_score().bare - earned.bare
-  if shortfall <= 0 { 3 } else if shortfall <= two_star_margin { 2 } else { 1 }
+  perfect = @perfect_score()
+  if not perfect.beats(earned) { return 3 }
+  if perfect.bare - earned.bare <= two_star_margin { 2 } else { 1 }
 }

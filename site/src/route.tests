@@ -40,5 +40,6 @@ test "stars go by how far the bare floor falls short of perfect" {
   leg = legs[2]
   expect leg.perfect_score() == Score { bare: 9, cases: 3 }
   expect [9, 8, 7, 0].map(bare => leg.stars(Score { bare, cases: 3 })) == [3, 2, 1, 1]
+  expect leg.stars(Score { bare: 9, cases: 4 }) == 2
   expect leg.stars(none) == 0
 }

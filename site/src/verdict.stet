@@ -2,7 +2,7 @@
 import ./journey
 import ./leg { Leg, Stars }
 import ./packing
-import ./ride { Ride, Slide }
+import ./ride { Ride, Score, Slide }
 import ./route
 import ./saved
 import ./stars { StarRow }
@@ -81,17 +81,19 @@ fn commentary(slide: Slide) -> Text {
 
 fn explain(ride: Ride, leg: Leg) -> Text {
   score = ride.score else return complaints(ride, leg).join(" ")
-  perfect = leg.perfect_score()
   cases = score.cases.with_noun("case", "cases")
   squares = score.bare.with_noun("square", "squares")
-  advice = if score.bare < perfect.bare {
-    "It can be done with {perfect.bare} bare."
-  } else {
-    "Nobody could leave more."
-  }
-
-  "{cases} stayed put, with {squares} of bare floor. {advice}"
+  "{cases} stayed put, with {squares} of bare floor. {advice(score, leg.perfect_score())}"
 }
+
+fn advice(score: Score, perfect: Score) -> Text {
+  if score.bare < perfect.bare { return "It can be done with {perfect.bare} bare." }
+  if score.cases > perfect.cases { return "It can be done with {perfect.cases} cases." }
+  "Nobody could leave more."
+}
+
+expect advice(Score { bare: 9, cases: 4 }, Score { bare: 9, cases: 3 })
+  == "It can be done with 3 cases."
 
 fn complaints(ride: Ride, leg: Leg) -> List<Text> {
   var sentences = List<Text>()
