@@ -36,6 +36,7 @@ pub fn chains(layout: Layout, direction: Direction) -> List<Chain> {
 
   var found = List.filled(layout.pieces.size, Chain())
   loop {
+    // Each round gives one more piece a true chain, until no piece can be given one.
     invariant found.size == layout.pieces.size and are_genuine(layout, direction, found)
 
     decreases found.count(it => it.is_empty())

@@ -91,7 +91,5 @@ proof fn chain_lasts(before: Layout, after: Layout, direction: Direction, chain:
     prove every at, link in chain { is_braced(before, direction, link) } by {
       prove is_chain(before, direction, chain[at..]) and chain[at..][0] == link
     }
-
-    prove every at in 0..chain.size { after.pieces[chain[at]] == before.pieces[chain[at]] }
   }
 }
