@@ -45,7 +45,7 @@ These hold for any floor and layout, whenever the calculation finishes.
 - The cases' shapes and turns, the count of bare floor, the stars, and keeping the best ride.
 - That each leg's "perfect" can be reached, and that nothing bares more floor or uses fewer cases. An
   exhaustive search checks every leg, and is itself compared with riding every layout of the first two.
-- All that the page draws and does: dragging, touch, keys, Undo, hints, the ride, saving, and a
+- What the page shows and does: dragging, touch, keys, Undo, hints, the ride, saving, and a
   phone's screen. One test plays the whole line with the mouse. When the thuds come is tested, but
   nobody has listened to the sounds.
 

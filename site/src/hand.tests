@@ -26,6 +26,7 @@ test "a dragged case lands on its outline, and is carried by the spot that was p
 test "a click turns a case once, on the rack or the floor, and R turns it in the hand" {
   tab = open_leg("Jostle Green")
   tab.click(on_rack(:satchel))
+  expect tab.attribute(css("#rack-satchel .case-art"), "transform") == "matrix(0 1 -1 0 0 0)"
   lift_from_rack(tab, :satchel, 2.0, 2.0)
   tab.press("r")
   tab.pointer_up()
@@ -34,6 +35,16 @@ test "a click turns a case once, on the rack or the floor, and R turns it in the
   tab.pointer_down()
   tab.pointer_up()
   expect place_of(tab, :satchel) == "column 2, row 2, turned 270°"
+}
+
+test "a case in the hand turns about the spot that it's held by" {
+  tab = with_banjo()
+  point(tab, 0.5, 0.5)
+  tab.pointer_down()
+  point(tab, 2.5, 1.5)
+  tab.press("r")
+  tab.pointer_up()
+  expect place_of(tab, :banjo) == "column 2, row 2, turned 90°"
 }
 
 test "the keys act on a case that has just been dropped" {

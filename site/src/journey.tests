@@ -40,6 +40,7 @@ test "a perfect layout earns three stars, and leads on to the next leg" {
   tab = depart_with([piece(:trombone, 0, 0, turns: 2), piece(:boots, 2, 0, turns: 1)])
   wait(2s)
   expect call(tab) == ["Braking!", "Everything holds."]
+  expect tab.attribute(css("#riding-trombone .case-art"), "transform") == "matrix(-1 0 0 -1 0 0)"
   expect tab.texts(css(".lurch small")) == ["all held", "–", "–", "–"]
   tab.click("Skip ahead")
   expect call(tab) == [

@@ -21,11 +21,13 @@ test "the page counts, lists and draws who blocks whom" {
     == "M 150 50 L 250 50 L 350 50 L 450 50 L 550 50 M 550 50"
   expect (tab.attribute(css(".loose"), "d") else "").starts_with("M 4 120 ")
   expect (tab.attribute(css(".resting-place"), "d") else "").starts_with("M 309 125 ")
+  expect tab.count(css(".piece .tag")) == 1 and tab.count(css("#floor-hatbox .tag")) == 1
 
   tab.click(css(".lurch", showing: "Left bend"))
   expect tab.texts(css(".fates li"))
     == ["Hatbox → tuba case → wall", "Ski bag slides 1 square", "Tuba case → wall"]
   expect tab.attribute(css(".contact:first-of-type"), "transform") == "translate(150 50) rotate(90)"
+  expect tab.attribute(css(".chevron:last-child"), "transform") == "translate(550 50) rotate(90)"
 
   tab.click(css(".lurch", showing: "Left bend"))
   expect tab.count(css(".fates, .chalk")) == 0
