@@ -19,3 +19,16 @@ test "every open square is bare or under exactly one case" (attempts: List<Attem
   counted = layout.bare_cells() + layout.pieces.flat_map(it => it.cells())
   expect counted.sorted_by(cell => (cell.y, cell.x)) == layout.floor.open_cells()
 }
+
+test "loading skips a case with no room, goes on to the rest, and moves one that's named twice" {
+  floor = Floor { width: 5, height: 1, walls: [Cell(4, 0)] }
+  (on_valise, in_wall) = (piece(:golf, 1, 0), piece(:hatbox, 4, 0))
+  layout = Layout.of(floor, [
+    piece(:valise, 0, 0),
+    on_valise,
+    piece(:hatbox, 3, 0),
+    in_wall,
+    piece(:valise, 1, 0),
+  ])
+  expect layout.floor == floor and layout.pieces == [piece(:valise, 1, 0), piece(:hatbox, 3, 0)]
+}
