@@ -1,6 +1,12 @@
 // The words that claims use for where cases stand. None of this is built into the page.
-import ./grid { Floor }
+import ./grid { Cell, Floor }
 import ./luggage { Case, Piece, Turns }
+
+pub spec fn covers(piece: Piece, cell: Cell) -> Bool {
+  any part in piece.case.shape(piece.turns).cells {
+    part.x + piece.at.x == cell.x and part.y + piece.at.y == cell.y
+  }
+}
 
 // Whether the piece would be wholly on open floor, once shifted by this much.
 pub spec fn stands_on(piece: Piece, floor: Floor, dx: Int, dy: Int) -> Bool {

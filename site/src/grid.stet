@@ -37,7 +37,19 @@ pub fn Floor.is_open(self, cell: Cell) -> Bool {
   0 <= cell.x < @width and 0 <= cell.y < @height and not @walls.has(cell)
 }
 
+// In such a list, no cell comes twice.
+pub spec fn is_in_reading_order(cells: [Cell]) -> Bool {
+  every i, a in cells {
+    every j, b in cells {
+      if i < j { a.y < b.y or (a.y == b.y and a.x < b.x) }
+    }
+  }
+}
+
 pub fn Floor.open_cells(self) -> List<Cell> {
+  claim every cell: Cell { result.has(cell) == @is_open(cell) }
+  claim is_in_reading_order(result)
+
   var cells = List<Cell>()
   for y in 0..@height {
     for x in 0..@width {

@@ -1,5 +1,5 @@
 // The cases that are aboard, and the only ways to change them.
-import ./geometry { collides, stands_on }
+import ./geometry { collides, covers, stands_on }
 import ./grid { Cell, Floor }
 import ./luggage { Case, Piece }
 
@@ -114,5 +114,12 @@ pub fn Layout.remove(edit self, case: Case) {
 }
 
 pub fn Layout.bare_cells(self) -> List<Cell> {
+  claim every cell: Cell {
+    result.has(cell)
+      == (@floor.is_open(cell) and every piece in @pieces { not covers(piece, cell) })
+  }
+
+  claim grid.is_in_reading_order(result)
+
   @floor.open_cells().filter(cell => not @pieces.any(piece => piece.cells().has(cell)))
 }

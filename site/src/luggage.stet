@@ -63,7 +63,11 @@ Piece is Json
 
 pub fn Piece.shape(self) -> read Shape { @case.shape(@turns) }
 
-pub fn Piece.cells(self) -> List<Cell> { @shape().cells.map(cell => cell.plus(@at)) }
+pub fn Piece.cells(self) -> List<Cell> {
+  claim every cell: Cell { result.has(cell) == geometry.covers(self, cell) }
+
+  @shape().cells.map(cell => cell.plus(@at))
+}
 
 pub fn Piece.next(self, direction: Direction) -> Piece { Piece { ..self, at: @at.next(direction) } }
 
