@@ -12,6 +12,12 @@ fn step(layout: Layout, direction: Direction) -> Layout {
     result.pieces[i] == if is_braced(layout, direction, i) { piece } else { piece.next(direction) }
   }
 
+  claim every i, _ in layout.pieces {
+    if is_braced(layout, direction, i) { is_braced(result, direction, i) }
+  } by {
+    chain_lasts(layout, result, direction, chains(layout, direction)[i])
+  }
+
   found = chains(layout, direction)
   pieces = List.filled_by(found.size, i => if found[i].is_empty() {
     layout.pieces[i].next(direction)
@@ -30,7 +36,13 @@ fn step(layout: Layout, direction: Direction) -> Layout {
 }
 
 // How many cells a piece has come in this direction.
+pub spec fn progress(from: Piece, to: Piece, direction: Direction) -> Int {
+  (to.at.x - from.at.x) * direction.dx + (to.at.y - from.at.y) * direction.dy
+}
+
 pub fn distance(from: Piece, to: Piece, direction: Direction) -> Int {
+  claim result == progress(from, to, direction)
+
   match direction {
     :front => to.at.x - from.at.x
     :rear => from.at.x - to.at.x
@@ -43,8 +55,31 @@ pub fn distance(from: Piece, to: Piece, direction: Direction) -> Int {
 pub spec fn has_only_slid(from: Piece, to: Piece, direction: Direction) -> Bool {
   to.case == from.case
     and to.turns == from.turns
-    and distance(from, to, direction) >= 0
+    and progress(from, to, direction) >= 0
     and if direction.dx == 0 { to.at.x == from.at.x } else { to.at.y == from.at.y }
+}
+
+// The cases all set off together at one pace, and each stops once it has gone its own distance. At
+// no step of the way is one in a wall or in another case, so none has jumped over anything.
+pub spec fn has_clear_way(before: Layout, after: Layout, direction: Direction) -> Bool {
+  require after.pieces.size == before.pieces.size
+
+  every steps: Int {
+    if steps >= 0 { is_clear_at(before, after, direction, steps) }
+  }
+}
+
+spec fn is_clear_at(before: Layout, after: Layout, direction: Direction, steps: Int) -> Bool {
+  require after.pieces.size == before.pieces.size
+
+  every i, a in before.pieces {
+    gone = min(steps, progress(a, after.pieces[i], direction))
+    geometry.stands_on(a, before.floor, gone * direction.dx, gone * direction.dy)
+      and every j, b in before.pieces {
+        gained = gone - min(steps, progress(b, after.pieces[j], direction))
+        i == j or not geometry.collides(a, b, gained * direction.dx, gained * direction.dy)
+      }
+  }
 }
 
 // Where the cases come to rest.
@@ -56,8 +91,10 @@ pub fn slide(layout: Layout, direction: Direction) -> Layout {
   }
 
   claim every i, _ in result.pieces { is_braced(result, direction, i) }
+  claim has_clear_way(layout, result, direction)
 
   var now = step(layout, direction)
+  spec var steps = 1
   while chains(now, direction).any(chain => chain.is_empty()) {
     invariant now.floor == layout.floor and now.pieces.size == layout.pieces.size
     invariant every i, piece in layout.pieces { has_only_slid(piece, now.pieces[i], direction) }
@@ -65,13 +102,17 @@ pub fn slide(layout: Layout, direction: Direction) -> Layout {
       (now.pieces[i] == piece) == is_braced(layout, direction, i)
     }
 
-    prove every i, _ in layout.pieces {
-      if is_braced(layout, direction, i) { is_braced(now, direction, i) }
-    } by {
-      chain_lasts(layout, now, direction, chains(layout, direction)[i])
+    // A case has moved at every step so far, unless it has stopped for good.
+    invariant steps >= 1
+    invariant every i, piece in layout.pieces {
+      gone = progress(piece, now.pieces[i], direction)
+      gone == steps or (gone < steps and is_braced(now, direction, i))
     }
 
+    invariant has_clear_way(layout, now, direction)
+
     now = step(now, direction)
+    spec steps += 1
   }
 
   now
