@@ -52,7 +52,11 @@ fn Shape.turned(self, turns: Int) -> Shape {
 const shapes: List<List<Shape>> =
   Case.all.map(case => List.filled_by(4, turns => Shape.drawn(case.drawing).turned(turns)))
 
-pub fn Case.shape(self, turns: Turns) -> read Shape { shapes[Int(self)][turns] }
+pub fn Case.shape(self, turns: Turns) -> read Shape {
+  claim result.cells.size > 0
+
+  shapes[Int(self)][turns]
+}
 
 // How many squares of floor it covers.
 pub fn Case.area(self) -> Int { @shape(0).cells.size }

@@ -92,6 +92,7 @@ pub fn slide(layout: Layout, direction: Direction) -> Layout {
 
   claim every i, _ in result.pieces { is_braced(result, direction, i) }
   claim has_clear_way(layout, result, direction)
+  claim terminates
 
   var now = step(layout, direction)
   spec var steps = 1
@@ -110,6 +111,9 @@ pub fn slide(layout: Layout, direction: Direction) -> Layout {
     }
 
     invariant has_clear_way(layout, now, direction)
+
+    // A case that's still loose has come `steps` cells, and hasn't left the floor.
+    decreases layout.floor.width + layout.floor.height - steps
 
     now = step(now, direction)
     spec steps += 1
