@@ -3,7 +3,7 @@ import ./bracing { is_braced }
 import ./grid { Direction }
 import ./layout { Layout }
 import ./luggage { Case }
-import ./sliding
+import ./sliding { has_clear_way, has_only_slid, progress }
 
 // A bend throws the cases toward its outside.
 pub table Lurch | direction: Direction | label: Str {
@@ -13,17 +13,57 @@ pub table Lurch | direction: Direction | label: Str {
   right_bend    | :left                | "Right bend"
 }
 
-pub data Slide { key lurch: Lurch, before: Layout, after: Layout }
+// These claims hold for every slide that the page shows, whether in a ride or before one.
+pub type Slide {
+  pub readonly key lurch: Lurch,
+  pub readonly before: Layout,
+  pub readonly after: Layout,
+}
+  claim @after.floor == @before.floor and @after.pieces.size == @before.pieces.size
+  claim every i, piece in @before.pieces {
+    has_only_slid(piece, @after.pieces[i], @lurch.direction)
+  }
+  claim every i, piece in @before.pieces {
+    (@after.pieces[i] == piece) == is_braced(@before, @lurch.direction, i)
+  }
+  claim every i, _ in @after.pieces { is_braced(@after, @lurch.direction, i) }
+  claim has_clear_way(@before, @after, @lurch.direction)
+
+pub fn Slide.new(layout: Layout, lurch: Lurch) -> Slide {
+  claim result.lurch == lurch and result.before == layout
+  claim (result.after == layout)
+    == every i, _ in layout.pieces { is_braced(layout, lurch.direction, i) }
+
+  Slide { lurch, before: layout, after: sliding.slide(layout, lurch.direction) }
+}
 
 // How many cells each piece goes.
 pub fn Slide.distances(self) -> List<Int> {
+  claim result.size == @before.pieces.size
+  claim every i, cells in result {
+    cells == progress(@before.pieces[i], @after.pieces[i], @lurch.direction)
+      and cells >= 0
+      and (cells == 0) == is_braced(@before, @lurch.direction, i)
+  }
+
   List.filled_by(
     @before.pieces.size,
     i => sliding.distance(@before.pieces[i], @after.pieces[i], @lurch.direction),
   )
 }
 
+spec fn finds_loose(slide: Slide, case: Case) -> Bool {
+  any i, piece in slide.before.pieces {
+    piece.case == case and not is_braced(slide.before, slide.lurch.direction, i)
+  }
+}
+
 pub fn Slide.moved(self) -> List<Case> {
+  claim every case: Case { result.has(case) == finds_loose(self, case) }
+  claim every i, a in result {
+    every j, b in result { i == j or a != b }
+  }
+
   @before.pieces.filter(piece => not @after.pieces.has(piece)).map(piece => piece.case)
 }
 
@@ -71,11 +111,4 @@ pub fn Ride.new(layout: Layout, required: [Case]) -> Ride {
   left_behind = required.filter(case => not layout.has(case))
   does_score = left_behind.is_empty() and slides.all(slide => slide.after == layout)
   Ride { slides, left_behind, score: if does_score { Score.of(layout) } else { none } }
-}
-
-pub fn Slide.new(layout: Layout, lurch: Lurch) -> Slide {
-  claim (result.after == layout)
-    == every i, _ in layout.pieces { is_braced(layout, lurch.direction, i) }
-
-  Slide { lurch, before: layout, after: sliding.slide(layout, lurch.direction) }
 }
