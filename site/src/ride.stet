@@ -13,6 +13,10 @@ pub table Lurch | direction: Direction | label: Str {
   right_bend    | :left                | "Right bend"
 }
 
+claim every direction: Direction {
+  any lurch: Lurch { lurch.direction == direction }
+}
+
 // These claims hold for every slide that the page shows, whether in a ride or before one.
 pub type Slide {
   pub readonly key lurch: Lurch,
@@ -83,6 +87,9 @@ pub type Ride {
   pub readonly left_behind: List<Case>,
   pub readonly score: Score?,
 }
+  claim @slides.map(slide => slide.lurch) == Lurch.all
+  // Each lurch finds the cases where the last one left them.
+  claim every i in 1..@slides.size { @slides[i].before == @slides[i - 1].after }
 
 pub spec fn is_secure(layout: Layout) -> Bool {
   every direction: Direction {
@@ -90,12 +97,28 @@ pub spec fn is_secure(layout: Layout) -> Bool {
   }
 }
 
-// Each lurch finds the cases where the last one left them.
 pub fn Ride.new(layout: Layout, required: [Case]) -> Ride {
+  claim terminates
+  claim result.slides[0].before == layout
+  claim result.left_behind
+    == required.filter(case => every piece in layout.pieces { piece.case != case })
   claim (result.score is not none)
     == (is_secure(layout) and every case in required {
       any piece in layout.pieces { piece.case == case }
     })
+
+  claim if result.score is some(score) {
+    score.bare == layout.bare_cells().size and score.cases == layout.pieces.size
+  }
+
+  // However rough the ride, no case is lost, swapped or turned.
+  claim every slide in result.slides {
+    slide.after.floor == layout.floor
+      and slide.after.pieces.size == layout.pieces.size
+      and every i, piece in slide.after.pieces {
+        piece.case == layout.pieces[i].case and piece.turns == layout.pieces[i].turns
+      }
+  }
 
   // Nobody is rewarded for a ride on which anything moved, even if it slid back again.
   claim if result.score is not none {

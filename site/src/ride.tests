@@ -1,3 +1,4 @@
+import ./grid { Cell }
 import ./helpers { packed, piece }
 
 // The propeller reaches three walls by itself, and the hatbox wedges it against the fourth. But
@@ -19,6 +20,7 @@ test "it doesn't score without the passenger's cases, even though nothing moves"
   ride = Ride(secure(), [:trombone, :hatbox])
   expect ride.score is none and ride.left_behind == [:hatbox]
   expect Ride(packed(5, 2, []), [:hatbox]).score is none
+  expect Ride(wedged(), [:tuba, :hatbox, :skis]).left_behind == [:tuba, :skis]
 }
 
 test "one loose case spoils the score" {
@@ -26,6 +28,14 @@ test "one loose case spoils the score" {
   expect ride.score is none
   expect ride.slides.map(slide => slide.moved()) == [[], [], [:hatbox], [:hatbox]]
   expect ride.slides.map(slide => slide.distances()) == [[0, 0], [0, 0], [0, 1], [0, 2]]
+}
+
+test "each lurch finds the cases where the last one left them" {
+  // The pillar is in the hatbox's way in a bend only if that starts from where it was packed.
+  ride = Ride(packed(4, 4, [piece(:hatbox, 1, 1)], walls: [Cell(1, 2)]), [])
+  expect ride.slides.map(slide => slide.after.pieces[0].at)
+    == [Cell(3, 1), Cell(0, 1), Cell(0, 3), Cell(0, 0)]
+  expect ride.slides.map(slide => slide.distances()) == [[2], [3], [2], [3]]
 }
 
 test "a case that slides away and back again hasn't stayed put" {
