@@ -1,7 +1,7 @@
 import test_tabs { BrowserTab, css, wait }
 import ./helpers { piece }
 import ./luggage { Piece }
-import ./playing { open_leg, pack, place_of }
+import ./playing { call, open_leg, pack, place_of }
 
 with test_tabs
 
@@ -12,8 +12,6 @@ fn depart_with(pieces: [Piece]) -> BrowserTab {
   tab.click("Depart")
   tab
 }
-
-fn call(tab: BrowserTab) -> List<Text> { tab.texts(css(".call > *")) }
 
 test "a loose case is thrown to each wall in turn, and is back in its place afterward" {
   tab = depart_with([piece(:trombone, 0, 0)])

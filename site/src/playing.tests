@@ -1,5 +1,7 @@
 // Steps and questions that the page tests share.
-import test_tabs { BrowserTab, css, open_tab, wait }
+import json
+import test_tabs { BrowserTab, css, open_blank_tab, open_tab, wait }
+import ./logbook { Logbook }
 import ./luggage { Case, Piece }
 
 pub fn open_leg(station: Str) -> BrowserTab {
@@ -7,6 +9,21 @@ pub fn open_leg(station: Str) -> BrowserTab {
   tab.click(css("nav [aria-label^=\"{station}\"]"))
   tab
 }
+
+// Opens a leg that was left with these cases aboard. It's much quicker than dragging them there.
+pub fn open_packed(station: Str, pieces: [Piece]) -> BrowserTab {
+  var drafts = Logbook {}
+  drafts.by_station[station] = pieces
+  tab = open_blank_tab()
+  tab.store(:local, "station", json.encode(station))
+  tab.store(:local, "drafts", json.encode(drafts))
+  tab.visit("/")
+  expect tab.count(css(".piece")) == pieces.size
+  tab
+}
+
+// What the board says during a ride, and after it.
+pub fn call(tab: BrowserTab) -> List<Text> { tab.texts(css(".call > *")) }
 
 pub fn on_rack(case: Case) -> Text { css("#rack-{case.name}") }
 

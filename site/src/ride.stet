@@ -90,6 +90,11 @@ pub type Ride {
   claim @slides.map(slide => slide.lurch) == Lurch.all
   // Each lurch finds the cases where the last one left them.
   claim every i in 1..@slides.size { @slides[i].before == @slides[i - 1].after }
+  // No player is refused a score without a case to blame, and none who scores has one.
+  claim (@score is none)
+    == (@left_behind.size > 0 or any slide in @slides {
+      any piece in slide.before.pieces { finds_loose(slide, piece.case) }
+    })
 
 pub spec fn is_secure(layout: Layout) -> Bool {
   every direction: Direction {
@@ -134,4 +139,11 @@ pub fn Ride.new(layout: Layout, required: [Case]) -> Ride {
   left_behind = required.filter(case => not layout.has(case))
   does_score = left_behind.is_empty() and slides.all(slide => slide.after == layout)
   Ride { slides, left_behind, score: if does_score { Score.of(layout) } else { none } }
+}
+
+// Whether the case slid in any of the lurches, even if it ended up back in its place.
+pub fn Ride.has_moved(self, case: Case) -> Bool {
+  claim result == any slide in @slides { finds_loose(slide, case) }
+
+  @slides.any(slide => slide.moved().has(case))
 }

@@ -101,7 +101,7 @@ fn complaints(ride: Ride, leg: Leg) -> List<Text> {
     sentences.push("{leg.passenger} can't do without {listed(ride.left_behind)}.")
   }
 
-  slid = leg.rack().filter(case => ride.slides.any(slide => slide.moved().has(case)))
+  slid = leg.rack().filter(case => ride.has_moved(case))
   if not slid.is_empty() { sentences.push("{capitalized(listed(slid))} slid.") }
   sentences
 }

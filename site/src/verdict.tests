@@ -1,0 +1,48 @@
+import test_tabs { css, wait }
+import ./helpers { piece }
+import ./playing { call, open_packed, ride_to_the_end }
+
+with test_tabs
+
+test "the verdict names every case that slid, however late and even if it slid back, and no other" {
+  // ...ccc
+  // ssssc.
+  // ....ch
+  tab = open_packed("Teeter Cross", [
+    piece(:camera, 3, 0), piece(:skis, 0, 1), piece(:hatbox, 5, 2),
+  ])
+  tab.set_frame_rate(10)
+  tab.click("Depart")
+  for (heading, remark) in [
+    ("Braking!", "Everything holds."),
+    ("Speeding up!", "Everything holds."),
+    ("Left bend!", "There goes the ski bag."),
+    ("Right bend!", "There go the ski bag and the hatbox."),
+    ("Pulling in…", "The next stop is Teeter Cross."),
+    ("What a clatter!", "The hatbox and the ski bag slid."),
+  ] {
+    wait(2s)
+    expect call(tab) == [heading, remark]
+  }
+
+  expect tab.texts(css(".lurch small")) == ["all held", "all held", "1 loose", "2 loose"]
+  tab.click("Repack")
+  expect tab.texts(css(".lurch[aria-pressed=true] b")) == ["Left bend"]
+}
+
+test "it blames both a case that was left behind, and one that slid only as the train sped up" {
+  tab = open_packed("Teeter Cross", [piece(:camera, 3, 0)])
+  ride_to_the_end(tab)
+  expect call(tab) == [
+    "Left on the platform!",
+    "Lady Fennimore can't do without the hatbox. The camera case slid.",
+  ]
+}
+
+test "it names each of the passenger's cases that's missing, and not the one that's aboard" {
+  tab = open_packed("Rattle Gorge", [piece(:trombone, 0, 0)])
+  ride_to_the_end(tab)
+  expect call(tab)[1]
+    == "The Switchback Trio can't do without the saxophone case and the accordion. "
+      + "The trombone case slid."
+}
