@@ -9,7 +9,20 @@ import ./ride { Ride, Score }
 pub data Logbook { by_station: Map<Text, List<Piece>> = Map() }
 Logbook is Json
 
+// It's in this leg's car, and has only cases from this leg's rack.
+spec fn is_for(layout: Layout, leg: Leg) -> Bool {
+  layout.floor == leg.floor() and every piece in layout.pieces { leg.rack().has(piece.case) }
+}
+
+spec fn differs_only_at(before: Logbook, after: Logbook, leg: Leg) -> Bool {
+  every station: Text {
+    station == leg.station or after.by_station.get(station) == before.by_station.get(station)
+  }
+}
+
 pub fn Logbook.layout(self, leg: Leg) -> Layout {
+  claim is_for(result, leg)
+
   floor = leg.floor()
   pieces = @by_station.get(leg.station) else return Layout(floor)
   Layout.of(floor, pieces.filter(piece => {
@@ -20,10 +33,27 @@ pub fn Logbook.layout(self, leg: Leg) -> Layout {
 pub fn Logbook.score(self, leg: Leg) -> Score? { Ride(@layout(leg), leg.required).score }
 
 pub fn Logbook.keep(edit self, leg: Leg, layout: Layout) {
+  claim if is_for(layout, leg) and @layout(leg) returns kept { kept == layout }
+  claim differs_only_at(old self, self, leg)
+
   @by_station[leg.station] = layout.pieces
 }
 
 pub fn Logbook.keep_if_best(edit self, leg: Leg, layout: Layout) {
+  spec is_record = Ride(layout, leg.required).score is some(ridden)
+    and if old @score(leg) is some(record) {
+      ridden.bare > record.bare or (ridden.bare == record.bare and ridden.cases < record.cases)
+    }
+
+  claim if not is_record { identical(self, old self) }
+  claim if is_record and is_for(layout, leg) and @layout(leg) returns kept { kept == layout }
+  claim differs_only_at(old self, self, leg)
+
+  // No ride costs a player the record that they had.
+  claim if is_for(layout, leg) and old @score(leg) is some(had) and @score(leg) returns standing {
+    standing is some(now) and not had.beats(now)
+  }
+
   earned = Ride(layout, leg.required).score else return
   if @score(leg) is some(best) and not earned.beats(best) { return }
   @keep(leg, layout)

@@ -22,3 +22,15 @@ test "saved cases that couldn't be there are left out" {
   ]
   expect book.layout(legs[0]).pieces == [piece(:tuba, 0, 0)]
 }
+
+test "fewer cases break a tie for the record, and a dead heat leaves it as it was" {
+  leg = Leg { ..legs[0], required: [:valise], spares: [:hatbox, :golf, :skis], plan: "......" }
+  two = packed(6, 1, [piece(:valise, 0, 0), piece(:skis, 2, 0)])
+  three = packed(6, 1, [piece(:valise, 0, 0), piece(:hatbox, 2, 0), piece(:golf, 3, 0)])
+  reordered = packed(6, 1, [piece(:valise, 0, 0), piece(:golf, 2, 0), piece(:hatbox, 5, 0)])
+  var book = Logbook {}
+  for (ridden, record) in [(three, three), (reordered, three), (two, two), (three, two)] {
+    book.keep_if_best(leg, ridden)
+    expect book.layout(leg) == record
+  }
+}

@@ -53,7 +53,8 @@ const shapes: List<List<Shape>> =
   Case.all.map(case => List.filled_by(4, turns => Shape.drawn(case.drawing).turned(turns)))
 
 pub fn Case.shape(self, turns: Turns) -> read Shape {
-  claim result.cells.size > 0
+  // A shape reaches the left and the top of its box, so the corner of a case aboard is in the car.
+  claim (any cell in result.cells { cell.x == 0 }) and any cell in result.cells { cell.y == 0 }
 
   shapes[Int(self)][turns]
 }

@@ -79,6 +79,8 @@ pub fn Score.of(layout: Layout) -> Score {
 
 // More bare floor wins, and fewer cases break a tie.
 pub fn Score.beats(self, other: Score) -> Bool {
+  claim result == if @bare == other.bare { @cases < other.cases } else { @bare > other.bare }
+
   @bare > other.bare or (@bare == other.bare and @cases < other.cases)
 }
 
