@@ -52,8 +52,25 @@ fn piece_covering(case: Case, cells: [Cell]) -> Piece {
 pub fn Leg.perfect_score(self) -> Score { Score.of(@perfect_layout()) }
 
 pub fn Leg.stars(self, score: Score?) -> Stars {
+  claim (result == 0) == (score is none)
+  claim if score is some(ridden) and @perfect_score() returns best {
+    (result >= 2) == (ridden.bare >= best.bare - 1)
+      and if ridden.bare <= best.bare {
+        (result == 3) == (ridden.bare == best.bare and ridden.cases <= best.cases)
+      }
+  }
+
   earned = score else return 0
   perfect = @perfect_score()
   if not perfect.beats(earned) { return 3 }
   if perfect.bare - earned.bare <= two_star_margin { 2 } else { 1 }
+}
+
+// A new record never costs a player a star.
+pub proof fn better_rides_earn_no_less(leg: Leg, better: Score, worse: Score) {
+  claim if better.beats(worse)
+      and leg.stars(better) returns more
+      and leg.stars(worse) returns fewer {
+    more >= fewer
+  }
 }

@@ -46,3 +46,20 @@ test "it names each of the passenger's cases that's missing, and not the one tha
     == "The Switchback Trio can't do without the saxophone case and the accordion. "
       + "The trombone case slid."
 }
+
+test "a crowded car that stays put earns one star, and is told how much floor could be bare" {
+  // ccctth
+  // .c.ttt
+  // .cssss
+  pieces = [piece(:hatbox, 5, 0), piece(:skis, 2, 2), piece(:tuba, 3, 0), piece(:camera, 0, 0)]
+  tab = open_packed("Teeter Cross", pieces)
+  ride_to_the_end(tab)
+  expect call(tab) == [
+    "Safe and sound",
+    "4 cases stayed put, with 3 squares of bare floor. It can be done with 8 bare.",
+  ]
+  expect tab.count(css(".award .earned")) == 1 and tab.texts(css(".bare text")) == ["1", "2", "3"]
+  expect tab.texts(css(".choices button")) == ["Repack", "Next leg"]
+  expect tab.is_visible("Teeter Cross, 1 star")
+    and tab.is_visible("Your best: 3 bare, with 4 cases.")
+}
