@@ -98,3 +98,22 @@ test "a held case isn't carried over to another leg" {
   tab.pointer_up()
   expect tab.texts(css("h2")) == ["Little Wobbling"] and tab.count(css(".piece")) == 0
 }
+
+test "a click on the slot that a case has left doesn't turn that case on the floor" {
+  tab = with_banjo()
+  (rack, slot) = (tab.bounding_box(css(".rack")), tab.bounding_box(on_rack(:banjo)))
+  tab.point_at(css(".rack"), slot.x - rack.x + 40.0, slot.y - rack.y + 40.0)
+  tab.pointer_down()
+  tab.pointer_up()
+  expect place_of(tab, :banjo) == "column 1, row 1, turned 0°"
+}
+
+test "a case that's in the hand when the train leaves can't be dropped aboard" {
+  tab = with_banjo()
+  lift_from_rack(tab, :satchel, 4.0, 3.0)
+  expect tab.count(css(".landing")) == 1
+  tab.press_in("Depart", "enter")
+  tab.pointer_up()
+  tab.press("escape")
+  expect place_of(tab, :satchel) == "rack" and place_of(tab, :banjo) == "column 1, row 1, turned 0°"
+}

@@ -17,14 +17,17 @@ pub view Rack() {
 view Slot(case: Case) {
   is_required = packing.leg.required.has(case)
 
+  // A browser sends pointer events even to a disabled button.
+  is_within_reach = journey.is_packing and not packing.aboard.has(case)
+
   <button
     id="rack-{case.name}"
     class="plain slot"
     class.required={is_required}
     aria-label="{case.label}, on the rack"
     class.taken={packing.aboard.has(case) or hand.lifted == case}
-    disabled={packing.aboard.has(case) or not journey.is_packing}
-    on.pointerdown={hand.press(event, case)}
+    disabled={not is_within_reach}
+    on.pointerdown={if is_within_reach { hand.press(event, case) }}
     on.pointermove={hand.move(event)}
     on.click={if event.click_count == 0 { keys.load(case) }}
     on.keydown={keys.press_on_case(event, case)}
