@@ -8,11 +8,15 @@ import ./keys
 import ./line_map { LineMap }
 import ./lurches { Lurches }
 import ./rack { Rack }
+import ./saved
 import ./sound { SoundButton }
 import ./stage { Stage }
 import ./ticket { Ticket }
 import ./toolbar { Toolbar }
 import ./verdict { Announcements }
+
+// No handler or task records a ride, except by bringing it to its station.
+claim never uses saved.keep_if_best except [journey.arrive]
 
 view Page() {
   <div

@@ -11,6 +11,9 @@ import ./timetable
 pub var trip: Ride? = none
 pub var time = 0.0
 
+// The layout that's recorded on arrival is the one that rode.
+tested claim if @trip is some(ride) { ride.slides[0].before == packing.aboard }
+
 var chosen: Lurch? = none
 
 pub live is_packing = @trip is none

@@ -13,6 +13,9 @@ pub live is_last_leg = @leg_index == route.legs.size - 1
 pub var aboard = saved.draft(route.legs[saved.last_leg()])
 pub var history = undo.History<Layout>.new()
 
+// Neither Undo, a drag nor what was saved brings in another leg's car or cases.
+tested claim @aboard.floor == @leg.floor() and @aboard.pieces.all(piece => @leg.rack().has(piece.case))
+
 var rack_turns = Map<Case, Turns>()
 
 pub fn open(index: Int) {
