@@ -1,5 +1,6 @@
 import test_tabs { css }
-import ./playing { on_floor, on_rack, open_leg, place_of, press_all }
+import ./helpers { piece }
+import ./playing { on_floor, on_rack, open_leg, open_packed, place_of, press_all }
 
 with test_tabs
 
@@ -39,4 +40,29 @@ test "Undo takes back a move or a Clear, skips a move that did nothing, and stay
   expect place_of(tab, :banjo) == "column 2, row 1, turned 0°"
   tab.click(css(".stop:first-child"))
   expect tab.is_disabled("Undo") and tab.is_disabled("Redo")
+}
+
+test "the page says so when a case has no room to turn" {
+  tab = open_packed("Teeter Cross", [
+    piece(:camera, 0, 0), piece(:skis, 2, 2), piece(:tuba, 3, 0), piece(:hatbox, 0, 2),
+  ])
+  tab.press_in(on_floor(:camera), "r")
+  expect tab.is_visible("There's no room to turn the camera case there.")
+  expect place_of(tab, :camera) == "column 1, row 1, turned 0°"
+}
+
+test "a move that's redone by the keys is still there after a reload" {
+  tab = open_packed("Jostle Green", [piece(:banjo, 0, 0)])
+  tab.focus(on_floor(:banjo))
+  press_all(tab, "down ctrl+z ctrl+shift+z")
+  tab.reload()
+  expect place_of(tab, :banjo) == "column 1, row 2, turned 0°"
+}
+
+test "D departs, but not with an empty car" {
+  tab = open_leg("Jostle Green")
+  tab.press_in(on_rack(:banjo), "d")
+  expect not tab.is_visible("All aboard!")
+  press_all(tab, "enter d")
+  expect tab.is_visible("All aboard!")
 }

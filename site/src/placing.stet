@@ -2,6 +2,7 @@
 import ./grid { Cell, Direction }
 import ./layout { Layout }
 import ./luggage { Case, Piece, Turns }
+import ./sliding { has_only_slid }
 
 // How far, in cells, a case will shuffle to find room.
 const shuffle_reach = 1.5
@@ -36,6 +37,8 @@ pub fn nearest(
 
 // Somewhere near the middle of the floor, turned further if there's no room otherwise.
 pub fn anywhere(layout: Layout, case: Case, turns: Turns) -> Piece? {
+  claim if result is some(placed) { placed.case == case and layout.fits(placed) }
+
   for extra in 0..4 {
     shape = case.shape((turns + extra) % 4)
     x = F64(layout.floor.width - shape.width) / 2.0
@@ -49,6 +52,10 @@ pub fn anywhere(layout: Layout, case: Case, turns: Turns) -> Piece? {
 
 // Turned clockwise about its middle, as far as the first way round that has room.
 pub fn turned(layout: Layout, piece: Piece) -> Piece? {
+  claim if result is some(placed) {
+    placed.case == piece.case and placed.turns != piece.turns and layout.fits(placed)
+  }
+
   for extra in 1..4 {
     turns = (piece.turns + extra) % 4
     x = piece.at.x + (piece.shape().width - piece.case.shape(turns).width) / 2
@@ -62,6 +69,10 @@ pub fn turned(layout: Layout, piece: Piece) -> Piece? {
 
 // The next place with room in this direction, which may be beyond another case.
 pub fn nudged(layout: Layout, piece: Piece, direction: Direction) -> Piece? {
+  claim if result is some(placed) {
+    placed != piece and has_only_slid(piece, placed, direction) and layout.fits(placed)
+  }
+
   var moved = piece
   for _ in 0..max(layout.floor.width, layout.floor.height) {
     moved = moved.next(direction)

@@ -30,6 +30,16 @@ test "a case is turned to get it aboard, if it can be" {
   expect anywhere(packed(3, 3, []), :skis, 0) is none
 }
 
+test "a case is refused a place only if there's no room for it anywhere, any way round" (
+  attempts: [Attempt; 20],
+  case: Case,
+  turns: Turns,
+) {
+  layout = crowded(attempts)
+  expect (anywhere(layout, case, turns) is not none)
+    == every_piece(case, layout.floor).any(it => layout.fits(it))
+}
+
 test "a nudge hops over a case, and stops at a wall" {
   hatbox = piece(:hatbox, 0, 0)
   layout = packed(5, 1, [hatbox, piece(:valise, 1, 0)])
