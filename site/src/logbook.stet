@@ -30,7 +30,14 @@ pub fn Logbook.layout(self, leg: Leg) -> Layout {
   }))
 }
 
-pub fn Logbook.score(self, leg: Leg) -> Score? { Ride(@layout(leg), leg.required).score }
+pub fn Logbook.score(self, leg: Leg) -> Score? {
+  claim if @layout(leg) returns kept {
+    (result is not none) == (ride.is_secure(kept) and every case in leg.required { kept.has(case) })
+      and if result is some(score) { score == Score.of(kept) }
+  }
+
+  Ride(@layout(leg), leg.required).score
+}
 
 pub fn Logbook.keep(edit self, leg: Leg, layout: Layout) {
   claim if is_for(layout, leg) and @layout(leg) returns kept { kept == layout }
