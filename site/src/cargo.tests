@@ -32,6 +32,7 @@ test "each case is drawn going its own distance, and a held one is drawn still" 
   // .......
   pieces = [piece(:trombone, 0, 0, turns: 2), piece(:golf, 4, 2), piece(:skis, 1, 3)]
   tab = depart_quietly("Pillar's End", pieces, 20)
+  expect tab.count(css(".piece .tag")) == 1 and tab.count(css("#riding-skis .tag")) == 1
 
   // Partway through the braking, the two loose cases have come equally far.
   wait(2s)

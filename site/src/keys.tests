@@ -66,3 +66,11 @@ test "D departs, but not with an empty car" {
   press_all(tab, "enter d")
   expect tab.is_visible("All aboard!")
 }
+
+test "a case that was turned on one leg's rack is unturned on another's" {
+  tab = open_leg("Little Wobbling")
+  tab.press_in(on_rack(:saddle), "r")
+  expect tab.attribute(css("#rack-saddle .case-art"), "transform") == "matrix(0 1 -1 0 0 0)"
+  tab.click("Jostle Green, 0 stars")
+  expect tab.attribute(css("#rack-saddle .case-art"), "transform") == "matrix(1 0 0 1 0 0)"
+}

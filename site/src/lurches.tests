@@ -1,6 +1,6 @@
-import test_tabs { css }
+import test_tabs { css, wait }
 import ./helpers { piece }
-import ./playing { open_leg, pack }
+import ./playing { open_leg, open_packed, pack }
 
 with test_tabs
 
@@ -17,6 +17,7 @@ test "the page counts, lists and draws who blocks whom" {
   tab.click(css(".lurch", showing: "Braking"))
   expect tab.texts(css(".fates li"))
     == ["Hatbox → ski bag → wall", "Ski bag → wall", "Tuba case slides 3 squares"]
+  expect tab.texts(css(".fates .slides")) == ["Tuba case slides 3 squares"]
   expect tab.attribute(css(".chain"), "d")
     == "M 150 50 L 250 50 L 350 50 L 450 50 L 550 50 M 550 50"
   expect (tab.attribute(css(".loose"), "d") else "").starts_with("M 4 120 ")
@@ -31,6 +32,22 @@ test "the page counts, lists and draws who blocks whom" {
 
   tab.click(css(".lurch", showing: "Left bend"))
   expect tab.count(css(".fates, .chalk")) == 0
+}
+
+test "during a ride, who blocks whom goes by where the last lurch left the cases" {
+  tab = open_packed("Teeter Cross", [piece(:hatbox, 0, 0), piece(:tuba, 0, 1)])
+  tab.set_frame_rate(20)
+  tab.click(css(".lurch", showing: "Speeding up"))
+  expect tab.texts(css(".fates li")) == ["Hatbox → wall", "Tuba case → wall"]
+
+  tab.click("Depart")
+  wait(3500ms)
+  expect tab.texts(css(".fates li")) == ["Hatbox slides 5 squares", "Tuba case slides 3 squares"]
+
+  // Loose cases are marked only until they set off.
+  expect tab.count(css(".loose")) == 2
+  wait(1s)
+  expect tab.count(css(".loose")) == 0
 }
 
 test "the ticket counts the bare floor and the cases, beside a perfect layout's" {

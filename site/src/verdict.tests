@@ -59,6 +59,10 @@ test "a crowded car that stays put earns one star, and is told how much floor co
     "4 cases stayed put, with 3 squares of bare floor. It can be done with 8 bare.",
   ]
   expect tab.count(css(".award .earned")) == 1 and tab.texts(css(".bare text")) == ["1", "2", "3"]
+  for middle in ["50 150", "250 150", "50 250"] {
+    expect tab.count(css("[transform='translate({middle})'] > .bare")) == 1
+  }
+
   expect tab.texts(css(".choices button")) == ["Repack", "Next leg"]
   expect tab.is_visible("Teeter Cross, 1 star")
     and tab.is_visible("Your best: 3 bare, with 4 cases.")
