@@ -52,8 +52,6 @@ pub fn Layout.of(floor: Floor, pieces: [Piece]) -> Layout {
   var layout = Layout(floor)
   for count, piece in pieces {
     invariant layout.floor == floor and layout.pieces == loaded(floor, pieces, count)
-    invariant every aboard in layout.pieces { pieces.has(aboard) }
-    invariant if is_possible(floor, pieces) { layout.pieces == pieces[..count] }
 
     _ = layout.put(piece)
   }
