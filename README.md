@@ -24,30 +24,66 @@ in any order, and the browser remembers each one's packing and best ride.
 - A layout scores if the passenger's cases are all aboard and nothing moves, and that earns a star.
   Coming within one square of the most bare floor possible earns two. Matching it, with the fewest
   cases possible, earns three. A ride that's abandoned before it arrives isn't recorded.
+- A leg's best ride is the one with the most bare floor. Fewer cases break a tie, and in a dead heat the
+  earlier ride stands.
 
 ## What's proved
 
-These hold for any floor and layout, whenever the calculation finishes.
+These hold for any floor and layout. A ride is proved to end, but not to end without a panic, and no
+proof says anything about a call that panics.
 
-- No case is in a wall, on another case or aboard twice, when packed or after any step of a slide
-  (layout.stet).
-- A case is found to be held exactly when it has a chain of contacts to a wall, and the chain that's
-  found is a real one (bracing.stet).
-- A lurch moves exactly the cases that have no such chain. They go straight that way, by whole squares
-  and without turning, and every case ends up held (sliding.stet).
-- A layout scores exactly when every required case is aboard and every case is held all four ways.
-  No lurch of a ride that scores moves anything (ride.stet).
+- **Packing** (layout.stet). No case is in a wall, on another case or aboard twice. A case can be put
+  down exactly where it has room. Putting one down or taking it off changes neither the floor nor any
+  other case, and brings no other aboard. Loading a list of cases skips just those that have no room.
+  The bare floor is every open square that's under no case, once each.
+- **Placing** (placing.stet). If a place is found for a case that's dropped, loaded, turned or nudged,
+  it's for that same case, and has room.
+- **Holding** (bracing.stet). A case is found to be held exactly when it has a chain of contacts to a
+  wall, and the chain that's found is a real one.
+- **Sliding** (sliding.stet, and `Slide` in ride.stet). Every lurch, in a ride or a preview, moves exactly
+  the cases that have no such chain. They go straight that way, by whole squares and without turning,
+  never through a wall or each other, and every case ends up held. The distance that's worked out for
+  each case is its own.
+- **Riding** (ride.stet). The four lurches come in order. The first finds the player's layout, and each
+  other one finds the cases where the last left them. A case counts as having moved exactly when some
+  lurch found it loose, and as left behind exactly when it's required and isn't aboard.
+- **Scoring** (ride.stet, leg.stet). A layout scores exactly when every required case is aboard and
+  every case is held all four ways, so a ride that doesn't score always has a case to blame. The score
+  is the number of bare squares and of cases. Given the leg's "perfect", the stars follow the rule above
+  for any score that bares no more than it does, and a better score never earns fewer.
+- **Records** (logbook.stet). Whatever was saved, a leg's layout is read back on that leg's floor, with
+  only its rack's cases, and scores by the rule above. A layout with that floor and such cases is read
+  back as it was kept. It replaces the record exactly when it scores better, so a record never gets
+  worse, and no other leg's is touched.
+
+The proofs take as given the cases' shapes and turns, which way each lurch throws, and each leg's
+floor, rack and "perfect". They stop at the values that the page is handed, and don't cover what it
+draws, what it passes to the rules, or the browser's storage.
 
 ## What's only tested
 
-- That a slide finishes, and how far each case goes. It's compared with a model that knows nothing of
-  chains, and pushes every possible group of cases.
-- The cases' shapes and turns, the count of bare floor, the stars, and keeping the best ride.
+- The cases' shapes and turns, which way each lurch throws, and reading a leg's plan.
 - That each leg's "perfect" can be reached, and that nothing bares more floor or uses fewer cases. An
   exhaustive search checks every leg, and is itself compared with riding every layout of the first two.
-- What the page shows and does: dragging, touch, keys, Undo, hints, the ride, saving, and a
-  phone's screen. One test plays the whole line with the mouse. When the thuds come is tested, but
+- Which place a case is given, and that one is found when there's room.
+- That each case is drawn going its own distance. On one rough ride for each leg, at four frames a
+  second, none is drawn in a wall or over another.
+- That the verdict names every case that slid or was left behind, and no other.
+- That the layout doesn't change during a ride, and always belongs to the leg that's open. These are
+  `tested claim`s, which every page test checks after each event.
+- That an abandoned ride isn't recorded. The compiler also checks that only `journey.arrive` calls
+  `saved.keep_if_best`.
+- The rest of what the page shows and does: dragging, touch, keys, Undo, hints, the chains, saving, and
+  a phone's screen. One test plays the whole line with the mouse. When the thuds come is tested, but
   nobody has listened to the sounds.
+
+In case the claims misread the brief, sliding is also compared with a model that knows nothing of
+chains, and pushes every possible group of cases.
+
+## What's checked as it runs
+
+The page panics if a plan draws a case in the wrong shape, if a chain or an outline that it's drawing
+has a gap, or if a case is in two parts. Indexes and sums that weren't proved safe are checked too.
 
 ## The code
 

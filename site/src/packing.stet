@@ -14,7 +14,8 @@ pub var aboard = saved.draft(route.legs[saved.last_leg()])
 pub var history = undo.History<Layout>.new()
 
 // Neither Undo, a drag nor what was saved brings in another leg's car or cases.
-tested claim @aboard.floor == @leg.floor() and @aboard.pieces.all(piece => @leg.rack().has(piece.case))
+tested claim @aboard.floor == @leg.floor()
+  and @aboard.pieces.all(piece => @leg.rack().has(piece.case))
 
 var rack_turns = Map<Case, Turns>()
 

@@ -13,6 +13,7 @@ pub table Lurch | direction: Direction | label: Str {
   right_bend    | :left                | "Right bend"
 }
 
+// The train lurches all four ways.
 claim every direction: Direction {
   any lurch: Lurch { lurch.direction == direction }
 }
