@@ -17,6 +17,15 @@ test "a half-packed car is as it was left, after another leg or a reload" {
   expect place_of(tab, :banjo) == "column 2, row 1, turned 0°"
 }
 
+test "a move in a tab that was left open doesn't erase what was packed in another" {
+  (old_tab, new_tab) = (open_leg("Jostle Green"), open_leg("Jostle Green"))
+  new_tab.press_in(on_rack(:banjo), "enter")
+  old_tab.press_in(on_rack(:satchel), "enter")
+  new_tab.reload()
+  expect place_of(new_tab, :banjo) == "column 2, row 2, turned 0°"
+  expect place_of(new_tab, :satchel) != "rack"
+}
+
 test "a worse ride in another tab doesn't cost the best one, which can be brought back" {
   (first, second) = (open_leg("Little Wobbling"), open_leg("Little Wobbling"))
   pack(first, legs[0].perfect_layout().pieces)
