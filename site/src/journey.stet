@@ -14,6 +14,9 @@ pub var time = 0.0
 // The layout that's recorded on arrival is the one that rode.
 tested claim if @trip is some(ride) { ride.slides[0].before == packing.aboard }
 
+// The car that's being packed is the one that's saved, whichever tab saved it.
+tested claim if @trip is none { packing.aboard == saved.draft(packing.leg) }
+
 var chosen: Lurch? = none
 
 pub live is_packing = @trip is none

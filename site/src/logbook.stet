@@ -39,11 +39,23 @@ pub fn Logbook.score(self, leg: Leg) -> Score? {
   Ride(@layout(leg), leg.required).score
 }
 
-pub fn Logbook.keep(edit self, leg: Leg, layout: Layout) {
+fn Logbook.keep(edit self, leg: Leg, layout: Layout) {
   claim if is_for(layout, leg) and @layout(leg) returns kept { kept == layout }
   claim differs_only_at(old self, self, leg)
 
   @by_station[leg.station] = layout.pieces
+}
+
+// Keeps a move that turned `from` into `to`. Returns false if the leg has been repacked since.
+pub fn Logbook.keep_move(edit self, leg: Leg, from: Layout, to: Layout) -> Bool {
+  // No move replaces a packing that the player who made it hadn't seen.
+  claim result == (old @layout(leg) == from)
+  claim if not result { identical(self, old self) }
+  claim if result and is_for(to, leg) and @layout(leg) returns kept { kept == to }
+  claim differs_only_at(old self, self, leg)
+
+  @keep(leg, to)
+  true
 }
 
 pub fn Logbook.keep_if_best(edit self, leg: Leg, layout: Layout) {

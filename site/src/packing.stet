@@ -58,16 +58,21 @@ pub fn clear() { change_to(Layout(@leg.floor())) }
 pub fn restore_best() { change_to(saved.best_layout(@leg)) }
 
 pub fn undo_change() {
-  if @history.undo(edit @aboard) { saved.keep_draft(@leg, @aboard) }
+  before = copy @aboard
+  if @history.undo(edit @aboard) { save_move(before) }
 }
 
 pub fn redo_change() {
-  if @history.redo(edit @aboard) { saved.keep_draft(@leg, @aboard) }
+  before = copy @aboard
+  if @history.redo(edit @aboard) { save_move(before) }
 }
 
 fn change_to(next: Layout) {
   if next == @aboard { return }
-  @history.record(@aboard)
+  before = copy @aboard
+  @history.record(before)
   @aboard = next
-  saved.keep_draft(@leg, @aboard)
+  save_move(before)
 }
+
+fn save_move(before: Layout) { _ = saved.keep_move(@leg, before, @aboard) }

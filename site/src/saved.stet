@@ -21,7 +21,9 @@ pub fn best_layout(leg: Leg) -> Layout { @records.value.layout(leg) }
 
 pub fn keep_leg(leg: Leg) { @station.set(leg.station) }
 
-pub fn keep_draft(leg: Leg, layout: Layout) { @drafts.change(it => it.keep(leg, layout)) }
+pub fn keep_move(leg: Leg, from: Layout, to: Layout) -> Bool {
+  @drafts.change(it => it.keep_move(leg, from, to))
+}
 
 pub fn keep_if_best(leg: Leg, layout: Layout) {
   @records.change(it => it.keep_if_best(leg, layout))
