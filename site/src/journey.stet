@@ -34,6 +34,14 @@ pub live slides: List<Slide> = match @trip {
 
 pub live followed: Slide? = @slides.first_where(slide => slide.lurch == @lurch)
 
+// A ride keeps the layout that it left with, and catches up afterward.
+task follow_other_tabs {
+  run while @is_packing
+  restart on saved.draft(packing.leg)
+
+  if packing.aboard != saved.draft(packing.leg) { packing.take_saved_draft() }
+}
+
 pub fn toggle(choice: Lurch) {
   @chosen = if @chosen == choice { none } else { choice }
 }

@@ -54,6 +54,7 @@ pub fn Logbook.keep_move(edit self, leg: Leg, from: Layout, to: Layout) -> Bool 
   claim if result and is_for(to, leg) and @layout(leg) returns kept { kept == to }
   claim differs_only_at(old self, self, leg)
 
+  if @layout(leg) != from { return false }
   @keep(leg, to)
   true
 }

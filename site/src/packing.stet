@@ -21,8 +21,7 @@ var rack_turns = Map<Case, Turns>()
 
 pub fn open(index: Int) {
   @leg_index = index
-  @aboard = saved.draft(@leg)
-  @history.clear()
+  take_saved_draft()
   @rack_turns.clear()
   saved.keep_leg(@leg)
 }
@@ -75,4 +74,15 @@ fn change_to(next: Layout) {
   save_move(before)
 }
 
-fn save_move(before: Layout) { _ = saved.keep_move(@leg, before, @aboard) }
+// A tab that was asleep may not have heard of another's moves until it makes its own.
+fn save_move(before: Layout) {
+  if saved.keep_move(@leg, before, @aboard) { return }
+  take_saved_draft()
+  toasts.show("This car was repacked in another tab.")
+}
+
+// Undo is cleared, since it would take back what was packed elsewhere.
+pub fn take_saved_draft() {
+  @aboard = saved.draft(@leg)
+  @history.clear()
+}

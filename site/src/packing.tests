@@ -1,4 +1,5 @@
 import json
+import random
 import test_tabs { BrowserTab, css, open_tab }
 import ./helpers { piece }
 import ./logbook { Logbook }
@@ -9,7 +10,6 @@ with test_tabs
 const cases: List<Case> = [:banjo, :satchel]
 
 type Deed = move_banjo | move_satchel | undo | redo | clear | depart | return_to_platform
-data Step { is_in_first_tab: Bool, deed: Deed }
 
 fn places(tab: BrowserTab) -> List<Text> { cases.map(case => place_of(tab, case)) }
 
@@ -32,20 +32,23 @@ fn move_on(tab: BrowserTab, case: Case) {
   tab.press_in(if place_of(tab, case) == "rack" { on_rack(case) } else { on_floor(case) }, "enter")
 }
 
-test "two tabs pack one car, and neither can undo the other's move" (steps: [Step; 10]) {
+// Opening a page is slow, so this draws a few long sessions instead of many short ones.
+test "two tabs pack one car, and neither can undo the other's move" {
   set_time_limit(120s)
+  var rng = random.new(each(0..4))
   first = open_packed("Jostle Green", [piece(:banjo, 0, 0)])
   first.click("Sound")
   second = open_tab("/")
   var car = places(first)
-  for step in steps {
-    (here, there) = if step.is_in_first_tab { (first, second) } else { (second, first) }
-    perform(here, step.deed)
+  for _ in 0..60 {
+    (here, there) = if rng.below(2) == 0 { (first, second) } else { (second, first) }
+    deed = Deed.all[rng.below(Deed.all.size)]
+    perform(here, deed)
     if is_riding(here) { continue }
 
     now = places(here)
-    if step.deed is :move_satchel | :depart | :return_to_platform { expect now[0] == car[0] }
-    if step.deed is :move_banjo | :depart | :return_to_platform { expect now[1] == car[1] }
+    if deed is :move_satchel | :depart | :return_to_platform { expect now[0] == car[0] }
+    if deed is :move_banjo | :depart | :return_to_platform { expect now[1] == car[1] }
     if not is_riding(there) { expect places(there) == now }
     if now != car {
       expect there.is_disabled("Undo") and there.is_disabled("Redo")
@@ -71,4 +74,25 @@ test "a tab that slept through another's move shows that move, and doesn't save 
   expect places(tab) == ["rack", "column 1, row 1, turned 0°"] and tab.is_disabled("Undo")
   expect tab.is_visible("This car was repacked in another tab.")
   expect tab.stored(:local, "drafts") == json.encode(drafts)
+}
+
+test "a move on another leg, in another tab, leaves this one's car and its Undo alone" {
+  first = open_packed("Jostle Green", [piece(:banjo, 0, 0)])
+  move_on(first, :banjo)
+  second = open_tab("/")
+  second.click("Swerve Hollow, 0 stars")
+  move_on(second, :banjo)
+  expect place_of(first, :banjo) == "column 2, row 1, turned 0°"
+  first.click("Undo")
+  expect place_of(first, :banjo) == "column 1, row 1, turned 0°"
+}
+
+test "cases can still be packed, and moves undone, when the browser won't save them" {
+  tab = open_packed("Jostle Green", [piece(:banjo, 0, 0)])
+  tab.set_storage_full(true)
+  for _ in 0..2 { move_on(tab, :banjo) }
+  tab.click("Undo")
+  move_on(tab, :satchel)
+  expect place_of(tab, :banjo) == "column 2, row 1, turned 0°" and place_of(tab, :satchel) != "rack"
+  expect tab.is_visible("Your changes couldn't be saved on this device.")
 }

@@ -29,9 +29,11 @@ test "a move in a tab that was left open doesn't erase what was packed in anothe
 test "a worse ride in another tab doesn't cost the best one, which can be brought back" {
   (first, second) = (open_leg("Little Wobbling"), open_leg("Little Wobbling"))
   pack(first, legs[0].perfect_layout().pieces)
+  first.click("Depart")
+  second.click("Clear")
   pack(second, [piece(:trombone, 0, 0, turns: 1), piece(:saddle, 2, 0, turns: 3)])
   second.click("Depart")
-  ride_to_the_end(first)
+  first.click("Skip ahead")
   second.click("Skip ahead")
   second.reload()
   expect second.is_visible("Little Wobbling, 3 stars")
