@@ -1,6 +1,6 @@
 import test_tabs { css }
 import ./helpers { piece }
-import ./playing { on_floor, on_rack, open_leg, open_packed, place_of, press_all }
+import ./playing { on_floor, on_rack, open_leg, open_packed, place_of, press_all, ride_to_the_end }
 
 with test_tabs
 
@@ -73,4 +73,12 @@ test "a case that was turned on one leg's rack is unturned on another's" {
   expect tab.attribute(css("#rack-saddle .case-art"), "transform") == "matrix(0 1 -1 0 0 0)"
   tab.click("Jostle Green, 0 stars")
   expect tab.attribute(css("#rack-saddle .case-art"), "transform") == "matrix(1 0 0 1 0 0)"
+}
+
+test "the focus shows on a loose case, when a failed ride has left it marked in red" {
+  tab = open_packed("Teeter Cross", [piece(:hatbox, 1, 0), piece(:tuba, 2, 0)])
+  ride_to_the_end(tab)
+  press_all(tab, "enter tab")
+  expect tab.is_focused(on_floor(:hatbox)) and tab.count(css(".loose")) == 2
+  expect tab.is_visible(css(".chalk ~ .focus-ring"))
 }
