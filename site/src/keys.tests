@@ -1,6 +1,8 @@
 import test_tabs { css }
 import ./helpers { piece }
+import ./outline
 import ./playing { on_floor, on_rack, open_leg, open_packed, place_of, press_all, ride_to_the_end }
+import ./ride { Lurch }
 
 with test_tabs
 
@@ -81,4 +83,21 @@ test "the focus shows on a loose case, when a failed ride has left it marked in 
   press_all(tab, "enter tab")
   expect tab.is_focused(on_floor(:hatbox)) and tab.count(css(".loose")) == 2
   expect tab.is_visible(css(".chalk ~ .focus-ring"))
+}
+
+test "whatever is chalked, the last thing drawn in the car is a ring round the focused case" {
+  (hatbox, skis) = (piece(:hatbox, 1, 0), piece(:skis, 0, 2, turns: 2))
+  tab = open_packed("Teeter Cross", [hatbox, skis])
+  while tab.is_enabled("Hint") { tab.click("Hint") }
+  ring = css(".piece ~ .focus-ring:last-child")
+  for lurch in Lurch.all {
+    tab.press_in(css(".lurch", showing: lurch.label), "enter")
+    expect not tab.is_visible(ring)
+    for it in [hatbox, skis] {
+      for (key, place) in [("right", it.next(:front)), ("left", it)] {
+        tab.press_in(on_floor(it.case), key)
+        expect tab.is_visible(ring) and tab.attribute(ring, "d") == outline.path(place.cells())
+      }
+    }
+  }
 }
