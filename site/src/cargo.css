@@ -1,5 +1,6 @@
 .packed { outline: none; cursor: grab; transition: transform 110ms ease-out }
-.packed:focus-visible { --case-edge: #0b57ff; --case-edge-width: 9 }
 .packed.lifted { opacity: 0.18 }
+.focus-ring { display: none; fill: none; stroke: #0b57ff; stroke-width: 10; pointer-events: none }
+.packed:focus-visible:not(.lifted) ~ .focus-ring { display: inline }
 .landing { fill-opacity: 0.4; stroke: #33211a; stroke-width: 4; stroke-dasharray: 12 9; pointer-events: none }
 .in-hand { position: fixed; inset: 0; z-index: 5; width: 100%; height: 100%; opacity: 0.93; pointer-events: none }

@@ -3,12 +3,14 @@ import ./case_art { CaseArt }
 import ./hand
 import ./journey
 import ./keys
-import ./luggage { Piece }
+import ./luggage { Case, Piece }
 import ./outline { unit }
 import ./packing
 import ./ride { Lurch, Ride }
 import ./timetable
 import ./words
+
+var last_focused: Case? = none
 
 pub view PackedCases() {
   for piece in packing.aboard.pieces {
@@ -21,6 +23,7 @@ pub view PackedCases() {
       tabindex="0"
       aria-label={words.whereabouts(piece)}
       class.lifted={hand.lifted == case}
+      on.focus={@last_focused = case}
       on.pointerdown={hand.press(event, case)}
       on.pointermove={hand.move(event)}
       on.keydown={keys.press_on_case(event, case)}
@@ -41,6 +44,13 @@ pub view Landing() {
   piece = hand.landing else return
 
   <path class="landing" fill={piece.case.color} d={outline.path(piece.cells())}/>
+}
+
+// This goes over the chalk, which would hide it. The styles show it only while a case has the focus.
+pub view FocusRing() {
+  piece = packing.aboard.pieces.first_where(it => it.case == @last_focused) else return
+
+  <path class="focus-ring" d={outline.path(piece.cells())}/>
 }
 
 // The case that's being dragged is drawn over the whole page, so that it can leave the picture.

@@ -1,6 +1,6 @@
 .turning { transition: transform 160ms ease-out }
 .shadow { fill: #1d120a55; pointer-events: none }
-.leather { stroke: var(--case-edge, #33211a); stroke-width: var(--case-edge-width, 4) }
+.leather { stroke: #33211a; stroke-width: 4 }
 .lid { fill: #ffffff1c; stroke: #fff6e088; stroke-width: 2; stroke-dasharray: 7 6 }
 .straps { stroke: #33211a77; stroke-width: 12 }
 .buckle { fill: #4a3020; stroke: #f0cd7a; stroke-width: 3.5 }

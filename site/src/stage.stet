@@ -1,6 +1,6 @@
 // The picture of the train.
 import ./car { Car }
-import ./cargo { Landing, PackedCases, RidingCases }
+import ./cargo { FocusRing, Landing, PackedCases, RidingCases }
 import ./chalk { BareFloor, Chains, LooseCases }
 import ./grid { Floor }
 import ./hand
@@ -89,6 +89,7 @@ view AtThePlatform() {
     <Chains slide={slide}/>
   }
   <Landing/>
+  <FocusRing/>
 }
 
 view OnTheMove(ride: Ride) {
