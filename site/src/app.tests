@@ -1,4 +1,6 @@
 import test_tabs { css, open_tab }
+import ./helpers { piece }
+import ./playing { open_packed, press_all }
 
 with test_tabs
 
@@ -31,6 +33,15 @@ test "on a phone, the widest car, its rack and Depart are all on the first scree
   expect tab.bounding_box(css("#floor")).width / 9.0 >= 35.0
   depart = tab.bounding_box("Depart")
   expect depart.y + depart.height <= 720.0
+}
+
+test "in a small window, going back from Depart doesn't leave Clear hidden behind the car" {
+  tab = open_packed("St. Vertigo", [piece(:trunk, 0, 0)])
+  tab.resize(853, 533)
+  tab.focus("Depart")
+  press_all(tab, "shift+tab shift+tab")
+  expect tab.is_focused("Clear")
+  expect not tab.bounding_box("Clear").overlaps(tab.bounding_box(css(".stage")))
 }
 
 test "random steps don't make the page panic" {
