@@ -1,6 +1,6 @@
 import test_tabs { css, open_tab }
 import ./helpers { piece }
-import ./playing { open_packed, press_all }
+import ./playing { on_floor, open_packed, press_all }
 
 with test_tabs
 
@@ -42,6 +42,22 @@ test "in a small window, going back from Depart doesn't leave Clear hidden behin
   press_all(tab, "shift+tab shift+tab")
   expect tab.is_focused("Clear")
   expect not tab.bounding_box("Clear").overlaps(tab.bounding_box(css(".stage")))
+}
+
+test "in any window, each control is in full view when Tab or Shift+Tab reaches it" {
+  set_time_limit(120s)
+  (width, height) = each((320, 568), (640, 400), (853, 533), (932, 430))
+  tab = open_packed("St. Vertigo", [piece(:trunk, 0, 0)])
+  tab.resize(width, height)
+  tab.focus(on_floor(:trunk))
+  for (key, last) in [("tab", "Depart"), ("shift+tab", "valise, on the rack")] {
+    while not tab.is_focused(last) {
+      tab.press(key)
+      (control, stage) = (tab.bounding_box(css(":focus")), tab.bounding_box(css(".stage")))
+      expect not control.overlaps(stage)
+      expect control.y >= 0.0 and control.y + control.height <= F64(height)
+    }
+  }
 }
 
 test "random steps don't make the page panic" {
