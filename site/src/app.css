@@ -45,6 +45,12 @@ aside {
 
 @media (max-width: 860px) {
   header { flex-wrap: wrap; column-gap: 4px; padding: 6px 8px 4px }
-  main { grid-template: "stage" min(80vw, 56dvh) "rack" auto "tools" auto "side" 1fr / minmax(0, 1fr) }
+  main {
+    --stage-height: min(80vw, 56dvh);
+    grid-template: "stage" var(--stage-height) "rack" auto "tools" auto "side" 1fr / minmax(0, 1fr);
+  }
   aside { contain: none; border-left: 0 }
+
+  /* The stage sticks to the top, so a button that takes the focus has to stop short of it. */
+  main :global(button) { scroll-margin-top: calc(var(--stage-height) + 4px) }
 }
