@@ -117,3 +117,12 @@ test "a case that's in the hand when the train leaves can't be dropped aboard" {
   tab.press("escape")
   expect place_of(tab, :satchel) == "rack" and place_of(tab, :banjo) == "column 1, row 1, turned 0°"
 }
+
+test "a palm that the screen rejects doesn't knock a case out of the hand" {
+  tab = open_leg("Jostle Green")
+  lift_from_rack(tab, :satchel, 4.0, 3.0)
+  tab.finger_down(css("aside"), 100.0, 50.0)
+  tab.cancel_touch()
+  tab.pointer_up()
+  expect place_of(tab, :satchel) == "column 4, row 3, turned 0°"
+}
