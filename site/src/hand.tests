@@ -126,3 +126,25 @@ test "a palm that the screen rejects doesn't knock a case out of the hand" {
   tab.pointer_up()
   expect place_of(tab, :satchel) == "column 4, row 3, turned 0°"
 }
+
+type Stray = lifts | slides_and_lifts | is_called_off
+
+test "a drag ends where its own pointer leaves it, whatever another pointer does meanwhile" {
+  set_time_limit(120s)
+  tab = with_banjo()
+  for (target, x, y) in [
+    (css("#train"), 150.0, 50.0), (on_rack(:easel), 40.0, 40.0), (css("aside"), 100.0, 50.0),
+  ] {
+    for stray in Stray.all {
+      lift_from_rack(tab, :satchel, 4.0, 3.0)
+      tab.finger_down(target, x, y)
+      if stray == :slides_and_lifts { tab.finger_move(css("#train"), 100.0, 300.0) }
+      if stray == :is_called_off { tab.cancel_touch() } else { tab.finger_up() }
+      tab.pointer_up()
+      expect tab.count(css(".piece")) == 2
+      expect place_of(tab, :satchel) == "column 4, row 3, turned 0°"
+      expect place_of(tab, :banjo) == "column 1, row 1, turned 0°"
+      tab.click("Undo")
+    }
+  }
+}
