@@ -23,7 +23,7 @@ view Page() {
     class="game light"
     on.keydown={keys.press_on_page(event)}
     on.pointerup={hand.release(event)}
-    on.pointercancel={hand.cancel()}
+    on.pointercancel={hand.lose_pointer(event)}
   >
     <header>
       <h1>"Luggage " <i>"Around the Bend"</i></h1>

@@ -118,6 +118,11 @@ pub fn turn() {
 
 pub fn cancel() { @grip = none }
 
+// The browser has called off a pointer, which may only be a resting palm.
+pub fn lose_pointer(event: PointerEvent) {
+  if @grip?.pointer == event.id { cancel() }
+}
+
 // A release in another window is never reported, and a second finger may press any button.
 task let_go_when_interrupted {
   restart on packing.leg_index, packing.aboard, journey.is_packing
