@@ -46,7 +46,7 @@ pub view Landing() {
   <path class="landing" fill={piece.case.color} d={outline.path(piece.cells())}/>
 }
 
-// This goes over the chalk, which would hide it. The styles show it only while a case has the focus.
+// This goes over the chalk, which would hide it. It shows only while a case has the focus.
 pub view FocusRing() {
   piece = packing.aboard.pieces.first_where(it => it.case == @last_focused) else return
 
