@@ -10,16 +10,21 @@ pub const two_star_margin = 1
 pub type Stars = Int where 0 <= it <= 3
 pub type Landscape = meadow | orchard | forest | snow
 
+// With no case required, an empty car would score, and would count as a record that nobody had
+// ridden.
+type Required = List<Case> where it.size >= 1
+type Plan = Text where it.lines().size >= 1
+
 pub data Leg {
   key station: Text,
   landscape: Landscape,
   passenger: Text,
   remark: Text,
-  required: List<Case>,
+  required: Required,
   spares: List<Case>,
   // The floor with a perfect layout on it. A # is a wall, and the rack's cases are a, b, c and so
   // on.
-  plan: Text,
+  plan: Plan,
 }
 
 pub fn Leg.rack(self) -> List<Case> { @required + @spares }

@@ -22,6 +22,7 @@ spec fn differs_only_at(before: Logbook, after: Logbook, leg: Leg) -> Bool {
 
 pub fn Logbook.layout(self, leg: Leg) -> Layout {
   claim is_for(result, leg)
+  claim if not @by_station.has(leg.station) { result.pieces.is_empty() }
 
   floor = leg.floor()
   pieces = @by_station.get(leg.station) else return Layout(floor)
@@ -35,6 +36,9 @@ pub fn Logbook.score(self, leg: Leg) -> Score? {
     (result is not none) == (ride.is_secure(kept) and every case in leg.required { kept.has(case) })
       and if result is some(score) { score == Score.of(kept) }
   }
+
+  // Nobody has a score for a leg on which nothing was kept.
+  claim if not @by_station.has(leg.station) { result is none }
 
   Ride(@layout(leg), leg.required).score
 }

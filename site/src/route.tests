@@ -5,9 +5,6 @@ import ./search { can_score, every_piece }
 expect Set.of(legs.map(leg => leg.station)).size == legs.size
 expect legs.all(leg => Set.of(leg.rack()).size == leg.rack().size)
 
-// Otherwise an empty car would score, and would count as a record that nobody had ridden.
-expect legs.all(leg => not leg.required.is_empty())
-
 test "each plan scores, and nothing bares more floor or uses fewer cases" {
   set_time_limit(120s)
   leg = legs[each(0..legs.size)]
