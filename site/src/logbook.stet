@@ -74,7 +74,7 @@ pub fn Logbook.keep_if_best(edit self, leg: Leg, layout: Layout) {
   claim differs_only_at(old self, self, leg)
 
   // No ride costs a player the record that they had.
-  claim if is_for(layout, leg) and old @score(leg) is some(had) and @score(leg) returns standing {
+  claim if old @score(leg) is some(had) and @score(leg) returns standing {
     standing is some(now) and not had.beats(now)
   }
 
