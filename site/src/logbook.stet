@@ -9,6 +9,9 @@ import ./ride { Ride, Score }
 pub data Logbook { by_station: Map<Text, List<Piece>> = Map() }
 Logbook is Json
 
+// A layout would have been kept for a leg that it doesn't belong to. Only a bug can cause that.
+pub type WrongLeg {}
+
 // It's in this leg's car, and has only cases from this leg's rack.
 spec fn is_for(layout: Layout, leg: Leg) -> Bool {
   layout.floor == leg.floor() and every piece in layout.pieces { leg.rack().has(piece.case) }
@@ -44,8 +47,14 @@ pub fn Logbook.score(self, leg: Leg) -> Score? {
 }
 
 fn Logbook.keep(edit self, leg: Leg, layout: Layout) {
-  claim if is_for(layout, leg) and @layout(leg) returns kept { kept == layout }
+  claim succeeds == is_for(layout, leg)
+  claim if fails { identical(self, old self) }
+  claim if succeeds and @layout(leg) returns kept { kept == layout }
   claim differs_only_at(old self, self, leg)
+
+  if layout.floor != leg.floor() or layout.pieces.any(piece => not leg.rack().has(piece.case)) {
+    fail WrongLeg {}
+  }
 
   @by_station[leg.station] = layout.pieces
 }
@@ -53,9 +62,10 @@ fn Logbook.keep(edit self, leg: Leg, layout: Layout) {
 // Keeps a move that turned `from` into `to`. Returns false if the leg has been repacked since.
 pub fn Logbook.keep_move(edit self, leg: Leg, from: Layout, to: Layout) -> Bool {
   // No move replaces a packing that the player who made it hadn't seen.
-  claim result == (old @layout(leg) == from)
-  claim if not result { identical(self, old self) }
-  claim if result and is_for(to, leg) and @layout(leg) returns kept { kept == to }
+  claim if succeeds { result == (old @layout(leg) == from) }
+  claim if is_for(to, leg) { succeeds }
+  claim if fails or not result { identical(self, old self) }
+  claim if succeeds and result and @layout(leg) returns kept { kept == to }
   claim differs_only_at(old self, self, leg)
 
   if @layout(leg) != from { return false }
@@ -69,8 +79,9 @@ pub fn Logbook.keep_if_best(edit self, leg: Leg, layout: Layout) {
       ridden.bare > record.bare or (ridden.bare == record.bare and ridden.cases < record.cases)
     }
 
-  claim if not is_record { identical(self, old self) }
-  claim if is_record and is_for(layout, leg) and @layout(leg) returns kept { kept == layout }
+  claim fails == (is_record and not is_for(layout, leg))
+  claim if fails or not is_record { identical(self, old self) }
+  claim if succeeds and is_record and @layout(leg) returns kept { kept == layout }
   claim differs_only_at(old self, self, leg)
 
   // No ride costs a player the record that they had.

@@ -39,6 +39,6 @@ test "a layout from another leg's car can't take the place of a record" {
   // This leg wants the trombone too, so its plan scores, and it has more floor to bare.
   var book = Logbook {}
   book.keep_if_best(legs[0], legs[0].perfect_layout())
-  book.keep_if_best(legs[0], legs[8].perfect_layout())
+  expect book.keep_if_best(legs[0], legs[8].perfect_layout()) fails WrongLeg {}
   expect book.layout(legs[0]) == legs[0].perfect_layout()
 }

@@ -22,9 +22,9 @@ pub fn best_layout(leg: Leg) -> Layout { @records.value.layout(leg) }
 pub fn keep_leg(leg: Leg) { @station.set(leg.station) }
 
 pub fn keep_move(leg: Leg, from: Layout, to: Layout) -> Bool {
-  @drafts.change(it => it.keep_move(leg, from, to))
+  @drafts.change(it => it.keep_move(leg, from, to)) catch _ { panic("a move is for another leg") }
 }
 
 pub fn keep_if_best(leg: Leg, layout: Layout) {
-  @records.change(it => it.keep_if_best(leg, layout))
+  @records.change(it => it.keep_if_best(leg, layout)) catch _ { panic("a ride is for another leg") }
 }
