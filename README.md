@@ -8,12 +8,29 @@ whose pages are experimental. It has only been tried in Chromium.
     stet release        # writes the site to site/dist
     stet prove --thorough && stet test --thorough --scripts
 
+## Open questions
+
+The brief doesn't settle these.
+
+- **Should a ride count if it's left early?** Today it doesn't, even once all four lurches have held,
+  though the packing is kept and can ride again. It could be recorded as the train leaves.
+- **Should Undo outlast a reload or a change of leg?** Today it doesn't, so a packing that Clear or
+  Restore replaced is then gone, unless it's the leg's best. Each leg could keep its own history.
+- **Should saves outlast a crash?** A browser that's killed can lose the last minute's. Stet's
+  `:unsent` storage would keep them, but today's saves would have to be moved there.
+- **Should one unreadable case cost every leg's stars?** Today all the records are read as one, and so
+  are the packings. A case that this version doesn't know, as after a rollback, makes them start
+  afresh, and the old text is set aside. They could be saved a leg at a time.
+- **Must it work with a screen reader?** None has been tried. A click that no pointer made loads a case
+  from the rack, but does nothing to one on the floor.
+
 ## How to play
 
 Drag cases between the rack and the floor, and tap one to turn it. Those with a red tag must travel.
 Choose a lurch to see who blocks whom, and press **Depart** to ride. **Hint** chalks a perfect layout
 on the floor, a case at a time, and costs nothing. The **?** button lists the keys. Legs can be played
-in any order, and the browser remembers each one's packing and best ride.
+in any order, and the browser remembers each one's packing and best ride. Tabs that are on the same leg
+pack the same car, and a move in one clears the others' Undo.
 
 ## The rules
 
@@ -51,26 +68,30 @@ proof says anything about a call that panics.
   every case is held all four ways, so a ride that doesn't score always has a case to blame. The score
   is the number of bare squares and of cases. Given the leg's "perfect", the stars follow the rule above
   for any score that bares no more than it does, and a better score never earns fewer.
-- **Records** (logbook.stet). Whatever was saved, a leg's layout is read back on that leg's floor, with
-  only its rack's cases, and scores by the rule above. A layout with that floor and such cases is read
-  back as it was kept. It replaces the record exactly when it scores better, so a record never gets
-  worse, and no other leg's is touched.
+- **Records** (logbook.stet). Whatever a logbook holds, a leg's layout is read back on that leg's floor,
+  with only its rack's cases, and scores by the rule above. A leg on which nothing was kept has no score.
+  Only a layout with that floor and such cases can be kept, and it's read back as it was. It replaces
+  the record exactly when it scores better, so a record never gets worse. It replaces the saved packing
+  exactly when that's the one that the move was made on. No other station's is touched.
 
 The proofs take as given the cases' shapes and turns, which way each lurch throws, and each leg's
-floor, rack and "perfect". They stop at the values that the page is handed, and don't cover what it
-draws, what it passes to the rules, or the browser's storage.
+station, floor, rack and "perfect". They stop at the values that the page is handed, and don't cover
+what it draws, what it passes to the rules, or the browser's storage.
 
 ## What's only tested
 
 - The cases' shapes and turns, which way each lurch throws, and reading a leg's plan.
+- That each leg has a station of its own, whose name hasn't changed. Saves are filed under it.
 - That each leg's "perfect" can be reached, and that nothing bares more floor or uses fewer cases. An
   exhaustive search checks every leg, and is itself compared with riding every layout of the first two.
 - Which place a case is given, and that one is found when there's room.
 - That each case is drawn going its own distance. On one rough ride for each leg, at four frames a
   second, none is drawn in a wall or over another.
 - That the verdict names every case that slid or was left behind, and no other.
-- That the layout doesn't change during a ride, and always belongs to the leg that's open. These are
-  `tested claim`s, which every page test checks after each event.
+- That the layout doesn't change during a ride, is otherwise the one that's saved, and always belongs
+  to the leg that's open. These are `tested claim`s, which every page test checks after each event.
+- That two tabs show the same car, and that neither can undo the other's move.
+- That the keys' focus is drawn over the chalk, and is never behind the car in a small window.
 - That an abandoned ride isn't recorded. The compiler also checks that only `journey.arrive` calls
   `saved.keep_if_best`.
 - The rest of what the page shows and does: dragging, touch, keys, Undo, hints, the chains, saving, and
@@ -83,7 +104,8 @@ chains, and pushes every possible group of cases.
 ## What's checked as it runs
 
 The page panics if a plan draws a case in the wrong shape, if a chain or an outline that it's drawing
-has a gap, or if a case is in two parts. Indexes and sums that weren't proved safe are checked too.
+has a gap, if a case is in two parts, or if it tries to save a layout for the wrong leg. Indexes and
+sums that weren't proved safe are checked too.
 
 ## The code
 
@@ -92,7 +114,7 @@ It's all in site/src, with each file's tests and styles beside it.
 | Part | Files |
 |-|-|
 | The rules | grid, luggage, geometry, layout, bracing, sliding, ride |
-| The puzzles | leg, route. To add one, draw its plan in route.stet, and route.tests says if it can be beaten |
+| The puzzles | leg, route. To add one, draw its plan in route.stet, and route.tests says if it can be beaten. Changing an old one's floor or rack can cost players their stars for it |
 | Other plain functions | placing, logbook, timetable, track, trail, outline, cues, words |
 | The state | packing, hand, keys, journey, saved |
 | The views | app, and the rest |
