@@ -3,6 +3,7 @@ import json
 import test_tabs { BrowserTab, css, open_blank_tab, open_tab, wait }
 import ./logbook { Logbook }
 import ./luggage { Case, Piece }
+import ./route
 
 pub fn open_leg(station: Str) -> BrowserTab {
   tab = open_tab("/")
@@ -20,6 +21,13 @@ pub fn open_packed(station: Str, pieces: [Piece]) -> BrowserTab {
   tab.visit("/")
   expect tab.count(css(".piece")) == pieces.size
   tab
+}
+
+// The stars that the page gives for the whole line.
+pub fn total(tab: BrowserTab) -> Int? {
+  [text] = tab.texts(css(".total")) else return none
+  earned = try text.strip_suffix(" / {route.stars_on_offer}")
+  (try earned.strip_prefix("★ ")).to_int()
 }
 
 // What the board says during a ride, and after it.

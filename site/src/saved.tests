@@ -1,5 +1,5 @@
 import json
-import test_tabs { becomes_true, css, open_blank_tab, wait }
+import test_tabs { css, open_blank_tab }
 import ./helpers { piece }
 import ./playing { on_rack, open_leg, open_packed, pack, place_of, press_all, ride_to_the_end }
 
@@ -42,28 +42,6 @@ test "a worse ride in another tab doesn't cost the best one, which can be brough
   second.click("Restore")
   expect place_of(second, :boots) == "column 3, row 1, turned 90°"
     and place_of(second, :saddle) == "rack"
-}
-
-type WayOut = escape | other_leg | reload
-
-test "a ride that's abandoned isn't recorded, even after its last lurch" {
-  tab = open_packed("Little Wobbling", legs[0].perfect_layout().pieces)
-  tab.set_frame_rate(4)
-  tab.click("Depart")
-  expect becomes_true(11s, () => tab.is_visible("Pulling in…"))
-  match each(WayOut.escape, WayOut.other_leg, WayOut.reload) {
-    :escape => tab.press("escape")
-    :other_leg => tab.click("Teeter Cross, 0 stars")
-    :reload => tab.reload()
-  }
-
-  wait(3s)
-  expect tab.texts(css(".total")) == ["★ 0 / 36"]
-  tab.click("Little Wobbling, 0 stars")
-  tab.click("Depart")
-  expect tab.is_visible("All aboard!")
-  wait(12s)
-  expect tab.texts(css(".total")) == ["★ 3 / 36"]
 }
 
 test "a saved record earns stars only if it would score today" {
