@@ -14,6 +14,11 @@ pub var time = 0.0
 // The layout that's recorded on arrival is the one that rode.
 tested claim if @trip is some(ride) { ride.slides[0].before == packing.aboard }
 
+// From the moment that the train leaves, what's saved is at least as good as its ride.
+tested claim if @trip?.score is some(earned) {
+  saved.best_scores[packing.leg_index] is some(best) and not earned.beats(best)
+}
+
 // The car that's being packed is the one that's saved, whichever tab saved it.
 tested claim if @trip is none { packing.aboard == saved.draft(packing.leg) }
 

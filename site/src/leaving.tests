@@ -1,8 +1,9 @@
 // What a ride earns, however it ends.
+import random
 import test_tabs { BrowserTab, becomes_true, css, open_tab, wait }
 import ./helpers { piece }
 import ./luggage { Piece }
-import ./playing { open_leg, open_packed, on_floor, pack, place_of, total }
+import ./playing { open_leg, open_packed, on_floor, pack, place_of, saved_text, total }
 
 with test_tabs
 
@@ -75,4 +76,42 @@ test "a ride that's left early replaces the best only if it's better" {
   expect place_of(tab, :trombone) == "column 1, row 1, turned 180°"
     and place_of(tab, :boots) == "column 3, row 1, turned 90°"
     and place_of(tab, :saddle) == "rack"
+}
+
+// Each packing, with the stars that it earns and what the ticket then says.
+const outcomes: List<(List<Piece>, Int, List<Text>)> = [
+  ([piece(:trombone, 0, 0)], 0, []),
+  (bulky, 2, ["Your best: 3 bare, with 2 cases."]),
+  (perfect, 3, ["Your best: 4 bare, with 2 cases."]),
+]
+
+fn expect_to_show(tab: BrowserTab, outcome: Int) {
+  (_, stars, words) = outcomes[outcome]
+  expect total(tab) == stars and best(tab) == words
+  expect tab.count(css(".stop .earned")) == stars
+  expect tab.is_visible("Little Wobbling, {stars.with_noun("star", "stars")}")
+}
+
+test "however and whenever a ride ends, the old best shows until then, and the better one after" {
+  set_time_limit(120s)
+  way = WayOut.all[each(0..WayOut.all.size)]
+  var rng = random.new(Int(way)), tab = open_leg("Little Wobbling")
+  tab.click("Sound")
+  for had in 0..outcomes.size {
+    for ridden in 0..outcomes.size {
+      tab.store(:local, "records", saved_text("Little Wobbling", outcomes[had].0))
+      tab.store(:local, "drafts", saved_text("Little Wobbling", outcomes[ridden].0))
+      tab.set_frame_rate(4)
+      tab.click("Depart")
+      for _ in 0..rng.below(6) {
+        expect_to_show(tab, had)
+        wait(2s)
+      }
+
+      expect_to_show(tab, had)
+      tab = leave(tab, way)
+      expect_to_show(tab, max(had, ridden))
+      tab.press("escape")
+    }
+  }
 }

@@ -1,7 +1,6 @@
 // Steps and questions that the page tests share.
 import json
 import test_tabs { BrowserTab, css, open_blank_tab, open_tab, wait }
-import ./logbook { Logbook }
 import ./luggage { Case, Piece }
 import ./route
 
@@ -11,13 +10,16 @@ pub fn open_leg(station: Str) -> BrowserTab {
   tab
 }
 
+// The text that's saved for a leg's packing, or its best ride, if no other leg has one.
+pub fn saved_text(station: Str, pieces: [Piece]) -> Text {
+  `{"by_station":{` + "{json.encode(station)}:{json.encode(pieces)}" + "\}\}"
+}
+
 // Opens a leg that was left with these cases aboard. It's much quicker than dragging them there.
 pub fn open_packed(station: Str, pieces: [Piece]) -> BrowserTab {
-  var drafts = Logbook {}
-  drafts.by_station[station] = pieces
   tab = open_blank_tab()
   tab.store(:local, "station", json.encode(station))
-  tab.store(:local, "drafts", json.encode(drafts))
+  tab.store(:local, "drafts", saved_text(station, pieces))
   tab.visit("/")
   expect tab.count(css(".piece")) == pieces.size
   tab
