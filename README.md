@@ -12,8 +12,6 @@ whose pages are experimental. It has only been tried in Chromium.
 
 The brief doesn't settle these.
 
-- **Should a ride count if it's left early?** Today it doesn't, even once all four lurches have held,
-  though the packing is kept and can ride again. It could be recorded as the train leaves.
 - **Should Undo outlast a reload or a change of leg?** Today it doesn't, so a packing that Clear or
   Restore replaced is then gone, unless it's the leg's best. Each leg could keep its own history.
 - **Should saves outlast a crash?** A browser that's killed can lose the last minute's. Stet's
@@ -40,9 +38,13 @@ pack the same car, and a move in one clears the others' Undo.
   cases where the last one left them. Afterward the player's own layout is put back.
 - A layout scores if the passenger's cases are all aboard and nothing moves, and that earns a star.
   Coming within one square of the most bare floor possible earns two. Matching it, with the fewest
-  cases possible, earns three. A ride that's abandoned before it arrives isn't recorded.
+  cases possible, earns three.
+- A ride counts once the train has left, and earns the same however it ends: by arriving, Skip ahead,
+  Escape, another leg, a reload or closing the tab. The tab that's riding shows the new stars and best
+  only once the ride has arrived or been left, and other tabs show them at once. A packing that never
+  departed earns nothing.
 - A leg's best ride is the one with the most bare floor. Fewer cases break a tie, and in a dead heat the
-  earlier ride stands.
+  earlier ride stands. So a best never gets worse.
 
 ## What's proved
 
@@ -89,11 +91,12 @@ what it draws, what it passes to the rules, or the browser's storage.
   second, none is drawn in a wall or over another.
 - That the verdict names every case that slid or was left behind, and no other.
 - That the layout doesn't change during a ride, is otherwise the one that's saved, and always belongs
-  to the leg that's open. These are `tested claim`s, which every page test checks after each event.
+  to the leg that's open, and that once the train has left, the saved best is at least as good as its
+  ride. These are `tested claim`s, which every page test checks after each event.
 - That two tabs show the same car, and that neither can undo the other's move.
 - That the keys' focus is drawn over the chalk, and is never behind the car in a small window.
-- That an abandoned ride isn't recorded. The compiler also checks that only `journey.arrive` calls
-  `saved.keep_if_best`.
+- That a ride earns the same by every way of leaving it, and that its stars don't show early. The
+  compiler also checks that only `journey.depart` calls `saved.keep_if_best`.
 - The rest of what the page shows and does: dragging, touch, keys, Undo, hints, the chains, saving, and
   a phone's screen. One test plays the whole line with the mouse. When the thuds come is tested, but
   nobody has listened to the sounds.

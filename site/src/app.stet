@@ -15,8 +15,8 @@ import ./ticket { Ticket }
 import ./toolbar { Toolbar }
 import ./verdict { Announcements }
 
-// No handler or task records a ride, except by bringing it to its station.
-claim never uses saved.keep_if_best except [journey.arrive]
+// A ride is recorded only as it leaves, so the way that it ends can't change what it earns.
+claim never uses saved.keep_if_best except [journey.depart]
 
 view Page() {
   <div

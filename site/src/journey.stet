@@ -1,7 +1,8 @@
 // The ride that's being shown, if there is one, and the lurch that the player is following.
 import ./cues
 import ./packing
-import ./ride { Lurch, Ride, Slide }
+import ./ride { Lurch, Ride, Score, Slide }
+import ./route { legs }
 import ./saved
 import ./sound
 import ./timetable
@@ -11,7 +12,7 @@ import ./timetable
 pub var trip: Ride? = none
 pub var time = 0.0
 
-// The layout that's recorded on arrival is the one that rode.
+// The layout that's recorded is the one that rides.
 tested claim if @trip is some(ride) { ride.slides[0].before == packing.aboard }
 
 // From the moment that the train leaves, what's saved is at least as good as its ride.
@@ -23,6 +24,7 @@ tested claim if @trip?.score is some(earned) {
 tested claim if @trip is none { packing.aboard == saved.draft(packing.leg) }
 
 var chosen: Lurch? = none
+var best_at_departure: Score? = none
 
 pub live is_packing = @trip is none
 pub live has_arrived = not @is_packing and @time >= timetable.arrival
@@ -39,6 +41,15 @@ pub live slides: List<Slide> = match @trip {
 
 pub live followed: Slide? = @slides.first_where(slide => slide.lurch == @lurch)
 
+// These have an item for each leg. A ride is saved as it leaves, but they don't give away its
+// score while it's under way.
+pub live best_scores = List.filled_by(legs.size, i => {
+  is_spoiler = @is_moving and i == packing.leg_index and saved.best_scores[i] == @trip?.score
+  if is_spoiler { @best_at_departure } else { saved.best_scores[i] }
+})
+
+pub live stars = List.filled_by(legs.size, i => Int(legs[i].stars(@best_scores[i])))
+
 // A ride keeps the layout that it left with, and catches up afterward.
 task follow_other_tabs {
   run while @is_packing
@@ -53,6 +64,8 @@ pub fn toggle(choice: Lurch) {
 
 pub fn depart() {
   if not @is_packing or packing.aboard.pieces.is_empty() { return }
+  @best_at_departure = saved.best_scores[packing.leg_index]
+  saved.keep_if_best(packing.leg, packing.aboard)
   @trip = Ride(packing.aboard, packing.leg.required)
   Window.scroll("html", 0, 0)
   if Window.matches_media("(prefers-reduced-motion: reduce)") {
@@ -81,7 +94,6 @@ task play {
 pub fn arrive() {
   ride = @trip else return
   @time = timetable.arrival
-  saved.keep_if_best(packing.leg, packing.aboard)
   sound.play(:chime(packing.leg.stars(ride.score)))
 
   // Back on the platform, the player is shown the first thing that went wrong.

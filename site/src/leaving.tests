@@ -115,3 +115,15 @@ test "however and whenever a ride ends, the old best shows until then, and the b
     }
   }
 }
+
+test "a ride holds back only its own stars, and only in its own tab" {
+  riding = open_packed("Little Wobbling", bulky)
+  riding.click("Sound")
+  other = open_tab("/")
+  riding.click("Depart")
+  expect total(riding) == 0 and total(other) == 2
+
+  other.store(:local, "drafts", saved_text("Little Wobbling", perfect))
+  other.click("Depart")
+  expect riding.is_visible("All aboard!") and total(riding) == 3 and total(other) == 2
+}

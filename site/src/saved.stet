@@ -9,9 +9,8 @@ live station = storage.slot<Text>("station", "")
 live drafts = storage.slot("drafts", Logbook {})
 live records = storage.slot("records", Logbook {})
 
-// These have an item for each leg.
+// This has an item for each leg. Views show journey's, which doesn't spoil a ride.
 pub live best_scores = legs.map(leg => @records.value.score(leg))
-pub live stars = List.filled_by(legs.size, i => Int(legs[i].stars(@best_scores[i])))
 
 pub fn last_leg() -> Int { legs.find_where(leg => leg.station == @station.value) else 0 }
 

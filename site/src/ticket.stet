@@ -3,7 +3,6 @@ import ./journey
 import ./packing
 import ./ride { Score }
 import ./route
-import ./saved
 
 pub view Ticket() {
   leg = packing.leg
@@ -18,7 +17,7 @@ pub view Ticket() {
     <Figure label="Bare squares" value={now.bare} perfect={perfect.bare}/>
     <Figure label="Cases aboard" value={now.cases} perfect={perfect.cases}/>
   </dl>
-  if saved.best_scores[packing.leg_index] is some(best) {
+  if journey.best_scores[packing.leg_index] is some(best) {
     <p class="best">
       <span>"Your best: {best.bare} bare, with {best.cases.with_noun("case", "cases")}."</span>
       <button class="link" disabled={not journey.is_packing} on.click={packing.restore_best()}>

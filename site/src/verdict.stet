@@ -4,7 +4,6 @@ import ./leg { Leg, Stars }
 import ./packing
 import ./ride { Ride, Score, Slide }
 import ./route
-import ./saved
 import ./stars { StarRow }
 import ./words { capitalized, listed }
 
@@ -19,7 +18,7 @@ pub view Announcements(ride: Ride) {
         <p>{explain(ride, packing.leg)}</p>
         if @stars > 0 and packing.is_last_leg {
           <p>
-            "That's the end of the line, and you have {saved.stars.sum()} of its {route.stars_on_offer} stars."
+            "That's the end of the line, and you have {journey.stars.sum()} of its {route.stars_on_offer} stars."
           </p>
         }
       } else if journey.followed is some(slide) {
