@@ -1,3 +1,4 @@
+import json
 import ./helpers { packed, piece }
 import ./route { legs }
 
@@ -41,4 +42,36 @@ test "a layout from another leg's car can't take the place of a record" {
   book.keep_if_best(legs[0], legs[0].perfect_layout())
   expect book.keep_if_best(legs[0], legs[8].perfect_layout()) fails WrongLeg {}
   expect book.layout(legs[0]) == legs[0].perfect_layout()
+}
+
+// Random JSON is seldom much like a list of cases, so this can also spoil just one part of a list.
+type Part = whole | piece | case | turns | at | x
+
+fn spoiled(part: Part, junk: json.Tree) -> Text {
+  match part {
+    :whole => json.encode(junk)
+    :piece => json.fill(`[{"case":"hatbox","turns":0,"at":{"x":0,"y":0}},?]`, junk)
+    :case => json.fill(`[{"case":?,"turns":0,"at":{"x":0,"y":0}}]`, junk)
+    :turns => json.fill(`[{"case":"hatbox","turns":?,"at":{"x":0,"y":0}}]`, junk)
+    :at => json.fill(`[{"case":"hatbox","turns":0,"at":?}]`, junk)
+    :x => json.fill(`[{"case":"hatbox","turns":0,"at":{"x":?,"y":0}}]`, junk)
+  }
+}
+
+test "any entry leaves the other legs alone, and outlasts their saves" (
+  part: Part,
+  junk: json.Sample,
+  is_known: Bool,
+) {
+  (first, third) = (legs[0], legs[2])
+  station = if is_known { legs[1].station } else { "Nether Sidings" }
+  entry = "{json.quote(station)}:{spoiled(part, junk.tree())}"
+  sound = "{json.quote(first.station)}:{json.encode(first.perfect_layout().pieces)}"
+  var book = json.decode<Logbook>(`{"by_station":{` + "{entry},{sound}" + `}}`)
+  expect book.layout(first) == first.perfect_layout()
+  expect first.stars(book.score(first)) == 3 and book.score(legs[1]) is none
+
+  book.keep_if_best(third, third.perfect_layout())
+  expect book.keep_move(first, first.perfect_layout(), Layout(first.floor()))
+  expect json.encode(book).contains(entry)
 }

@@ -1,6 +1,6 @@
 // Saves that another version wrote, or that were damaged.
 import test_tabs { BrowserTab, css, open_blank_tab }
-import ./playing { pack, place_of, ride_to_the_end, total }
+import ./playing { on_floor, pack, place_of, ride_to_the_end, total }
 import ./route { legs }
 
 with test_tabs
@@ -47,4 +47,32 @@ test "a packing that can't be read empties only its own leg's car" {
     and place_of(tab, :boots) == "column 3, row 1, turned 90°"
   tab.click("Teeter Cross, 0 stars")
   expect tab.texts(css("h2")) == ["Teeter Cross"] and tab.count(css(".piece")) == 0
+}
+
+// A page reads with the browser's parser, so the extremes are tried here, and not in logbook.tests.
+const odd_entries: List<Text> = [
+  "null",
+  `{"stet_version":2,"z":[],"10":1,"2":1,"__proto__":{}}`,
+  `[{"case":"hatbox","turns":0,"at":{"x":123456789012345678901234567890,"y":0}}]`,
+  `[{"case":"hatbox","turns":0,"at":{"x":9223372036854775807,"y":-9223372036854775808}}]`,
+  `[{"case":"hatbox","turns":1e999,"at":{"x":0.10,"y":-0}}]`,
+  `[{"case":"hatbox","case":"harp","turns":0,"at":{"x":0,"y":0}}]`,
+  `["\ud800","\u0000"]`,
+  "[".repeat(20_000) + "]".repeat(20_000),
+]
+
+test "the page plays on around any entry, and leaves it in storage as it was" {
+  set_time_limit(120s)
+  entry = odd_entries[each(0..odd_entries.size)]
+  others = `"Teeter Cross":` + entry + `,"Nether Sidings":` + entry
+  tab = open_with("drafts", `{"by_station":{` + "{wobbling},{others}" + `}}`)
+  tab.store(:local, "records", `{"by_station":{` + others + `}}`)
+  tab.click("Sound")
+  ride_to_the_end(tab)
+  tab.click("Repack")
+  tab.press_in(on_floor(:boots), "delete")
+  tab.click("Teeter Cross, 0 stars")
+  tab.reload()
+  expect total(tab) == 3 and tab.count(css(".piece")) == 0
+  for key in ["drafts", "records"] { expect (tab.stored(:local, key) else "").contains(others) }
 }
