@@ -16,9 +16,6 @@ The brief doesn't settle these.
   Restore replaced is then gone, unless it's the leg's best. Each leg could keep its own history.
 - **Should saves outlast a crash?** A browser that's killed can lose the last minute's. Stet's
   `:unsent` storage would keep them, but today's saves would have to be moved there.
-- **Should one unreadable case cost every leg's stars?** Today all the records are read as one, and so
-  are the packings. A case that this version doesn't know, as after a rollback, makes them start
-  afresh, and the old text is set aside. They could be saved a leg at a time.
 - **Must it work with a screen reader?** None has been tried. A click that no pointer made loads a case
   from the rack, but does nothing to one on the floor.
 
@@ -45,6 +42,10 @@ pack the same car, and a move in one clears the others' Undo.
   departed earns nothing.
 - A leg's best ride is the one with the most bare floor. Fewer cases break a tie, and in a dead heat the
   earlier ride stands. So a best never gets worse.
+- Nothing that's saved for one leg can cost another leg's stars or packing. An entry that can't be read
+  costs only that leg's best or that leg's packing, which starts afresh. Saving on other legs leaves it
+  in storage, along with any for a station that this version doesn't know, so a version that can read
+  them gets them back. If the whole text can't be read, the game starts afresh.
 
 ## What's proved
 
@@ -74,7 +75,8 @@ proof says anything about a call that panics.
   with only its rack's cases, and scores by the rule above. A leg on which nothing was kept has no score.
   Only a layout with that floor and such cases can be kept, and it's read back as it was. It replaces
   the record exactly when it scores better, so a record never gets worse. It replaces the saved packing
-  exactly when that's the one that the move was made on. No other station's is touched.
+  exactly when that's the one that the move was made on. No other station's entry is touched, whether or
+  not it can be read. A leg's layout depends on its own entry alone, and is empty if that can't be read.
 
 The proofs take as given the cases' shapes and turns, which way each lurch throws, and each leg's
 station, floor, rack and "perfect". They stop at the values that the page is handed, and don't cover
@@ -84,6 +86,8 @@ what it draws, what it passes to the rules, or the browser's storage.
 
 - The cases' shapes and turns, which way each lurch throws, and reading a leg's plan.
 - That each leg has a station of its own, whose name hasn't changed. Saves are filed under it.
+- Splitting the saved text into entries and writing them back as they were, whatever JSON they hold, and
+  that what the first version saved still opens.
 - That each leg's "perfect" can be reached, and that nothing bares more floor or uses fewer cases. An
   exhaustive search checks every leg, and is itself compared with riding every layout of the first two.
 - Which place a case is given, and that one is found when there's room.

@@ -1,13 +1,34 @@
 // A layout for each leg, as it's kept in the browser. Scores aren't kept, but are earned again from
 // the layouts, so whatever is in storage, none can break the rules.
+import format
 import json { Json }
 import ./layout { Layout }
 import ./leg { Leg }
 import ./luggage { Piece }
 import ./ride { Ride, Score }
 
-pub data Logbook { by_station: Map<Text, List<Piece>> = Map() }
-Logbook is Json
+// Each entry is a list of pieces, unless it was damaged or another version wrote it. So it's held
+// as it was written, and is read only when its own leg is asked for.
+pub data Logbook { by_station: Map<Text, json.RawJson> = Map() }
+
+pub Logbook is Json {
+  fn put_to(self, edit out: json.Out, _: format.Levels) {
+    out.put_json((edit text) => text.add(json.fill(`{"by_station":?}`, @by_station)))
+  }
+
+  fn get_from<I: format.Reader of json.In>(edit input: I, _: format.Levels) -> Logbook? {
+    input.json(text => split_into_entries(text) catch json.Error(_) { none })
+  }
+}
+
+// Any JSON will do for an entry, and if a station has two, the later one stands. So nothing that's
+// saved for one leg can spoil the whole text.
+fn split_into_entries(text: Str) -> Logbook? {
+  doc = json.parse_with(text, json.Options { allow_duplicates: true, keep_deeper_raw: true })
+  var book = Logbook {}
+  for entry in doc.at("by_station").entries() { book.by_station[entry.name] = entry.value.raw() }
+  book
+}
 
 // A layout would have been kept for a leg that it doesn't belong to. Only a bug can cause that.
 pub type WrongLeg {}
@@ -27,11 +48,26 @@ pub fn Logbook.layout(self, leg: Leg) -> Layout {
   claim is_for(result, leg)
   claim if not @by_station.has(leg.station) { result.pieces.is_empty() }
 
+  // An entry that can't be read starts afresh.
+  claim if @by_station.get(leg.station) is some(entry) and not result.pieces.is_empty() {
+    any pieces: List<Piece> { json.means(entry.text(), pieces) }
+  }
+
   floor = leg.floor()
-  pieces = @by_station.get(leg.station) else return Layout(floor)
+  entry = @by_station.get(leg.station) else return Layout(floor)
+  pieces = json.try_decode<List<Piece>>(entry.text()) else return Layout(floor)
   Layout.of(floor, pieces.filter(piece => {
     leg.rack().has(piece.case) and 0 <= piece.at.x < floor.width and 0 <= piece.at.y < floor.height
   }))
+}
+
+// Nothing that's saved for one leg can cost a player another leg's packing, and so its score.
+pub proof fn only_its_own_entry_counts(book: Logbook, other: Logbook, leg: Leg) {
+  claim if book.by_station.get(leg.station) == other.by_station.get(leg.station)
+      and book.layout(leg) returns here
+      and other.layout(leg) returns there {
+    here == there
+  }
 }
 
 pub fn Logbook.score(self, leg: Leg) -> Score? {
@@ -56,7 +92,7 @@ fn Logbook.keep(edit self, leg: Leg, layout: Layout) {
     fail WrongLeg {}
   }
 
-  @by_station[leg.station] = layout.pieces
+  @by_station[leg.station] = json.encode_raw(layout.pieces)
 }
 
 // Keeps a move that turned `from` into `to`. Returns false if the leg has been repacked since.

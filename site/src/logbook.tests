@@ -17,10 +17,10 @@ test "a record is only replaced by a better layout that scores" {
 
 test "saved cases that couldn't be there are left out" {
   var book = Logbook {}
-  book.by_station[legs[0].station] = [
+  book.by_station[legs[0].station] = json.encode_raw([
     piece(:hatbox, 3, 2), piece(:boots, Int.max_value(), 0), piece(:tuba, 0, 0),
     piece(:saddle, 0, 0),
-  ]
+  ])
   expect book.layout(legs[0]).pieces == [piece(:tuba, 0, 0)]
 }
 
@@ -74,4 +74,22 @@ test "any entry leaves the other legs alone, and outlasts their saves" (
   book.keep_if_best(third, third.perfect_layout())
   expect book.keep_move(first, first.perfect_layout(), Layout(first.floor()))
   expect json.encode(book).contains(entry)
+}
+
+test "what the first version saved opens with all its stars, and is written back the same" {
+  entries = legs.map(leg => "{json.quote(leg.station)}:{json.encode(leg.perfect_layout().pieces)}")
+  text = `{"by_station":{` + entries.join(",") + `}}`
+  book = json.decode<Logbook>(text)
+  var fresh = Logbook {}
+  for leg in legs {
+    expect book.layout(leg) == leg.perfect_layout() and leg.stars(book.score(leg)) == 3
+    fresh.keep_if_best(leg, leg.perfect_layout())
+  }
+
+  expect json.encode(book) == text and json.encode(fresh) == text
+}
+
+test "a text that isn't a logbook is refused as a whole" {
+  text = each("", "7", "[]", `{"by_station":[]}`, `{"by_station":{"Teeter Cross":[}}`)
+  expect json.try_decode<Logbook>(text) is none
 }

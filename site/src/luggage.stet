@@ -64,7 +64,9 @@ pub fn Case.area(self) -> Int { @shape(0).cells.size }
 
 // A case that has been put down, with the top left corner of its shape at `at`.
 pub data Piece { key case: Case, turns: Turns, at: Cell }
-Piece is Json
+
+// An entry is read apart from its logbook, so this is what has Stet guard a piece's saved form.
+Piece is Json { is_saved = true }
 
 pub fn Piece.shape(self) -> read Shape { @case.shape(@turns) }
 

@@ -1,9 +1,7 @@
-import json
 import random
 import test_tabs { BrowserTab, css, open_tab }
 import ./helpers { piece }
-import ./logbook { Logbook }
-import ./playing { on_floor, on_rack, open_packed, place_of }
+import ./playing { on_floor, on_rack, open_packed, place_of, saved_text }
 
 with test_tabs
 
@@ -67,13 +65,12 @@ test "a tab that slept through another's move shows that move, and doesn't save 
   move_on(tab, :banjo)
   tab.click("Undo")
 
-  var drafts = Logbook {}
-  drafts.by_station["Jostle Green"] = [piece(:satchel, 0, 0)]
-  tab.store(:local, "drafts", json.encode(drafts), is_heard: false)
+  drafts = saved_text("Jostle Green", [piece(:satchel, 0, 0)])
+  tab.store(:local, "drafts", drafts, is_heard: false)
   perform(tab, each(Deed.move_banjo, Deed.move_satchel, Deed.undo, Deed.redo, Deed.clear))
   expect places(tab) == ["rack", "column 1, row 1, turned 0°"] and tab.is_disabled("Undo")
   expect tab.is_visible("This car was repacked in another tab.")
-  expect tab.stored(:local, "drafts") == json.encode(drafts)
+  expect tab.stored(:local, "drafts") == drafts
 }
 
 test "a move on another leg, in another tab, leaves this one's car and its Undo alone" {

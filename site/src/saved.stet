@@ -1,4 +1,5 @@
 // What the browser remembers between visits.
+import json
 import storage
 import ./layout { Layout }
 import ./leg { Leg }
@@ -6,8 +7,13 @@ import ./logbook { Logbook }
 import ./route { legs }
 
 live station = storage.slot<Text>("station", "")
-live drafts = storage.slot("drafts", Logbook {})
-live records = storage.slot("records", Logbook {})
+live drafts = storage.slot("drafts", Logbook {}, from_text: read_logbook)
+live records = storage.slot("records", Logbook {}, from_text: read_logbook)
+
+// A slot's own reader would respell an entry, and give up on the whole text if one were very deep.
+fn read_logbook(text: Str) -> Logbook? {
+  json.decode_saved<Logbook>(text) catch json.Error(_) { none }
+}
 
 // This has an item for each leg. Views show journey's, which doesn't spoil a ride.
 pub live best_scores = legs.map(leg => @records.value.score(leg))

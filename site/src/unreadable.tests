@@ -49,7 +49,7 @@ test "a packing that can't be read empties only its own leg's car" {
   expect tab.texts(css("h2")) == ["Teeter Cross"] and tab.count(css(".piece")) == 0
 }
 
-// A page reads with the browser's parser, so the extremes are tried here, and not in logbook.tests.
+// These are the extremes that logbook.tests doesn't draw.
 const odd_entries: List<Text> = [
   "null",
   `{"stet_version":2,"z":[],"10":1,"2":1,"__proto__":{}}`,
@@ -58,6 +58,7 @@ const odd_entries: List<Text> = [
   `[{"case":"hatbox","turns":1e999,"at":{"x":0.10,"y":-0}}]`,
   `[{"case":"hatbox","case":"harp","turns":0,"at":{"x":0,"y":0}}]`,
   `["\ud800","\u0000"]`,
+  "[".repeat(3_000) + "]".repeat(3_000),
   "[".repeat(20_000) + "]".repeat(20_000),
 ]
 
@@ -75,4 +76,8 @@ test "the page plays on around any entry, and leaves it in storage as it was" {
   tab.reload()
   expect total(tab) == 3 and tab.count(css(".piece")) == 0
   for key in ["drafts", "records"] { expect (tab.stored(:local, key) else "").contains(others) }
+}
+
+test "a station that was saved twice costs no other leg its stars" {
+  expect total(open_with("records", beside(harp + `,"Teeter Cross":7`))) == 3
 }
