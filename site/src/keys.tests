@@ -1,4 +1,4 @@
-import test_tabs { css }
+import test_tabs { BrowserTab, css }
 import ./helpers { piece }
 import ./outline
 import ./playing { on_floor, on_rack, open_leg, open_packed, place_of, press_all, ride_to_the_end }
@@ -100,4 +100,21 @@ test "whatever is chalked, the last thing drawn in the car is a ring round the f
       }
     }
   }
+}
+
+// A click that no pointer made, as from a screen reader, has a count of 0.
+fn click_without_pointer(tab: BrowserTab, target: Str) {
+  tab.fire_event(target, "click", detail: "0")
+}
+
+test "a click that no pointer made loads a case, and then moves it on, one place at a time" {
+  tab = open_leg("Little Wobbling")
+  click_without_pointer(tab, on_rack(:trombone))
+  expect place_of(tab, :trombone) == "column 1, row 1, turned 0°"
+  click_without_pointer(tab, on_floor(:trombone))
+  expect place_of(tab, :trombone) == "column 2, row 1, turned 0°"
+  click_without_pointer(tab, on_floor(:trombone))
+  expect place_of(tab, :trombone) == "column 1, row 2, turned 0°"
+  tab.click("Undo")
+  expect place_of(tab, :trombone) == "column 2, row 1, turned 0°"
 }
