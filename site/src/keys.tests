@@ -1,8 +1,12 @@
-import test_tabs { BrowserTab, css }
+import random
+import test_tabs { BrowserTab, css, open_tab }
 import ./helpers { piece }
 import ./outline
-import ./playing { on_floor, on_rack, open_leg, open_packed, place_of, press_all, ride_to_the_end }
+import ./playing {
+  lift_from_rack, on_floor, on_rack, open_leg, open_packed, place_of, press_all, ride_to_the_end,
+}
 import ./ride { Lurch }
+import ./route { legs }
 
 with test_tabs
 
@@ -117,4 +121,47 @@ test "a click that no pointer made loads a case, and then moves it on, one place
   expect place_of(tab, :trombone) == "column 1, row 2, turned 0°"
   tab.click("Undo")
   expect place_of(tab, :trombone) == "column 2, row 1, turned 0°"
+}
+
+test "on any case, wherever it is, a click that no pointer made does just what Enter does" {
+  set_time_limit(120s)
+  index = each(0, 4, 11)
+  (clicked, keyed) = (open_tab("/", browser: "clicked"), open_tab("/", browser: "keyed"))
+  for tab in [clicked, keyed] { tab.click("{legs[index].station}, 0 stars") }
+  rack = legs[index].rack()
+  var rng = random.new(index)
+  for _ in 0..30 {
+    case = rack[rng.below(rack.size)]
+    target = if place_of(keyed, case) == "rack" { on_rack(case) } else { on_floor(case) }
+    click_without_pointer(clicked, target)
+    keyed.press_in(target, "enter")
+    if place_of(keyed, case) != "rack" { expect clicked.is_focused(on_floor(case)) }
+    if rng.below(4) == 0 {
+      for tab in [clicked, keyed] { tab.press("ctrl+z") }
+    }
+
+    for it in rack { expect place_of(clicked, it) == place_of(keyed, it) }
+  }
+}
+
+test "neither Enter nor such a click moves a case on the floor while another is in the hand" {
+  tab = open_packed("Jostle Green", [piece(:banjo, 0, 0)])
+  lift_from_rack(tab, :satchel, 4.0, 3.0)
+  tab.press_in(on_floor(:banjo), "enter")
+  click_without_pointer(tab, on_floor(:banjo))
+  tab.pointer_up()
+  expect place_of(tab, :banjo) == "column 1, row 1, turned 0°"
+  expect place_of(tab, :satchel) == "column 4, row 3, turned 0°"
+}
+
+test "a tap by mouse or finger only turns a case, on the rack or the floor" {
+  tab = open_packed("Jostle Green", [piece(:banjo, 0, 0)])
+  by_finger = each(false, true)
+  for target in [on_rack(:trombone), on_floor(:banjo)] {
+    if by_finger { tab.tap(target) } else { tab.click(target) }
+  }
+
+  expect place_of(tab, :trombone) == "rack"
+    and place_of(tab, :banjo) == "column 1, row 1, turned 90°"
+  expect tab.attribute(css("#rack-trombone .case-art"), "transform") == "matrix(0 1 -1 0 0 0)"
 }
