@@ -16,8 +16,6 @@ The brief doesn't settle these.
   Restore replaced is then gone, unless it's the leg's best. Each leg could keep its own history.
 - **Should saves outlast a crash?** A browser that's killed can lose the last minute's. Stet's
   `:unsent` storage would keep them, but today's saves would have to be moved there.
-- **Must it work with a screen reader?** None has been tried. A click that no pointer made loads a case
-  from the rack, but does nothing to one on the floor.
 
 ## How to play
 
@@ -26,6 +24,9 @@ Choose a lurch to see who blocks whom, and press **Depart** to ride. **Hint** ch
 on the floor, a case at a time, and costs nothing. The **?** button lists the keys. Legs can be played
 in any order, and the browser remembers each one's packing and best ride. Tabs that are on the same leg
 pack the same car, and a move in one clears the others' Undo.
+
+A click that no pointer made, as from a screen reader or a voice, does what Enter does: it loads a case
+from the rack, and moves one on the floor to its next place. No real screen reader has been tried.
 
 ## The rules
 
@@ -98,6 +99,7 @@ what it draws, what it passes to the rules, or the browser's storage.
   to the leg that's open, and that once the train has left, the saved best is at least as good as its
   ride. These are `tested claim`s, which every page test checks after each event.
 - That two tabs show the same car, and that neither can undo the other's move.
+- That a click that no pointer made does what Enter does, and that a tap only turns a case.
 - That the keys' focus is drawn over the chalk, and is never behind the car in a small window.
 - That a ride earns the same by every way of leaving it, and that its stars don't show early. The
   compiler also checks that only `journey.depart` calls `saved.keep_if_best`.

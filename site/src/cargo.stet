@@ -26,6 +26,7 @@ pub view PackedCases() {
       on.focus={@last_focused = case}
       on.pointerdown={hand.press(event, case)}
       on.pointermove={hand.move(event)}
+      on.click={keys.click_on_floor_case(event, case)}
       on.keydown={keys.press_on_case(event, case)}
     >
       <CaseArt case={case} turns={piece.turns} is_tagged={packing.leg.required.has(case)}/>

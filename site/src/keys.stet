@@ -67,6 +67,17 @@ pub fn press_on_page(event: KeyEvent) {
 pub fn press_on_case(event: KeyEvent, case: Case) {
   if hand.grip is not none { return }
   command = @listener.press(event, case_commands + unlisted_commands) else return
+  perform(command, case)
+}
+
+// A click that no pointer made comes from a screen reader or a voice, and does what Enter does.
+pub fn click_on_floor_case(event: PointerEvent, case: Case) {
+  if event.click_count > 0 or hand.grip is not none { return }
+  Window.focus("floor-{case.name}")
+  perform(:place, case)
+}
+
+fn perform(command: CaseKey, case: Case) {
   match (command, packing.aboard.find(case)) {
     (:turn, _) => packing.turn(case)
     (:place, none) => load(case)
