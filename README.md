@@ -28,6 +28,9 @@ pack the same car, and a move in one clears the others' Undo.
 A click that no pointer made, as from a screen reader or a voice, does what Enter does: it loads a case
 from the rack, and moves one on the floor to its next place. No real screen reader has been tried.
 
+On a phone that's on its side, the car stays on the left, and the rack and Depart are beside it, all in
+view without scrolling. The ticket and the lurches are below Depart.
+
 ## The rules
 
 - A case stays still only if a chain of contacts leads from it to a wall, in the direction that it's
@@ -100,6 +103,7 @@ what it draws, what it passes to the rules, or the browser's storage.
   ride. These are `tested claim`s, which every page test checks after each event.
 - That two tabs show the same car, and that neither can undo the other's move.
 - That a click that no pointer made does what Enter does, and that a tap only turns a case.
+- That every leg fits on a phone that's on its side, in five sizes from 667 by 375 to 932 by 430.
 - That the keys' focus is drawn over the chalk, and is never behind the car in a small window.
 - That a ride earns the same by every way of leaving it, and that its stars don't show early. The
   compiler also checks that only `journey.depart` calls `saved.keep_if_best`.

@@ -43,7 +43,7 @@ aside {
   h1 { font-size: 1.1rem }
 }
 
-@media (max-width: 860px) {
+@media (max-width: 860px), (max-height: 500px) {
   header { flex-wrap: wrap; column-gap: 4px; padding: 6px 8px 4px }
   main {
     --stage-height: min(80vw, 56dvh);
@@ -53,4 +53,12 @@ aside {
 
   /* The stage sticks to the top, so a button that takes the focus has to stop short of it. */
   main :global(button) { scroll-margin-top: calc(var(--stage-height) + 4px) }
+}
+
+/* On a phone that's on its side, the stage leaves that column, and stays beside it. */
+@media (max-height: 500px) and (min-width: 560px) and (min-aspect-ratio: 5/3) {
+  .game { --stage-width: 46vw; padding-left: var(--stage-width) }
+  header { padding-block: 0 2px; row-gap: 0 }
+  h1 { font-size: 1rem }
+  main { --stage-height: 0px }
 }

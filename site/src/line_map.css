@@ -29,7 +29,7 @@ nav { flex: 1; display: grid; grid-template-columns: repeat(12, 1fr); gap: 0; ma
 
 .total { margin: 0 0 0 auto; color: #ffd95e; font-weight: 700; white-space: nowrap }
 
-@media (max-width: 860px) {
+@media (max-width: 860px), (max-height: 500px) {
   nav { order: 1; flex-basis: 100%; max-width: none }
   .stop { font-size: 0.55rem }
   .stop b { width: 25px; height: 25px; margin-top: 2px }

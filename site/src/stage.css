@@ -14,6 +14,10 @@
   .stage { position: sticky; top: 0; z-index: 2 }
 }
 
+@media (max-height: 500px) and (min-width: 560px) and (min-aspect-ratio: 5/3) {
+  .stage { position: fixed; inset: 0 auto 0 0; width: var(--stage-width); border-right: 3px solid var(--brass) }
+}
+
 .meadow { --ground: #a9c873; --patch: #b9d483; --leaf: #5c9450; --leaf-light: #7cb05e; --speck: #fffbe6 }
 .orchard { --ground: #d3bd6c; --patch: #dfcc81; --leaf: #c5672f; --leaf-light: #e18f3c; --speck: #b83a2c }
 .forest { --ground: #6c9468; --patch: #7aa172; --leaf: #2b5c47; --leaf-light: #3f7a59; --speck: #c9cdb8 }
