@@ -50,6 +50,7 @@ view without scrolling. The ticket and the lurches are below Depart.
   costs only that leg's best or that leg's packing, which starts afresh. Saving on other legs leaves it
   in storage, along with any for a station that this version doesn't know, so a version that can read
   them gets them back. If the whole text can't be read, the game starts afresh.
+- A layout that earned stars earns as many after an update.
 
 ## What's proved
 
@@ -89,7 +90,10 @@ what it draws, what it passes to the rules, or the browser's storage.
 ## What's only tested
 
 - The cases' shapes and turns, which way each lurch throws, and reading a leg's plan.
-- That each leg has a station of its own, whose name hasn't changed. Saves are filed under it.
+- That each leg has a station of its own. Saves are filed under its name.
+- That no update to the twelve legs costs stars. released.tests lists them as they were released, and
+  fails if a station is renamed, a floor or a case's shape at any turn changes, a case leaves a rack or
+  becomes required, or a "perfect" gets higher.
 - Splitting the saved text into entries and writing them back as they were, whatever JSON they hold, and
   that what the first version saved still opens.
 - That each leg's "perfect" can be reached, and that nothing bares more floor or uses fewer cases. An
@@ -127,7 +131,7 @@ It's all in site/src, with each file's tests and styles beside it.
 | Part | Files |
 |-|-|
 | The rules | grid, luggage, geometry, layout, bracing, sliding, ride |
-| The puzzles | leg, route. To add one, draw its plan in route.stet, and route.tests says if it can be beaten. Changing an old one's floor or rack can cost players their stars for it |
+| The puzzles | leg, route. To add one, draw its plan in route.stet, and route.tests says if it can be beaten. Once it has been released, list it in released.tests, which then guards its stars |
 | Other plain functions | placing, logbook, timetable, track, trail, outline, cues, words |
 | The state | packing, hand, keys, journey, saved |
 | The views | app, and the rest |

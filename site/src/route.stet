@@ -1,4 +1,5 @@
-// The line, from the valley to the summit. route.tests checks that no plan can be beaten.
+// The line, from the valley to the summit. route.tests checks that no plan can be beaten, and
+// released.tests that no edit costs a player stars.
 import ./leg { Leg }
 
 pub const stars_on_offer: Int = 3 * legs.size

@@ -5,16 +5,6 @@ import ./search { can_score, every_piece }
 expect Set.of(legs.map(leg => leg.station)).size == legs.size
 expect legs.all(leg => Set.of(leg.rack()).size == leg.rack().size)
 
-test "no station is renamed, since players' packings and stars are saved under these names" {
-  for station in [
-    "Little Wobbling", "Teeter Cross", "Jostle Green", "Cider Halt", "Tumbledown", "Pillar's End",
-    "Swerve Hollow", "Crooked Pines", "Rattle Gorge", "Hairpin Pass", "St. Vertigo",
-    "Corkscrew Summit",
-  ] {
-    expect legs.any(leg => leg.station == station)
-  }
-}
-
 test "each plan scores, and nothing bares more floor or uses fewer cases" {
   set_time_limit(120s)
   leg = legs[each(0..legs.size)]
