@@ -1,4 +1,4 @@
-nav { flex: 1; display: grid; grid-template-columns: repeat(12, 1fr); gap: 0; max-width: 720px; margin-left: auto }
+nav { flex: 1; display: grid; grid-auto-flow: column; grid-auto-columns: 1fr; gap: 0; max-width: 720px; margin-left: auto }
 
 /* Each stop draws its own stretch of track. */
 .stop {
