@@ -8,15 +8,6 @@ whose pages are experimental. It has only been tried in Chromium.
     stet release        # writes the site to site/dist
     stet prove --thorough && stet test --thorough --scripts
 
-## Open questions
-
-The brief doesn't settle these.
-
-- **Should Undo outlast a reload or a change of leg?** Today it doesn't, so a packing that Clear or
-  Restore replaced is then gone, unless it's the leg's best. Each leg could keep its own history.
-- **Should saves outlast a crash?** A browser that's killed can lose the last minute's. Stet's
-  `:unsent` storage would keep them, but today's saves would have to be moved there.
-
 ## How to play
 
 Drag cases between the rack and the floor, and tap one to turn it. Those with a red tag must travel.
@@ -26,7 +17,7 @@ in any order, and the browser remembers each one's packing and best ride. Tabs t
 pack the same car, and a move in one clears the others' Undo.
 
 A click that no pointer made, as from a screen reader or a voice, does what Enter does: it loads a case
-from the rack, and moves one on the floor to its next place. No real screen reader has been tried.
+from the rack, and moves one on the floor to its next place. A tap by mouse or finger only turns it.
 
 On a phone that's on its side, the car stays on the left, and the rack and Depart are beside it, all in
 view without scrolling. The ticket and the lurches are below Depart.
@@ -51,6 +42,13 @@ view without scrolling. The ticket and the lurches are below Depart.
   in storage, along with any for a station that this version doesn't know, so a version that can read
   them gets them back. If the whole text can't be read, the game starts afresh.
 - A layout that earned stars earns as many after an update.
+
+## Limits
+
+- Undo doesn't outlast a reload or a change of leg. So a packing that Clear or Restore replaced is then
+  gone, unless it's the leg's best.
+- A browser that's killed may lose its last minute of saves.
+- No real screen reader has been tried.
 
 ## What's proved
 
