@@ -43,6 +43,35 @@ view without scrolling. The ticket and the lurches are below Depart.
   them gets them back. If the whole text can't be read, the game starts afresh.
 - A layout that earned stars earns as many after an update.
 
+## Charters
+
+A charter is a leg of your own. **Charters** lists yours, oldest first, and leads to the workshop.
+
+- A design has a floor of 3 to 9 columns by 3 to 6 rows, with any squares as walls, and a rack of 1 to 7
+  different cases, of which at least one must travel. It starts from an empty car, or from a copy of
+  any leg or charter.
+- Its name has 1 to 30 characters, after trimming. A character is what a reader takes for one, such as a
+  letter with its accents, or a whole emoji.
+- **Make charter** works out the perfect, and opens the charter with an empty car. The search never
+  guesses. Stop, a puzzle that nothing can hold and one that's too hard to check all make no charter,
+  and leave the design in the workshop.
+- A charter plays by all of a leg's rules. Its stars stay out of the line's total, and it has no Next leg.
+- Two charters are the same puzzle when their floors, their racks and the cases that must travel are the
+  same. Making or opening one that you have opens yours, and says so. Names tell nothing apart, and a copy
+  of a leg has stars of its own. A charter never changes.
+- **Remove** asks first, and then drops the charter, its packing and its best. Any tab that's on it goes to
+  the first leg.
+- **Share** shows a link and copies it. The link holds the puzzle and its name, and nothing else. Opening
+  it works out the perfect afresh, and adds and opens the charter, once. After a link that isn't whole,
+  Stop or a refusal, nothing is saved, and you're on the leg that you were last on.
+
+These must always hold:
+
+- A charter's perfect can be reached, and no layout beats it, whatever a link says.
+- Making, opening, playing or removing a charter never changes the stars or packing of any other charter
+  or leg.
+- A link gives exactly the puzzle that was shared, or none, and goes on working after an update.
+
 ## Limits
 
 - Undo doesn't outlast a reload or a change of leg. So a packing that Clear or Restore replaced is then
