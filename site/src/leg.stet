@@ -2,6 +2,7 @@
 import ./grid { Cell, Floor }
 import ./layout { Layout }
 import ./luggage { Case, Piece }
+import ./puzzle { Proposal }
 import ./ride { Score }
 
 // A layout this many squares short of perfect still earns two stars.
@@ -25,7 +26,12 @@ pub data Leg {
   // The floor with a perfect layout on it. A # is a wall, and the rack's cases are a, b, c and so
   // on.
   plan: Plan,
+  // What it was made from, if it's a charter. Its station is then the charter's name.
+  charter: Proposal? = none,
 }
+
+// What its saves are filed under. Charters may share a name, so theirs go by the puzzle.
+pub fn Leg.id(self) -> Text { @charter?.puzzle.id() else @station }
 
 pub fn Leg.rack(self) -> List<Case> { @required + @spares }
 

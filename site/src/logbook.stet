@@ -8,7 +8,7 @@ import ./luggage { Piece }
 import ./ride { Ride, Score }
 
 // Each entry is a list of pieces, unless it was damaged or another version wrote it. So it's held
-// as it was written, and is read only when its own leg is asked for.
+// as it was written, and is read only when its own leg is asked for. The keys are the legs' ids.
 pub data Logbook { by_station: Map<Text, json.RawJson> = Map() }
 
 pub Logbook is Json {
@@ -39,22 +39,22 @@ spec fn is_for(layout: Layout, leg: Leg) -> Bool {
 }
 
 spec fn differs_only_at(before: Logbook, after: Logbook, leg: Leg) -> Bool {
-  every station: Text {
-    station == leg.station or after.by_station.get(station) == before.by_station.get(station)
+  every id: Text {
+    id == leg.id() or after.by_station.get(id) == before.by_station.get(id)
   }
 }
 
 pub fn Logbook.layout(self, leg: Leg) -> Layout {
   claim is_for(result, leg)
-  claim if not @by_station.has(leg.station) { result.pieces.is_empty() }
+  claim if not @by_station.has(leg.id()) { result.pieces.is_empty() }
 
   // An entry that can't be read starts afresh.
-  claim if @by_station.get(leg.station) is some(entry) and not result.pieces.is_empty() {
+  claim if @by_station.get(leg.id()) is some(entry) and not result.pieces.is_empty() {
     any pieces: List<Piece> { json.means(entry.text(), pieces) }
   }
 
   floor = leg.floor()
-  entry = @by_station.get(leg.station) else return Layout(floor)
+  entry = @by_station.get(leg.id()) else return Layout(floor)
   pieces = json.try_decode<List<Piece>>(entry.text()) else return Layout(floor)
   Layout.of(floor, pieces.filter(piece => {
     leg.rack().has(piece.case) and 0 <= piece.at.x < floor.width and 0 <= piece.at.y < floor.height
@@ -63,7 +63,7 @@ pub fn Logbook.layout(self, leg: Leg) -> Layout {
 
 // Nothing that's saved for one leg can cost a player another leg's packing, and so its score.
 pub proof fn only_its_own_entry_counts(book: Logbook, other: Logbook, leg: Leg) {
-  claim if book.by_station.get(leg.station) == other.by_station.get(leg.station)
+  claim if book.by_station.get(leg.id()) == other.by_station.get(leg.id())
       and book.layout(leg) returns here
       and other.layout(leg) returns there {
     here == there
@@ -77,7 +77,7 @@ pub fn Logbook.score(self, leg: Leg) -> Score? {
   }
 
   // Nobody has a score for a leg on which nothing was kept.
-  claim if not @by_station.has(leg.station) { result is none }
+  claim if not @by_station.has(leg.id()) { result is none }
 
   Ride(@layout(leg), leg.required).score
 }
@@ -92,7 +92,7 @@ fn Logbook.keep(edit self, leg: Leg, layout: Layout) {
     fail WrongLeg {}
   }
 
-  @by_station[leg.station] = json.encode_raw(layout.pieces)
+  @by_station[leg.id()] = json.encode_raw(layout.pieces)
 }
 
 // Keeps a move that turned `from` into `to`. Returns false if the leg has been repacked since.
@@ -128,4 +128,12 @@ pub fn Logbook.keep_if_best(edit self, leg: Leg, layout: Layout) {
   earned = Ride(layout, leg.required).score else return
   if @score(leg) is some(best) and not earned.beats(best) { return }
   @keep(leg, layout)
+}
+
+pub fn Logbook.forget(edit self, leg: Leg) {
+  claim not @by_station.has(leg.id())
+  claim differs_only_at(old self, self, leg)
+
+  id = leg.id()
+  @by_station.retain((other, _) => other != id)
 }

@@ -1,0 +1,70 @@
+// A charter is a leg that a player has made. They're kept in a logbook of their own, oldest first.
+import json { Json }
+import ./grid { Cell }
+import ./layout { Layout }
+import ./leg { Landscape, Leg }
+import ./logbook { Logbook }
+import ./luggage { Case, Piece }
+import ./puzzle { Proposal }
+import ./ride { Ride }
+
+data Entry { proposal: Proposal, perfect: List<Piece> }
+Entry is Json { is_saved = true }
+
+// It's none unless the layout that's given as perfect really scores.
+pub fn leg_for(proposal: Proposal, perfect: [Piece]) -> Leg? {
+  puzzle = proposal.puzzle
+  floor = puzzle.floor()
+  rack = puzzle.required + puzzle.spares
+  layout = Layout.of(floor, perfect.filter(piece => {
+    rack.has(piece.case) and 0 <= piece.at.x < floor.width and 0 <= piece.at.y < floor.height
+  }))
+
+  leg = Leg {
+    station: proposal.name,
+    landscape: Landscape.all[(floor.width + floor.height) % Landscape.all.size],
+    passenger: "Mr. Bespoke",
+    remark: "I have hired the whole car, and should like to see as much of its floor as I can.",
+    required: puzzle.required,
+    spares: puzzle.spares,
+    plan: plan_of(layout, rack),
+    charter: proposal,
+  }
+
+  does_score = leg.floor() == floor and Ride(leg.perfect_layout(), leg.required).score is not none
+  if does_score { leg } else { none }
+}
+
+fn plan_of(layout: Layout, rack: [Case]) -> Text {
+  var plan = ""
+  for y in 0..layout.floor.height {
+    for x in 0..layout.floor.width {
+      cell = Cell(x, y)
+      plan.add(match rack.find_where(case => layout.find(case)?.cells().has(cell) == true) {
+        some(i) => "abcdefg"[i..i + 1]
+        none => if layout.floor.is_open(cell) { "." } else { "#" }
+      })
+    }
+
+    plan.add("\n")
+  }
+
+  plan
+}
+
+// An entry that can't be read stays in the book, but is no charter.
+pub fn find(book: Logbook, id: Str) -> Leg? {
+  entry = try json.try_decode<Entry>((try book.by_station.get(id)).text())
+  if entry.proposal.puzzle.id() != id { return none }
+  leg_for(entry.proposal, entry.perfect)
+}
+
+pub fn all(book: Logbook) -> List<Leg> { book.by_station.keys().filter_map(id => find(book, id)) }
+
+// Returns false if the book already has this puzzle, which then stays as it was.
+pub fn add(edit book: Logbook, proposal: Proposal, perfect: [Piece]) -> Bool {
+  id = proposal.puzzle.id()
+  if find(book, id) is not none { return false }
+  book.by_station[id] = json.encode_raw(Entry { proposal, perfect })
+  true
+}

@@ -1,0 +1,72 @@
+import ./design { Design, finished, jazz_night }
+import ./helpers { piece }
+import ./route { legs }
+import ./solver
+
+pub const jazz_packing: List<Piece> = [
+  piece(:saxophone, 0, 0, turns: 1),
+  piece(:hatbox, 1, 2),
+  piece(:valise, 2, 2),
+]
+
+// Returns the charter that the book then has for this design.
+pub fn make(edit book: Logbook, design: Design) -> Leg {
+  proposal = finished(design)
+  :perfect(pieces) = solver.solve(proposal.puzzle, solver.work_limit) else panic("it's refused")
+  _ = add(edit book, proposal, pieces)
+  find(book, proposal.puzzle.id()) else panic("it isn't read back")
+}
+
+fn names(book: Logbook) -> List<Text> { all(book).map(leg => leg.station) }
+
+test "a copy of any leg has that leg's floor and perfect, and saves of its own" {
+  var book = Logbook {}
+  for leg in legs {
+    made = make(edit book, Design.copy_of(leg))
+    expect made.floor() == leg.floor() and made.perfect_score() == leg.perfect_score()
+    expect legs.all(other => other.id() != made.id())
+  }
+
+  expect names(book) == legs.map(leg => leg.station)
+}
+
+test "a puzzle is kept once, under its first name, and the rest stay in order when one goes" {
+  var book = Logbook {}
+  first = make(edit book, jazz_night)
+  for leg in legs[..3] {
+    _ = make(edit book, Design { ..Design.copy_of(leg), name: leg.passenger })
+  }
+
+  expect make(edit book, Design { ..jazz_night, name: "Again" }) == first
+  book.forget(first)
+  expect names(book) == ["Mr. Oompah", "Lady Fennimore", "Banjo Pete"]
+}
+
+test "a perfect that doesn't score makes no charter" {
+  proposal = finished(jazz_night)
+  expect leg_for(proposal, jazz_packing)?.perfect_score() == ride.Score { bare: 4, cases: 3 }
+  expect leg_for(proposal, []) is none and leg_for(proposal, jazz_packing[..2]) is none
+  expect leg_for(proposal, legs[0].perfect_layout().pieces) is none
+  expect leg_for(proposal, [piece(:saxophone, Int.max_value(), 0)]) is none
+}
+
+test "any entry leaves the other charters alone, and is mended by making its puzzle again" (
+  junk: json.Sample,
+  is_whole: Bool,
+) {
+  var book = Logbook {}
+  jazz = make(edit book, jazz_night)
+  other = make(edit book, Design.copy_of(legs[0]))
+  spoiled = json.fill(`{"proposal":?,"perfect":?}`, finished(jazz_night), junk.tree())
+  book.by_station[jazz.id()] =
+    json.decode<json.RawJson>(if is_whole { json.encode(junk.tree()) } else { spoiled })
+  expect all(book) == [other]
+  expect make(edit book, jazz_night) == jazz and all(book) == [jazz, other]
+}
+
+test "an entry that's filed under another's id is no charter" {
+  var book = Logbook {}
+  jazz = make(edit book, jazz_night)
+  book.by_station[legs[0].id()] = book.by_station.get(jazz.id()) else panic("it wasn't kept")
+  expect all(book) == [jazz]
+}
