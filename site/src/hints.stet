@@ -23,7 +23,7 @@ pub fn give() {
 }
 
 task rub_out {
-  restart on packing.leg_index
+  restart on packing.leg
 
   @given = 0
 }

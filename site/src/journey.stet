@@ -1,5 +1,6 @@
 // The ride that's being shown, if there is one, and the lurch that the player is following.
 import ./cues
+import ./leg { Leg }
 import ./packing
 import ./ride { Lurch, Ride, Score, Slide }
 import ./route { legs }
@@ -17,7 +18,7 @@ tested claim if @trip is some(ride) { ride.slides[0].before == packing.aboard }
 
 // From the moment that the train leaves, what's saved is at least as good as its ride.
 tested claim if @trip?.score is some(earned) {
-  saved.best_scores[packing.leg_index] is some(best) and not earned.beats(best)
+  saved.best_score(packing.leg) is some(best) and not earned.beats(best)
 }
 
 // The car that's being packed is the one that's saved, whichever tab saved it.
@@ -41,14 +42,21 @@ pub live slides: List<Slide> = match @trip {
 
 pub live followed: Slide? = @slides.first_where(slide => slide.lurch == @lurch)
 
-// These have an item for each leg. A ride is saved as it leaves, but they don't give away its
-// score while it's under way.
-pub live best_scores = List.filled_by(legs.size, i => {
-  is_spoiler = @is_moving and i == packing.leg_index and saved.best_scores[i] == @trip?.score
-  if is_spoiler { @best_at_departure } else { saved.best_scores[i] }
-})
+live recorded = saved.best_score(packing.leg)
 
-pub live stars = List.filled_by(legs.size, i => Int(legs[i].stars(@best_scores[i])))
+// A ride is saved as it leaves, but these don't give away its score while it's under way.
+pub live best = if @is_moving and @recorded == @trip?.score {
+  @best_at_departure
+} else {
+  @recorded
+}
+
+pub fn stars_on(leg: Leg) -> Int {
+  leg.stars(if leg == packing.leg { @best } else { saved.best_score(leg) })
+}
+
+// This has an item for each leg of the line.
+pub live stars = legs.map(leg => stars_on(leg))
 
 // A ride keeps the layout that it left with, and catches up afterward.
 task follow_other_tabs {
@@ -64,7 +72,7 @@ pub fn toggle(choice: Lurch) {
 
 pub fn depart() {
   if not @is_packing or packing.aboard.pieces.is_empty() { return }
-  @best_at_departure = saved.best_scores[packing.leg_index]
+  @best_at_departure = saved.best_score(packing.leg)
   saved.keep_if_best(packing.leg, packing.aboard)
   @trip = Ride(packing.aboard, packing.leg.required)
   Window.scroll("html", 0, 0)
@@ -105,9 +113,9 @@ pub fn repack() {
   @time = 0.0
 }
 
-pub fn go_to(leg_index: Int) {
+pub fn go_to(leg: Leg) {
   repack()
-  if leg_index == packing.leg_index { return }
+  if leg == packing.leg { return }
   @chosen = none
-  packing.open(leg_index)
+  packing.open(leg)
 }

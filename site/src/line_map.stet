@@ -12,7 +12,7 @@ pub view LineMap() {
         aria-label="{leg.station}, {journey.stars[i].with_noun("star", "stars")}"
         data-tip={leg.station}
         aria-current={if i == packing.leg_index { "step" } else { "false" }}
-        on.click={journey.go_to(i)}
+        on.click={journey.go_to(leg)}
       >
         <b>"{i + 1}"</b>
         <StarRow count={journey.stars[i]}/>

@@ -2,15 +2,19 @@
 import extra/undo
 import widgets/toasts
 import ./layout { Layout }
+import ./leg { Leg }
 import ./luggage { Case, Piece, Turns }
 import ./placing
 import ./route
 import ./saved
 
-pub var leg_index = saved.last_leg()
-pub live leg = route.legs[@leg_index]
+pub var leg = saved.last_leg()
+
+// Its place on the line. A charter has none.
+pub live leg_index: Int? = route.legs.find(@leg)
 pub live is_last_leg = @leg_index == route.legs.size - 1
-pub var aboard = saved.draft(route.legs[saved.last_leg()])
+pub live next_leg: Leg? = if @leg_index is some(index) { route.legs.get(index + 1) } else { none }
+pub var aboard = saved.draft(saved.last_leg())
 pub var history = undo.History<Layout>.new()
 
 // Neither Undo, a drag nor what was saved brings in another leg's car or cases.
@@ -19,8 +23,8 @@ tested claim @aboard.floor == @leg.floor()
 
 var rack_turns = Map<Case, Turns>()
 
-pub fn open(index: Int) {
-  @leg_index = index
+pub fn open(next: Leg) {
+  @leg = next
   take_saved_draft()
   @rack_turns.clear()
   saved.keep_leg(@leg)

@@ -17,11 +17,12 @@ pub data Puzzle {
   walls: List<Cell>,
   required: List<Case>,
   spares: List<Case>,
-} where walls == walls_within(width, height, walls)
-  and required == in_order(required)
-  and spares == in_order(spares, without: required)
-  and required.size >= 1
-  and required.size + spares.size <= most_cases
+}
+  where walls == walls_within(width, height, walls)
+    and required == in_order(required)
+    and spares == in_order(spares, without: required)
+    and required.size >= 1
+    and required.size + spares.size <= most_cases
 
 Puzzle is Json { is_saved = true }
 

@@ -4,6 +4,7 @@ import storage
 import ./layout { Layout }
 import ./leg { Leg }
 import ./logbook { Logbook }
+import ./ride { Score }
 import ./route { legs }
 
 live station = storage.slot<Text>("station", "")
@@ -15,16 +16,23 @@ fn read_logbook(text: Str) -> Logbook? {
   json.decode_saved<Logbook>(text) catch json.Error(_) { none }
 }
 
-// This has an item for each leg. Views show journey's, which doesn't spoil a ride.
-pub live best_scores = legs.map(leg => @records.value.score(leg))
+live best_on_the_line = legs.map(leg => @records.value.score(leg))
 
-pub fn last_leg() -> Int { legs.find_where(leg => leg.station == @station.value) else 0 }
+// Views show journey's, which doesn't spoil a ride.
+pub fn best_score(leg: Leg) -> Score? {
+  index = legs.find(leg) else return @records.value.score(leg)
+  @best_on_the_line[index]
+}
+
+pub fn last_leg() -> Leg {
+  legs.first_where(leg => leg.id() == @station.value) else legs[0]
+}
 
 pub fn draft(leg: Leg) -> Layout { @drafts.value.layout(leg) }
 
 pub fn best_layout(leg: Leg) -> Layout { @records.value.layout(leg) }
 
-pub fn keep_leg(leg: Leg) { @station.set(leg.station) }
+pub fn keep_leg(leg: Leg) { @station.set(leg.id()) }
 
 pub fn keep_move(leg: Leg, from: Layout, to: Layout) -> Bool {
   @drafts.change(it => it.keep_move(leg, from, to)) catch _ { panic("a move is for another leg") }

@@ -53,7 +53,7 @@ fn sway(floor: Floor) -> Text {
   "translate({jolt} 0) rotate({swing} {floor.width * unit / 2} {floor.height * unit / 2})"
 }
 
-// Everything outside a car whose floor has this size.
+// Everything outside a car whose floor has this size. A charter leaves from the start of the line.
 view Surroundings(width: Int, height: Int) {
   live x = timetable.distance_at(journey.time)
   live breadth = F64(height + 2 * car.wall_thickness)
@@ -65,11 +65,11 @@ view Surroundings(width: Int, height: Int) {
   <g transform="translate({width / 2} {height / 2})" aria-hidden="true" pointer-events="none">
     <g transform={track.view_from(@x)}>
       <Scenery
-        seed={packing.leg_index}
+        seed={packing.leg_index else route.legs.size}
         breadth={@breadth}
         has_pines={packing.leg.landscape is :forest | :snow}
       />
-      <Platform name={route.origin_of(packing.leg_index)} x={0.0} breadth={@breadth}/>
+      <Platform name={route.origin_of(packing.leg_index else 0)} x={0.0} breadth={@breadth}/>
       <Platform name={packing.leg.station} x={track.length} breadth={@breadth}/>
     </g>
     <g transform="translate({@coupling} 0) rotate({angle_to(@coupling)}) scale({@scale})">

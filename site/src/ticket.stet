@@ -9,7 +9,13 @@ pub view Ticket() {
   (now, perfect) = (Score.of(packing.aboard), leg.perfect_score())
 
   <hgroup>
-    <p class="eyebrow">"Leg {packing.leg_index + 1} of {route.legs.size}, to"</p>
+    <p class="eyebrow">
+      if packing.leg_index is some(index) {
+        "Leg {index + 1} of {route.legs.size}, to"
+      } else {
+        "A charter, to"
+      }
+    </p>
     <h2>{leg.station}</h2>
   </hgroup>
   <p class="remark"><q>{leg.remark}</q> <cite>{leg.passenger}</cite></p>
@@ -17,7 +23,7 @@ pub view Ticket() {
     <Figure label="Bare squares" value={now.bare} perfect={perfect.bare}/>
     <Figure label="Cases aboard" value={now.cases} perfect={perfect.cases}/>
   </dl>
-  if journey.best_scores[packing.leg_index] is some(best) {
+  if journey.best is some(best) {
     <p class="best">
       <span>"Your best: {best.bare} bare, with {best.cases.with_noun("case", "cases")}."</span>
       <button class="link" disabled={not journey.is_packing} on.click={packing.restore_best()}>

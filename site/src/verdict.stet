@@ -36,10 +36,10 @@ pub view Announcements(ride: Ride) {
 }
 
 view Choices(has_scored: Bool) {
-  live can_go_on = has_scored and not packing.is_last_leg
+  live can_go_on = has_scored and packing.next_leg is not none
 
-  fn return_to_packing(leg_index: Int) {
-    journey.go_to(leg_index)
+  fn return_to_packing(leg: Leg) {
+    journey.go_to(leg)
     Window.focus("train")
   }
 
@@ -48,14 +48,12 @@ view Choices(has_scored: Bool) {
       <button
         class.brass={not @can_go_on}
         autofocus={not @can_go_on}
-        on.click={return_to_packing(packing.leg_index)}
+        on.click={return_to_packing(packing.leg)}
       >
         "Repack"
       </button>
-      if @can_go_on {
-        <button class="brass" autofocus on.click={return_to_packing(packing.leg_index + 1)}>
-          "Next leg"
-        </button>
+      if has_scored and packing.next_leg is some(next) {
+        <button class="brass" autofocus on.click={return_to_packing(next)}>"Next leg"</button>
       }
     }
   </div>
