@@ -1,12 +1,15 @@
+import widgets/dialog
 import widgets/toasts
 import widgets/tooltips
 import ./cargo { CaseInHand }
+import ./charters { ChartersButton, Office }
 import ./hand
 import ./help { HelpButton }
 import ./journey
 import ./keys
 import ./line_map { LineMap }
 import ./lurches { Lurches }
+import ./office
 import ./rack { Rack }
 import ./saved
 import ./sound { SoundButton }
@@ -18,6 +21,9 @@ import ./verdict { Announcements }
 // A ride is recorded only as it leaves, so the way that it ends can't change what it earns.
 claim never uses saved.keep_if_best except [journey.depart]
 
+// A charter is removed only by the action that asks first.
+claim never uses saved.remove_charter except [office.ask_to_remove]
+
 view Page() {
   <div
     class="game light"
@@ -28,6 +34,7 @@ view Page() {
     <header>
       <h1>"Luggage " <i>"Around the Bend"</i></h1>
       <LineMap/>
+      <ChartersButton/>
       <div class="settings"><SoundButton/><HelpButton/></div>
     </header>
     <main>
@@ -41,6 +48,8 @@ view Page() {
       <Toolbar/>
     </main>
     <CaseInHand/>
+    <Office/>
+    <dialog.ConfirmDialog/>
     <toasts.ToastList/>
     <tooltips.Tooltips/>
   </div>

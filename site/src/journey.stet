@@ -66,12 +66,20 @@ task follow_other_tabs {
   if packing.aboard != saved.draft(packing.leg) { packing.take_saved_draft() }
 }
 
+// A tab that slept may find that its charter has since been made again, under another name.
+task leave_removed_charter {
+  restart on saved.find(packing.leg.id())
+
+  leg = saved.find(packing.leg.id()) else legs[0]
+  if leg != packing.leg { go_to(leg) }
+}
+
 pub fn toggle(choice: Lurch) {
   @chosen = if @chosen == choice { none } else { choice }
 }
 
 pub fn depart() {
-  if not @is_packing or packing.aboard.pieces.is_empty() { return }
+  if not @is_packing or packing.aboard.pieces.is_empty() or saved.is_removed(packing.leg) { return }
   @best_at_departure = saved.best_score(packing.leg)
   saved.keep_if_best(packing.leg, packing.aboard)
   @trip = Ride(packing.aboard, packing.leg.required)

@@ -80,7 +80,7 @@ fn change_to(next: Layout) {
 
 // A tab that was asleep may not have heard of another's moves until it makes its own.
 fn save_move(before: Layout) {
-  if saved.keep_move(@leg, before, @aboard) { return }
+  if saved.is_removed(@leg) or saved.keep_move(@leg, before, @aboard) { return }
   take_saved_draft()
   toasts.show("This car was repacked in another tab.")
 }

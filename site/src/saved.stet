@@ -1,6 +1,7 @@
 // What the browser remembers between visits.
 import json
 import storage
+import ./charter
 import ./layout { Layout }
 import ./leg { Leg }
 import ./logbook { Logbook }
@@ -10,6 +11,7 @@ import ./route { legs }
 live station = storage.slot<Text>("station", "")
 live drafts = storage.slot("drafts", Logbook {}, from_text: read_logbook)
 live records = storage.slot("records", Logbook {}, from_text: read_logbook)
+live charters = storage.slot("charters", Logbook {}, from_text: read_logbook)
 
 // A slot's own reader would respell an entry, and give up on the whole text if one were very deep.
 fn read_logbook(text: Str) -> Logbook? {
@@ -24,9 +26,22 @@ pub fn best_score(leg: Leg) -> Score? {
   @best_on_the_line[index]
 }
 
-pub fn last_leg() -> Leg {
-  legs.first_where(leg => leg.id() == @station.value) else legs[0]
+pub fn all_charters() -> List<Leg> { charter.all(@charters.value) }
+
+pub fn find(id: Str) -> Leg? {
+  if legs.first_where(leg => leg.id() == id) is some(leg) { return leg }
+  charter.find(@charters.value, id)
 }
+
+// A tab that was asleep may not have heard that a charter was made or removed.
+pub fn find_afresh(id: Str) -> Leg? {
+  @charters.read_again()
+  find(id)
+}
+
+pub fn is_removed(leg: Leg) -> Bool { leg.charter is not none and find_afresh(leg.id()) is none }
+
+pub fn last_leg() -> Leg { find(@station.value) else legs[0] }
 
 pub fn draft(leg: Leg) -> Layout { @drafts.value.layout(leg) }
 
@@ -40,4 +55,13 @@ pub fn keep_move(leg: Leg, from: Layout, to: Layout) -> Bool {
 
 pub fn keep_if_best(leg: Leg, layout: Layout) {
   @records.change(it => it.keep_if_best(leg, layout)) catch _ { panic("a ride is for another leg") }
+}
+
+// The charter goes first, so that other tabs have left it before its packing goes.
+pub fn remove_charter(leg: Leg) {
+  require leg.charter is not none
+
+  @charters.change(it => it.forget(leg))
+  @drafts.change(it => it.forget(leg))
+  @records.change(it => it.forget(leg))
 }

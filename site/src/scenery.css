@@ -12,4 +12,4 @@
 .bench-frame { stroke: var(--livery-dark); stroke-width: 9; stroke-linecap: round }
 .slats { stroke: #a4713f; stroke-width: 12; stroke-linecap: round }
 .tub { fill: #b5653f }
-text { fill: #635842; font: 700 30px var(--font-heading); letter-spacing: 8px; text-anchor: middle }
+text { fill: #635842; font: 700 30px var(--font-heading); letter-spacing: 8px; text-anchor: middle; text-transform: uppercase }

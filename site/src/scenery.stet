@@ -102,6 +102,6 @@ pub view Platform(name: Str, x: F64, breadth: F64) {
         <path class="leaves" transform="translate({side * 130} 0) scale(0.34)" d={crown(false)}/>
       </g>
     }
-    <text y="48">{name.upper_ascii()}</text>
+    <text y="48">{name}</text>
   </g>
 }

@@ -16,7 +16,7 @@ pub view Ticket() {
         "A charter, to"
       }
     </p>
-    <h2>{leg.station}</h2>
+    <h2><bdi>{leg.station}</bdi></h2>
   </hgroup>
   <p class="remark"><q>{leg.remark}</q> <cite>{leg.passenger}</cite></p>
   <dl class="figures">

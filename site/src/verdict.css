@@ -15,7 +15,7 @@
 .award { font-size: 2.8rem; animation: stamp 450ms cubic-bezier(0.3, 1.4, 0.6, 1) }
 .call { flex: 0 1 400px; text-align: center }
 h3 { margin: 0; color: inherit; font-size: 1.9rem; font-style: italic; line-height: 1.2 }
-p { margin: 4px 0 0; color: #e6dcc0; font-size: 1rem; text-wrap: balance }
+p { margin: 4px 0 0; color: #e6dcc0; font-size: 1rem; text-wrap: balance; overflow-wrap: anywhere }
 .choices { display: flex; gap: 10px }
 .choices:empty { display: none }
 button { min-height: 44px; padding-inline: 18px; border: 1.5px solid var(--brass); background: none; color: inherit; font-size: 1rem }

@@ -1,0 +1,55 @@
+// Steps and questions that the page tests of charters share.
+import json
+import test_tabs { BrowserTab, css, open_blank_tab }
+import ./charter { make }
+import ./design { Design }
+import ./logbook { Logbook }
+import ./luggage { Piece }
+import ./playing { pack, ride_to_the_end }
+
+// Opens a browser that has these charters, on the first of them.
+pub fn open_chartered(designs: [Design]) -> BrowserTab {
+  var book = Logbook {}
+  made = designs.map(design => make(edit book, design))
+  tab = open_blank_tab()
+  tab.store(:local, "charters", json.encode(book))
+  tab.store(:local, "station", json.encode(made[0].id()))
+  tab.visit("/")
+  tab
+}
+
+pub fn station(tab: BrowserTab) -> Text { tab.texts(css("aside h2")).join("") }
+
+// The bare squares and the cases of the perfect that the ticket gives.
+pub fn perfect(tab: BrowserTab) -> List<Int?> {
+  tab.texts(css(".figures .muted")).map(text => text.strip_prefix("perfect: ")?.to_int())
+}
+
+// Each charter's name and stars.
+pub fn listing(tab: BrowserTab) -> List<(Text, Int)> {
+  tab.click("Charters")
+  names = tab.texts(css(".charters b"))
+  rows = List.filled_by(names.size, i => {
+    (names[i], tab.count(css(".charters li:nth-child({i + 1}) .earned")))
+  })
+
+  tab.click("Back to the train")
+  rows
+}
+
+// Rides these cases alone, which have to be unturned on the rack, and returns the stars they earn.
+pub fn ride(tab: BrowserTab, pieces: [Piece]) -> Int {
+  pack(tab, pieces)
+  ride_to_the_end(tab)
+  stars = tab.count(css(".award .earned"))
+  tab.click("Repack")
+  stars
+}
+
+// The rows count from 1.
+pub fn remove(tab: BrowserTab, row: Int) {
+  tab.click("Charters")
+  tab.click(css(".charters li:nth-child({row}) [aria-label^=Remove]"))
+  tab.click(css("dialog.confirm .danger"))
+  tab.click("Back to the train")
+}

@@ -1,0 +1,37 @@
+.to-charters {
+  display: flex;
+  align-items: center;
+  gap: 6px;
+  padding: 7px 12px;
+  border: 1.5px solid var(--brass);
+  border-radius: 10px;
+  color: var(--paper);
+  font: 700 0.95rem var(--font-heading);
+}
+
+.to-charters:hover { background: var(--livery) }
+.to-charters:focus-visible { outline: 2px solid var(--paper) }
+
+.office { display: grid; grid-template-columns: minmax(0, 1fr); gap: 12px; outline: none }
+.office > * { margin: 0 }
+h2 { font-size: 1.6rem; outline: none }
+footer { display: flex; flex-wrap: wrap; justify-content: space-between; gap: 8px }
+
+.charters { display: grid; grid-template-columns: minmax(0, 1fr); gap: 8px; padding: 0; list-style: none }
+li { margin: 0; border: 1px solid #d8c9a3; border-left: 3px solid var(--brass); border-radius: 9px; background: #fffbf0 }
+li[aria-current="true"] { border-color: var(--livery) }
+
+.open { display: grid; grid-template-columns: minmax(0, 1fr) auto; gap: 0 10px; align-items: center; width: 100%; padding: 8px 12px; text-align: left }
+.open:hover b { text-decoration: underline }
+.open b { font: 700 1.15rem / 1.25 var(--font-heading); overflow-wrap: anywhere }
+.open small { color: var(--muted-foreground); font-size: 0.82rem }
+.earnings { grid-area: 1 / 2 / 3; padding: 3px 10px; border-radius: 14px; background: var(--livery-dark) }
+
+.deeds { display: flex; justify-content: end; border-top: 2px dashed #e6dabb }
+.deeds > :global(button) { gap: 5px; padding-inline: 10px; font-size: 0.85rem }
+
+/* It stands at the end of the map of the line. */
+@media (max-width: 860px), (max-height: 500px) {
+  .to-charters { order: 2; flex-direction: column; gap: 1px; width: 48px; padding: 4px 0 1px; border: 0; font-size: 0.68rem }
+  .to-charters > :global(svg) { color: var(--brass); font-size: 1.2rem }
+}

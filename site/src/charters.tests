@@ -1,0 +1,120 @@
+import test_tabs { BrowserTab, css, open_tab, wait }
+import ./charter { jazz_packing }
+import ./chartering { listing, open_chartered, perfect, remove, ride, station }
+import ./design { Design, jazz_night }
+import ./playing { on_floor, on_rack, pack, place_of, total }
+import ./route { legs }
+
+with test_tabs
+
+fn saves(tab: BrowserTab) -> List<Text?> {
+  ["charters", "drafts", "records"].map(key => tab.stored(:local, key))
+}
+
+const empty_book = `{"by_station":{}}`
+
+test "the list begins empty" {
+  tab = open_tab("/")
+  tab.click("Charters")
+  expect tab.has_text(css("dialog"), "You have none yet.") and tab.count(css(".charters li")) == 0
+}
+
+test "the list is oldest first, says what each is, and opens the one that's chosen" {
+  tab = open_chartered([jazz_night, Design { ..Design.copy_of(legs[4]), name: "Another" }])
+  tab.click("Charters")
+  expect tab.texts(css(".charters b")) == ["Jazz Night", "Another"]
+  expect tab.texts(css(".charters small"))
+    == ["4 by 3, for the saxophone case", "6 by 4, for the hatbox and the saddle trunk"]
+  tab.click(css(".charters li:nth-child(2) .open"))
+  expect station(tab) == "Another" and perfect(tab) == [10, 4] and tab.count(css("dialog")) == 0
+  expect tab.count(css(".stop[aria-current=step]")) == 0 and tab.is_visible("A charter, to")
+}
+
+test "a charter's stars show only once its ride is over, and it has no Next leg" {
+  tab = open_chartered([jazz_night])
+  other = open_tab("/")
+  pack(tab, jazz_packing)
+  expect place_of(other, :valise) == "column 3, row 3, turned 0°"
+  tab.click("Depart")
+  expect listing(tab) == [("Jazz Night", 0)] and tab.count(css(".best")) == 0
+  expect listing(other) == [("Jazz Night", 3)]
+  tab.click("Skip ahead")
+  expect tab.texts(css(".choices button")) == ["Repack"] and tab.count(css(".call p")) == 1
+  expect listing(tab) == [("Jazz Night", 3)] and total(tab) == 0
+
+  tab.click("Repack")
+  tab.click("Clear")
+  tab.click("Undo")
+  expect tab.count(css(".piece")) == 3
+  tab.click("Clear")
+  tab.click("Restore")
+  expect tab.count(css(".piece")) == 3
+}
+
+test "a spare that's too long for the car stays on the rack" {
+  tab = open_chartered([
+    Design { ..jazz_night, width: 3, rack: [:propeller, :skis], required: [:propeller] },
+  ])
+  tab.press_in(on_rack(:skis), "enter")
+  expect tab.is_visible("There's no room for the ski bag.") and perfect(tab) == [4, 1]
+}
+
+test "Remove asks first, and then drops the charter, its packing and its best" {
+  tab = open_chartered([jazz_night])
+  expect ride(tab, jazz_packing) == 3
+  before = saves(tab)
+  tab.click("Charters")
+  tab.click("Remove Jazz Night")
+  expect tab.is_visible("Remove “Jazz Night”?")
+  tab.click("Cancel")
+  tab.click("Back to the train")
+  expect saves(tab) == before and station(tab) == "Jazz Night"
+
+  remove(tab, 1)
+  expect station(tab) == "Little Wobbling" and listing(tab) == []
+  expect saves(tab) == [empty_book, empty_book, empty_book]
+}
+
+test "any tab that's on a removed charter goes to the first leg, even from a ride" {
+  riding = open_chartered([jazz_night])
+  pack(riding, jazz_packing)
+  (packer, elsewhere) = (open_tab("/"), open_tab("/"))
+  elsewhere.click("Teeter Cross, 0 stars")
+  riding.click("Depart")
+  wait(1s)
+  remove(elsewhere, 1)
+  for tab in [riding, packer] {
+    expect station(tab) == "Little Wobbling" and tab.count(css(".piece, .board")) == 0
+  }
+
+  expect station(elsewhere) == "Teeter Cross"
+  expect saves(riding) == [empty_book, empty_book, empty_book]
+}
+
+test "a tab that slept through a removal saves nothing for that charter" {
+  tab = open_chartered([jazz_night])
+  is_packed = each(false, true)
+  if is_packed { pack(tab, jazz_packing) }
+  for key in ["charters", "drafts", "records"] {
+    tab.store(:local, key, empty_book, is_heard: false)
+  }
+
+  if is_packed { tab.click("Depart") } else { tab.press_in(on_rack(:hatbox), "enter") }
+  expect station(tab) == "Little Wobbling" and tab.count(on_floor(:hatbox)) == 0
+  expect saves(tab) == [empty_book, empty_book, empty_book]
+}
+
+test "a charter that can't be read costs no other, and stays in storage as it was" {
+  tab = open_chartered([jazz_night, Design.copy_of(legs[0]), Design.copy_of(legs[1])])
+  spoiled = (tab.stored(:local, "charters") else "").replace(`"case":"saxophone"`, `"case":"harp"`)
+  tab.store(:local, "charters", spoiled)
+  tab.reload()
+  expect tab.is_visible("Leg 1 of 12, to")
+  remove(tab, 1)
+  expect listing(tab) == [("Teeter Cross", 0)]
+  expect (tab.stored(:local, "charters") else "").contains(`"case":"harp"`)
+
+  tab.store(:local, "charters", "[oops")
+  tab.reload()
+  expect listing(tab) == []
+}
