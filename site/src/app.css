@@ -55,10 +55,15 @@ aside {
   main :global(button) { scroll-margin-top: calc(var(--stage-height) + 4px) }
 }
 
+/* In a narrow header, the title takes two lines to leave room for the buttons. */
+@media (max-width: 460px), (max-height: 500px) and (min-width: 560px) and (min-aspect-ratio: 5/3) {
+  h1 { font-size: 1rem; line-height: 1 }
+  h1 i { display: block; font-size: 0.85rem }
+}
+
 /* On a phone that's on its side, the stage leaves that column, and stays beside it. */
 @media (max-height: 500px) and (min-width: 560px) and (min-aspect-ratio: 5/3) {
   .game { --stage-width: 46vw; padding-left: var(--stage-width) }
   header { padding-block: 0 2px; row-gap: 0 }
-  h1 { font-size: 1rem }
   main { --stage-height: 0px }
 }

@@ -22,11 +22,11 @@ pub view Car(floor: Floor) {
   for cell in floor.open_cells() key (cell.x, cell.y) { <Parquet cell={cell}/> }
   <path class="wall-shadow" d="M 4 {height} V 5 H {width}"/>
   for cell in floor.walls key (cell.x, cell.y) {
-    <Fixture cell={cell} is_pillar={0 < cell.y < floor.height - 1}/>
+    <Fixture cell={cell} rows={floor.height}/>
   }
 }
 
-view Parquet(cell: Cell) {
+pub view Parquet(cell: Cell) {
   is_crosswise = (cell.x + cell.y) % 2 == 1
 
   <g class="parquet" class.crosswise={is_crosswise} transform={outline.centered_on(cell)}>
@@ -37,7 +37,9 @@ view Parquet(cell: Cell) {
   </g>
 }
 
-view Fixture(cell: Cell, is_pillar: Bool) {
+pub view Fixture(cell: Cell, rows: Int) {
+  is_pillar = 0 < cell.y < rows - 1
+
   <g class="fixture" transform={outline.centered_on(cell)}>
     <rect x="-51" y="-51" width="102" height="102" rx={if is_pillar { 8 } else { 0 }}/>
     if is_pillar {

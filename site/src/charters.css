@@ -30,8 +30,7 @@ li[aria-current="true"] { border-color: var(--livery) }
 .deeds { display: flex; justify-content: end; border-top: 2px dashed #e6dabb }
 .deeds > :global(button) { gap: 5px; padding-inline: 10px; font-size: 0.85rem }
 
-/* It stands at the end of the map of the line. */
 @media (max-width: 860px), (max-height: 500px) {
-  .to-charters { order: 2; flex-direction: column; gap: 1px; width: 48px; padding: 4px 0 1px; border: 0; font-size: 0.68rem }
-  .to-charters > :global(svg) { color: var(--brass); font-size: 1.2rem }
+  .to-charters { flex-direction: column; gap: 0; padding: 0 2px 0 6px; border: 0; font-size: 0.7rem; line-height: 1.1 }
+  .to-charters > :global(svg) { color: var(--brass); font-size: 1.05rem }
 }

@@ -1,6 +1,7 @@
 // The list of the player's charters.
 import icons { Icon }
 import widgets/dialog
+import ./design { Design }
 import ./journey
 import ./leg { Leg }
 import ./office
@@ -8,6 +9,7 @@ import ./packing
 import ./saved
 import ./stars { StarRow }
 import ./words
+import ./workshop { Workshop }
 
 pub view ChartersButton() {
   <button class="plain to-charters" on.click={office.enter(:list)}>
@@ -19,6 +21,7 @@ pub view ChartersButton() {
 pub view Office() {
   match office.room {
     some(:list) => <CharterList/>
+    some(:workshop) => <Workshop/>
     none => {}
   }
 }
@@ -40,6 +43,9 @@ view CharterList() {
       }
       <footer>
         <button on.click={office.leave()}>"Back to the train"</button>
+        <button class="primary" on.click={office.enter(:workshop)}>
+          <Icon name={icons.hammer}/>"Workshop"
+        </button>
       </footer>
     </div>
   </dialog.Dialog>
@@ -56,6 +62,14 @@ view Row(leg: Leg) {
       <span class="earnings"><StarRow count={@stars}/></span>
     </button>
     <div class="deeds">
+      <button
+        class="ghost"
+        aria-label="Copy {leg.station}"
+        on.click={office.start_from(Design.copy_of(leg))}
+      >
+        <Icon name={icons.copy_plus}/>
+        "Copy"
+      </button>
       <button class="ghost" aria-label="Remove {leg.station}" on.click={office.ask_to_remove(leg)}>
         <Icon name={icons.trash_2}/>
         "Remove"

@@ -30,7 +30,7 @@ nav { flex: 1; display: grid; grid-auto-flow: column; grid-auto-columns: 1fr; ga
 .total { margin: 0 0 0 auto; color: #ffd95e; font-weight: 700; white-space: nowrap }
 
 @media (max-width: 860px), (max-height: 500px) {
-  nav { order: 1; flex-basis: calc(100% - 52px); max-width: none }
+  nav { order: 1; flex-basis: 100%; max-width: none }
   .stop { font-size: 0.55rem }
-  .stop b { width: min(25px, 100%); height: 25px; margin-top: 2px }
+  .stop b { width: 25px; height: 25px; margin-top: 2px }
 }

@@ -1,16 +1,27 @@
 // The charter office, where the player's own legs are made, opened and removed.
 import widgets/dialog
+import ./design { Design }
 import ./journey
 import ./leg { Leg }
 import ./saved
 
-pub type Room = list
+pub type Room = list | workshop
 
 pub var room: Room? = none
+
+// It stays while the workshop is shut, until it has been made.
+pub var draft = Design {}
 
 pub fn enter(next: Room) { @room = next }
 
 pub fn leave() { @room = none }
+
+pub fn redesign(design: Design) { @draft = design }
+
+pub fn start_from(design: Design) {
+  redesign(design)
+  enter(:workshop)
+}
 
 pub fn open(leg: Leg) {
   leave()
