@@ -1,3 +1,4 @@
+import site
 import widgets/dialog
 import widgets/toasts
 import widgets/tooltips
@@ -17,6 +18,9 @@ import ./stage { Stage }
 import ./ticket { Ticket }
 import ./toolbar { Toolbar }
 import ./verdict { Announcements }
+
+// The search works on 64-bit numbers, which are slow in JavaScript.
+const config = site.Config { wasm: ["site/src/solver"] }
 
 // A ride is recorded only as it leaves, so the way that it ends can't change what it earns.
 claim never uses saved.keep_if_best except [journey.depart]

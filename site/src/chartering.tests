@@ -1,11 +1,12 @@
 // Steps and questions that the page tests of charters share.
 import json
-import test_tabs { BrowserTab, css, open_blank_tab }
+import test_tabs { BrowserTab, css, open_blank_tab, wait }
 import ./charter { make }
 import ./design { Design }
 import ./logbook { Logbook }
 import ./luggage { Piece }
 import ./playing { pack, ride_to_the_end }
+import ./words
 
 // Opens a browser that has these charters, on the first of them.
 pub fn open_chartered(designs: [Design]) -> BrowserTab {
@@ -16,6 +17,27 @@ pub fn open_chartered(designs: [Design]) -> BrowserTab {
   tab.store(:local, "station", json.encode(made[0].id()))
   tab.visit("/")
   tab
+}
+
+// Goes from the train to the workshop, and enters this design there.
+pub fn enter_design(tab: BrowserTab, design: Design) {
+  for target in ["Charters", "Workshop", "Start from", "An empty car"] { tab.click(target) }
+  tab.type("Name", design.name)
+  tab.type("Columns", "{design.width}")
+  tab.type("Rows", "{design.height}")
+  for cell in design.walls { tab.click("Wall at column {cell.x + 1}, row {cell.y + 1}") }
+  for case in design.rack { tab.click(words.capitalized(case.label)) }
+  for case in design.required { tab.click("The {case.label} must travel") }
+}
+
+pub fn press_make(tab: BrowserTab) {
+  tab.click("Make charter")
+  wait(100ms)
+}
+
+pub fn make_charter(tab: BrowserTab, design: Design) {
+  enter_design(tab, design)
+  press_make(tab)
 }
 
 pub fn station(tab: BrowserTab) -> Text { tab.texts(css("aside h2")).join("") }

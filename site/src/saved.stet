@@ -5,6 +5,8 @@ import ./charter
 import ./layout { Layout }
 import ./leg { Leg }
 import ./logbook { Logbook }
+import ./luggage { Piece }
+import ./puzzle { Proposal }
 import ./ride { Score }
 import ./route { legs }
 
@@ -36,6 +38,8 @@ pub fn find(id: Str) -> Leg? {
 // A tab that was asleep may not have heard that a charter was made or removed.
 pub fn find_afresh(id: Str) -> Leg? {
   @charters.read_again()
+  @drafts.read_again()
+  @records.read_again()
   find(id)
 }
 
@@ -55,6 +59,11 @@ pub fn keep_move(leg: Leg, from: Layout, to: Layout) -> Bool {
 
 pub fn keep_if_best(leg: Leg, layout: Layout) {
   @records.change(it => it.keep_if_best(leg, layout)) catch _ { panic("a ride is for another leg") }
+}
+
+// Returns false if this puzzle is already a charter.
+pub fn add_charter(proposal: Proposal, perfect: List<Piece>) -> Bool {
+  @charters.change(it => charter.add(edit it, proposal, perfect))
 }
 
 // The charter goes first, so that other tabs have left it before its packing goes.

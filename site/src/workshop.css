@@ -67,6 +67,8 @@ footer {
 }
 
 footer p { flex: 1 1 16rem; margin: 0; font-size: 0.95rem; line-height: 1.25 }
+.refused { color: var(--loose); font-weight: 700 }
+.make { min-width: 9rem; font: 700 1.05rem var(--font-heading) }
 
 @media (hover: hover) {
   .square:hover { filter: brightness(1.08) }

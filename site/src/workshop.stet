@@ -17,7 +17,7 @@ import ./words
 
 pub view Workshop() {
   <dialog.Dialog class="bench" aria-labelledby="workshop" on.close={office.enter(:list)}>
-    <form class="workshop">
+    <form class="workshop" on.submit={office.make()}>
       <div class="heading">
         <h2 id="workshop" tabindex="-1" autofocus>"The workshop"</h2>
         <StartingPoints/>
@@ -27,12 +27,36 @@ pub view Workshop() {
         <FloorPlan/>
       </section>
       <Catalog/>
-      <footer>
-        <p role="status">{office.draft.what_is_missing() else "It's ready to be made."}</p>
-        <button type="button" on.click={office.enter(:list)}>"Back"</button>
-      </footer>
+      <Footer/>
     </form>
   </dialog.Dialog>
+}
+
+view Footer() {
+  live missing = office.draft.what_is_missing()
+
+  <footer>
+    <p role="status" class.refused={office.refusal is not none}>
+      if office.make.running {
+        "Working out its perfect…"
+      } else if office.refusal is some(refusal) {
+        {refusal.sentence}
+      } else {
+        {@missing else "It's ready to be made."}
+      }
+    </p>
+    <button type="button" on.click={office.enter(:list)}>"Back"</button>
+    <button class="primary make" disabled={@missing is not none} on.click={stop_if_searching(event)}>
+      if office.make.running { "Stop" } else { "Make charter" }
+    </button>
+  </footer>
+}
+
+// The second half of a double click on Make charter doesn't stop it.
+fn stop_if_searching(event: PointerEvent) {
+  if not office.make.running { return }
+  event.prevent_default()
+  if event.click_count < 2 { office.make.stop() }
 }
 
 fn change(make_change: fn(edit Design)) {
