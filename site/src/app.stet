@@ -13,6 +13,7 @@ import ./lurches { Lurches }
 import ./office
 import ./rack { Rack }
 import ./saved
+import ./sharing { SharingDialogs }
 import ./sound { SoundButton }
 import ./stage { Stage }
 import ./ticket { Ticket }
@@ -53,6 +54,7 @@ view Page() {
     </main>
     <CaseInHand/>
     <Office/>
+    <SharingDialogs/>
     <dialog.ConfirmDialog/>
     <toasts.ToastList/>
     <tooltips.Tooltips/>

@@ -7,6 +7,7 @@ import ./leg { Leg }
 import ./office
 import ./packing
 import ./saved
+import ./sharing { ShareButton }
 import ./stars { StarRow }
 import ./words
 import ./workshop { Workshop }
@@ -62,6 +63,7 @@ view Row(leg: Leg) {
       <span class="earnings"><StarRow count={@stars}/></span>
     </button>
     <div class="deeds">
+      <ShareButton leg={leg} aria-label="Share {leg.station}"/>
       <button
         class="ghost"
         aria-label="Copy {leg.station}"

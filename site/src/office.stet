@@ -64,7 +64,7 @@ pub action make() {
 }
 
 // The player's charter for this puzzle, which is made if they haven't one.
-fn settle(proposal: Proposal) -> Leg {
+pub fn settle(proposal: Proposal) -> Leg {
   puzzle = proposal.puzzle
   var is_new = false
   if saved.find_afresh(puzzle.id()) is none {

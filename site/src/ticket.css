@@ -1,3 +1,5 @@
+.destination { display: flex; align-items: center; justify-content: space-between; gap: 8px }
+.destination > :global(button) { flex: none }
 hgroup { display: grid; gap: 0 }
 h2 { margin: 0; font-size: 1.6rem; line-height: 1.15; overflow-wrap: anywhere }
 .remark { margin: 0; padding-left: 12px; border-left: 3px solid var(--brass) }

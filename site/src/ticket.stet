@@ -3,21 +3,25 @@ import ./journey
 import ./packing
 import ./ride { Score }
 import ./route
+import ./sharing { ShareButton }
 
 pub view Ticket() {
   leg = packing.leg
   (now, perfect) = (Score.of(packing.aboard), leg.perfect_score())
 
-  <hgroup>
-    <p class="eyebrow">
-      if packing.leg_index is some(index) {
-        "Leg {index + 1} of {route.legs.size}, to"
-      } else {
-        "A charter, to"
-      }
-    </p>
-    <h2><bdi>{leg.station}</bdi></h2>
-  </hgroup>
+  <div class="destination">
+    <hgroup>
+      <p class="eyebrow">
+        if packing.leg_index is some(index) {
+          "Leg {index + 1} of {route.legs.size}, to"
+        } else {
+          "A charter, to"
+        }
+      </p>
+      <h2><bdi>{leg.station}</bdi></h2>
+    </hgroup>
+    <ShareButton leg={leg}/>
+  </div>
   <p class="remark"><q>{leg.remark}</q> <cite>{leg.passenger}</cite></p>
   <dl class="figures">
     <Figure label="Bare squares" value={now.bare} perfect={perfect.bare}/>
