@@ -2,13 +2,17 @@
 // update, so if a test here fails, take back the edit and leave these lists alone. A new leg or
 // case passes without being listed, and should be added once it has been released.
 import json
+import ./charter
+import ./design { Design, finished, jazz_night }
 import ./grid { Cell, Floor }
 import ./helpers { piece }
 import ./leg { Leg }
+import ./link
 import ./logbook { Logbook }
 import ./luggage { Case }
 import ./ride { Score }
 import ./route { legs }
+import ./solver
 
 data Released {
   station: Text,
@@ -187,4 +191,37 @@ test "each kind of harmful edit is caught, and a harmless one isn't" {
   expect harms(was, Leg { ..leg, plan: leg.plan.replace("...e", "#..e") }) == [:floor_changed]
   expect harms(was, Leg { ..leg, plan: leg.plan.replace("c", ".") }) == [:higher_perfect]
   expect harms(was, Leg { ..leg, remark: "Tally-ho.", spares: leg.spares + [:trunk] }) == []
+}
+
+test "a link in the form that was released still gives its puzzle and name" {
+  text = "charter-eyJuYW1lIjoiWm_DqydzIDxiPlwiIzFcIjwvYj5cXFx0JiA1MCUg5YiX6LuKIiwicHV6emxlIjp7IndpZ"
+    + "HRoIjo0LCJoZWlnaHQiOjMsIndhbGxzIjpbeyJ4IjozLCJ5IjowfSx7IngiOjAsInkiOjJ9XSwicmVxdWlyZWQiOlsi"
+    + "c2F4b3Bob25lIl0sInNwYXJlcyI6WyJoYXRib3giLCJ2YWxpc2UiLCJzZXh0YW50Il19fQ.66209e17"
+  name = "Zoë's <b>\"#1\"</b>\\\t& 50% 列車"
+  expect link.read(text) == finished(Design { ..jazz_night, name, walls: [Cell(3, 0), Cell(0, 2)] })
+}
+
+test "the cases keep the order that links and saved charters list them in" {
+  cases = shapes.map(((case, _)) => case)
+  expect Case.all.filter(case => cases.has(case)) == cases
+}
+
+test "a charter that was saved as released is found under the same id" {
+  id = `{"width":4,"height":3,"walls":[{"x":1,"y":0},{"x":0,"y":1}],`
+    + `"required":["hatbox"],"spares":["valise"]}`
+  entry = `{"proposal":{"name":"Nook","puzzle":`
+    + id
+    + `},`
+    + `"perfect":[{"case":"hatbox","turns":0,"at":{"x":0,"y":0}}]}`
+  book = json.decode<Logbook>(`{"by_station":{` + "{json.quote(id)}:{entry}" + `}}`)
+  expect charter.all(book).map(leg => (leg.id(), leg.station, leg.perfect_score()))
+    == [(id, "Nook", Score { bare: 9, cases: 1 })]
+}
+
+// As released, this took 9,052,768 of the 10,000,000 tries that are allowed.
+test "a puzzle that was only just settled still is, so its link still opens" {
+  set_time_limit(180s)
+  rack: List<Case> = [:hatbox, :satchel, :banjo, :trombone, :easel, :tuba, :trunk]
+  design = Design { name: "Close", width: 9, height: 6, rack, required: [:hatbox] }
+  expect solver.solve(finished(design).puzzle, solver.work_limit) is :perfect(_)
 }
