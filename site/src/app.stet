@@ -26,6 +26,9 @@ const config = site.Config { wasm: ["site/src/solver"] }
 // A ride is recorded only as it leaves, so the way that it ends can't change what it earns.
 claim never uses saved.keep_if_best except [journey.depart]
 
+// A charter is added only by the function that runs the search.
+claim never uses saved.add_charter except [office.settle]
+
 // A charter is removed only by the action that asks first.
 claim never uses saved.remove_charter except [office.ask_to_remove]
 

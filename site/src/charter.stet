@@ -5,14 +5,29 @@ import ./layout { Layout }
 import ./leg { Landscape, Leg }
 import ./logbook { Logbook }
 import ./luggage { Case, Piece }
-import ./puzzle { Proposal }
+import ./puzzle { Proposal, Puzzle }
 import ./ride { Ride }
+import ./route
 
 data Entry { proposal: Proposal, perfect: List<Piece> }
 Entry is Json { is_saved = true }
 
+// The leg sets just this puzzle, and a layout that scores on it reaches its perfect.
+spec fn is_sound(leg: Leg, proposal: Proposal) -> Bool {
+  leg.charter == proposal
+    and leg.station == proposal.name
+    and leg.floor() == proposal.puzzle.floor()
+    and leg.required == proposal.puzzle.required
+    and leg.spares == proposal.puzzle.spares
+    and if leg.perfect_layout() returns layout {
+      ride.is_secure(layout) and every case in leg.required { layout.has(case) }
+    }
+}
+
 // It's none unless the layout that's given as perfect really scores.
 pub fn leg_for(proposal: Proposal, perfect: [Piece]) -> Leg? {
+  claim if result is some(leg) { is_sound(leg, proposal) }
+
   puzzle = proposal.puzzle
   floor = puzzle.floor()
   rack = puzzle.required + puzzle.spares
@@ -54,6 +69,12 @@ fn plan_of(layout: Layout, rack: [Case]) -> Text {
 
 // An entry that can't be read stays in the book, but is no charter.
 pub fn find(book: Logbook, id: Str) -> Leg? {
+  claim if result is some(leg) {
+    leg.charter is some(proposal) and leg.id() == id and is_sound(leg, proposal)
+  }
+
+  claim if not book.by_station.has(id) { result is none }
+
   entry = try json.try_decode<Entry>((try book.by_station.get(id)).text())
   if entry.proposal.puzzle.id() != id { return none }
   leg_for(entry.proposal, entry.perfect)
@@ -63,8 +84,21 @@ pub fn all(book: Logbook) -> List<Leg> { book.by_station.keys().filter_map(id =>
 
 // Returns false if the book already has this puzzle, which then stays as it was.
 pub fn add(edit book: Logbook, proposal: Proposal, perfect: [Piece]) -> Bool {
+  claim result == (find(old book, proposal.puzzle.id()) is none)
+  claim if not result { identical(book, old book) }
+  claim every other: Text {
+    other == proposal.puzzle.id() or book.by_station.get(other) == (old book).by_station.get(other)
+  }
+
   id = proposal.puzzle.id()
   if find(book, id) is not none { return false }
   book.by_station[id] = json.encode_raw(Entry { proposal, perfect })
   true
+}
+
+// No charter's saves are filed where a leg of the line keeps its own, whatever it's named.
+pub proof fn is_apart_from_the_line(puzzle: Puzzle) {
+  claim if puzzle.id() returns id {
+    every leg in route.legs { leg.id() != id }
+  }
 }

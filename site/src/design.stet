@@ -42,6 +42,19 @@ fn toggle<T: Equal + Copy + Owned>(edit items: List<T>, item: T) {
 
 // It's none while anything is missing.
 pub fn Design.proposal(self) -> Proposal? {
+  claim if result?.puzzle is some(made) {
+    made.width == @width
+      and made.height == @height
+      and (every cell: Cell {
+        made.walls.has(cell)
+          == (@walls.has(cell) and 0 <= cell.x < @width and 0 <= cell.y < @height)
+      })
+      and every case: Case {
+        made.required.has(case) == (@rack.has(case) and @required.has(case))
+          and made.spares.has(case) == (@rack.has(case) and not @required.has(case))
+      }
+  }
+
   name = try Name.of(Text(unicode.trim(@name)))
   required = puzzle.in_order(@required.filter(case => @rack.has(case)))
   spares = puzzle.in_order(@rack, without: required)

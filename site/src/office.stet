@@ -88,8 +88,6 @@ pub fn settle(proposal: Proposal) -> Leg {
 pub action ask_to_remove(leg: Leg) {
   skip if running
 
-  claim before saved.remove_charter(_) { dialog.confirm returned true }
-
   is_sure = await dialog.confirm(
     "Remove “{leg.station}”?",
     detail: "Its packing and its stars go with it.",

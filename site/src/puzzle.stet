@@ -37,7 +37,49 @@ pub fn in_order(cases: [Case], without: [Case] = []) -> List<Case> {
 pub fn Puzzle.floor(self) -> Floor { Floor { width: @width, height: @height, walls: @walls } }
 
 // A charter's saves are filed under this, so it has to stay the same in every version.
-pub fn Puzzle.id(self) -> Text { json.encode(self) }
+pub fn Puzzle.id(self) -> Text { "charter:{json.encode(self)}" }
+
+// Two charters share their saves exactly when they have the same floor, the same cases that must
+// travel and the same spares.
+pub proof fn same_id_is_same_puzzle(a: Puzzle, b: Puzzle) {
+  claim if a.id() returns first
+      and b.id() returns second
+      and json.try_decode<Puzzle>(json.encode(a)) returns again {
+    again == a
+      and (first == second)
+        == (a.width == b.width
+          and a.height == b.height
+          and (every cell: Cell { a.walls.has(cell) == b.walls.has(cell) })
+          and every case: Case {
+            a.required.has(case) == b.required.has(case)
+              and a.spares.has(case) == b.spares.has(case)
+          })
+  }
+
+  if every cell: Cell { a.walls.has(cell) == b.walls.has(cell) } {
+    cells = (Floor { width: a.width, height: a.height }).open_cells()
+    filter_same(cells, cell => a.walls.has(cell), cell => b.walls.has(cell))
+  }
+
+  if every case: Case { a.required.has(case) == b.required.has(case) } {
+    same_order(a.required, b.required, [])
+  }
+
+  if every case: Case { a.spares.has(case) == b.spares.has(case) } {
+    same_order(a.spares, b.spares, a.required)
+  }
+}
+
+proof fn same_order(a: [Case], b: [Case], without: [Case]) {
+  require every case: Case { a.has(case) == b.has(case) }
+  claim in_order(a, without: without) == in_order(b, without: without)
+
+  filter_same(
+    Case.all,
+    case => a.has(case) and not without.has(case),
+    case => b.has(case) and not without.has(case),
+  )
+}
 
 pub type Name = Text where 1 <= length_of(it) <= longest_name and unicode.trim(it) == it
 

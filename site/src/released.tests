@@ -207,12 +207,11 @@ test "the cases keep the order that links and saved charters list them in" {
 }
 
 test "a charter that was saved as released is found under the same id" {
-  id = `{"width":4,"height":3,"walls":[{"x":1,"y":0},{"x":0,"y":1}],`
+  puzzle = `{"width":4,"height":3,"walls":[{"x":1,"y":0},{"x":0,"y":1}],`
     + `"required":["hatbox"],"spares":["valise"]}`
-  entry = `{"proposal":{"name":"Nook","puzzle":`
-    + id
-    + `},`
-    + `"perfect":[{"case":"hatbox","turns":0,"at":{"x":0,"y":0}}]}`
+  id = "charter:{puzzle}"
+  perfect = `[{"case":"hatbox","turns":0,"at":{"x":0,"y":0}}]`
+  entry = `{"proposal":{"name":"Nook","puzzle":` + puzzle + `},"perfect":` + perfect + `}`
   book = json.decode<Logbook>(`{"by_station":{` + "{json.quote(id)}:{entry}" + `}}`)
   expect charter.all(book).map(leg => (leg.id(), leg.station, leg.perfect_score()))
     == [(id, "Nook", Score { bare: 9, cases: 1 })]

@@ -46,7 +46,11 @@ view Footer() {
       }
     </p>
     <button type="button" on.click={office.enter(:list)}>"Back"</button>
-    <button class="primary make" disabled={@missing is not none} on.click={stop_if_searching(event)}>
+    <button
+      class="primary make"
+      disabled={@missing is not none}
+      on.click={stop_if_searching(event)}
+    >
       if office.make.running { "Stop" } else { "Make charter" }
     </button>
   </footer>
