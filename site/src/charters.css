@@ -12,12 +12,13 @@
 .to-charters:hover { background: var(--livery) }
 .to-charters:focus-visible { outline: 2px solid var(--paper) }
 
-.office { display: grid; grid-template-columns: minmax(0, 1fr); gap: 12px; outline: none }
+/* Only the list scrolls, so the way to the workshop stays in view. */
+.office { display: grid; grid-template: auto minmax(0, 1fr) auto / minmax(0, 1fr); gap: 12px; max-height: calc(100dvh - 90px); outline: none }
 .office > * { margin: 0 }
 h2 { font-size: 1.6rem; outline: none }
 footer { display: flex; flex-wrap: wrap; justify-content: space-between; gap: 8px }
 
-.charters { display: grid; grid-template-columns: minmax(0, 1fr); gap: 8px; padding: 0; list-style: none }
+.charters { display: grid; grid-template-columns: minmax(0, 1fr); gap: 8px; overflow-y: auto; padding: 4px; list-style: none }
 li { margin: 0; border: 1px solid #d8c9a3; border-left: 3px solid var(--brass); border-radius: 9px; background: #fffbf0 }
 li[aria-current="true"] { border-color: var(--livery) }
 

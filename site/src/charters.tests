@@ -118,3 +118,17 @@ test "a charter that can't be read costs no other, and stays in storage as it wa
   tab.reload()
   expect listing(tab) == []
 }
+
+test "on a phone either way up, a long list leaves its buttons in view, and no name is cut off" {
+  set_time_limit(120s)
+  tab = open_chartered(legs[..6].map(leg => Design { ..Design.copy_of(leg), name: "W".repeat(30) }))
+  (width, height) = each((320, 568), (667, 375))
+  tab.resize(width, height)
+  expect not tab.overflows_horizontally(css("html"))
+  tab.click("Charters")
+  workshop = tab.bounding_box("Workshop")
+  expect workshop.y + workshop.height <= F64(height)
+    and not tab.overflows_horizontally(css(".charters"))
+  tab.click(css(".charters li:nth-child(6) .open"))
+  expect perfect(tab) == [22, 3]
+}

@@ -219,3 +219,14 @@ test "a charter that's made again starts afresh, even in a tab that slept throug
   make_charter(tab, Design { ..jazz_night, name: "Encore" })
   expect station(tab) == "Encore" and tab.count(css(".piece, .toast")) == 0
 }
+
+test "the focus isn't lost on the way out of the workshop" {
+  tab = open_tab("/")
+  for target in ["Charters", "Workshop"] { tab.press_in(target, "enter") }
+  for _ in 0..2 { tab.press("escape") }
+  expect tab.is_focused("Charters")
+  enter_design(tab, jazz_night)
+  tab.press_in("Name", "enter")
+  wait(100ms)
+  expect station(tab) == "Jazz Night" and tab.is_focused("Charters")
+}

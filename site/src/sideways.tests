@@ -1,5 +1,8 @@
 // A phone that's on its side.
 import test_tabs { BoundingBox, BrowserTab, css, open_tab }
+import ./chartering { open_chartered }
+import ./design { Design }
+import ./luggage { Case }
 import ./playing { open_packed }
 import ./route { legs }
 
@@ -72,4 +75,18 @@ test "on any phone, Skip ahead and then the whole verdict are in view beside the
   expect_in_view(tab, window, ".stage, .call, .depart")
   tab.click("Skip ahead")
   expect_in_view(tab, window, ".stage, .call, .choices")
+}
+
+test "on any phone, so are a charter's, with the longest names on its rack and the oddest floors" {
+  set_time_limit(120s)
+  rack: List<Case> = [:trombone, :saddle, :propeller, :sextant, :antlers, :saxophone, :trunk]
+  (columns, rows) = each((3, 6), (9, 3))
+  tab = open_chartered([
+    Design { name: "Odd", width: columns, height: rows, rack, required: [:propeller] },
+  ])
+  for (width, height, _) in phones {
+    window = resize(tab, width, height)
+    expect_in_view(tab, window, "header, .walls, .rack, .tools, .depart")
+    expect_in_view(tab, tab.bounding_box(css(".rack")), ".slot > *")
+  }
 }
