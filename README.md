@@ -1,8 +1,8 @@
 # Luggage Around the Bend
 
-A puzzle in twelve legs. Wedge as few cases as you can into a train's luggage car, so that none
-slides when it brakes, speeds up and swings both ways. It's a page of HTML and SVG, written in Stet,
-whose pages are experimental. It has only been tried in Chromium.
+A puzzle in twelve legs, and any that you make yourself. Wedge as few cases as you can into a train's
+luggage car, so that none slides when it brakes, speeds up and swings both ways. It's a page of HTML
+and SVG, written in Stet, whose pages are experimental. It has only been tried in Chromium.
 
     stet run --watch    # serves the page, and prints its address
     stet release        # writes the site to site/dist
@@ -49,12 +49,17 @@ A charter is a leg of your own. **Charters** lists yours, oldest first, and lead
 
 - A design has a floor of 3 to 9 columns by 3 to 6 rows, with any squares as walls, and a rack of 1 to 7
   different cases, of which at least one must travel. It starts from an empty car, or from a copy of
-  any leg or charter.
+  any leg or charter. A charter's rack is always in the game's own order, with those that must travel first.
 - Its name has 1 to 30 characters, after trimming. A character is what a reader takes for one, such as a
-  letter with its accents, or a whole emoji.
+  letter with its accents, or a whole emoji. A name of over 1,920 bytes counts as too long, so that a link
+  can't fill the browser's storage with accents.
 - **Make charter** works out the perfect, and opens the charter with an empty car. The search never
   guesses. Stop, a puzzle that nothing can hold and one that's too hard to check all make no charter,
-  and leave the design in the workshop.
+  and leave the design in the workshop. Changing the design or leaving the workshop stops the search too.
+- **The limit of work is 10,000,000 tries,** each of which puts one case down. It's the same on every machine,
+  and took 4 seconds on the one where it was measured. The hardest of the twelve legs, Corkscrew Summit, takes
+  102,074 tries and a tenth of a second. Those that were found to pass the limit have seven cases, mostly small,
+  on an open floor of 9 by 6.
 - A charter plays by all of a leg's rules. Its stars stay out of the line's total, and it has no Next leg.
 - Two charters are the same puzzle when their floors, their racks and the cases that must travel are the
   same. Making or opening one that you have opens yours, and says so. Names tell nothing apart, and a copy
@@ -64,6 +69,8 @@ A charter is a leg of your own. **Charters** lists yours, oldest first, and lead
 - **Share** shows a link and copies it. The link holds the puzzle and its name, and nothing else. Opening
   it works out the perfect afresh, and adds and opens the charter, once. After a link that isn't whole,
   Stop or a refusal, nothing is saved, and you're on the leg that you were last on.
+- A charter whose own entry can't be read is left out of the list, and stays in storage. Making its puzzle
+  again, or opening its link, brings it back with its packing and stars.
 
 These must always hold:
 
@@ -77,6 +84,11 @@ These must always hold:
 - Undo doesn't outlast a reload or a change of leg. So a packing that Clear or Restore replaced is then
   gone, unless it's the leg's best.
 - A browser that's killed may lose its last minute of saves.
+- A design that hasn't been made doesn't outlast a reload.
+- A charter's perfect layout is saved with it. Each time that it's read, it's checked to score, but isn't
+  searched for again. So someone who edits their own storage can give themselves an easier perfect.
+- The search is downloaded when it's first needed. If it can't be, the page says so and makes no charter.
+- A link that has lost everything after its `#` is just the game's address, and opens it without a word.
 - No real screen reader has been tried.
 
 ## What's proved
@@ -109,6 +121,16 @@ proof says anything about a call that panics.
   the record exactly when it scores better, so a record never gets worse. It replaces the saved packing
   exactly when that's the one that the move was made on. No other station's entry is touched, whether or
   not it can be read. A leg's layout depends on its own entry alone, and is empty if that can't be read.
+  All this holds for charters too, and dropping one's entry touches no other.
+- **Which is which** (design.stet, puzzle.stet, charter.stet). If a design gives a puzzle, that has just its
+  floor, the walls on that floor, its rack and the cases that must travel. Two puzzles' saves are filed together
+  exactly when those are the same, and never with a leg of the line's. Adding a charter touches no other entry
+  in the list, and changes nothing if its puzzle is already there.
+- **A charter's perfect can be reached** (charter.stet). Any charter that's read from storage, as each is before
+  it opens, has its own puzzle's floor and cases, and its perfect is the score of a layout that scores there.
+  That holds because it's checked on every read. That no layout beats it is only tested.
+- **Links** (link.stet). What's written after the `#` is read back as the same puzzle and name. Cut short anywhere,
+  it's refused. Nothing is accepted but the very text that would be written for a puzzle and name within the limits.
 
 The proofs take as given the cases' shapes and turns, which way each lurch throws, and each leg's
 station, floor, rack and "perfect". They stop at the values that the page is handed, and don't cover
@@ -125,6 +147,15 @@ what it draws, what it passes to the rules, or the browser's storage.
   that what the first version saved still opens.
 - That each leg's "perfect" can be reached, and that nothing bares more floor or uses fewer cases. An
   exhaustive search checks every leg, and is itself compared with riding every layout of the first two.
+- That no layout beats a charter's perfect, and that "Nothing can hold" is true. The search is compared with
+  riding every layout of 400 small designs, with the separate search above on 300 designs of up to 9 by 6,
+  and with the twelve legs. It's also tested that running out of work never changes an answer.
+- That a design that lacks nothing can be made, that a charter that's added can be read, and the list's order.
+- That a link with one character changed is refused, and that links and saved charters outlast an update.
+  released.tests has one of each as released, and a puzzle that needs nine tenths of the limit of work.
+- The workshop, the list, Stop, Share, Remove and opening a link, by mouse, touch and keys and in several tabs.
+  The compiler also checks that only `office.settle` adds a charter, and only `office.ask_to_remove` removes one.
+  A refused clipboard and a search that can't be downloaded were only tried by hand.
 - Which place a case is given, and that one is found when there's room.
 - That each case is drawn going its own distance. On one rough ride for each leg, at four frames a
   second, none is drawn in a wall or over another.
@@ -148,8 +179,8 @@ chains, and pushes every possible group of cases.
 ## What's checked as it runs
 
 The page panics if a plan draws a case in the wrong shape, if a chain or an outline that it's drawing
-has a gap, if a case is in two parts, or if it tries to save a layout for the wrong leg. Indexes and
-sums that weren't proved safe are checked too.
+has a gap, if a case is in two parts, if it tries to save a layout for the wrong leg, or if the search
+offers a layout that doesn't score. Indexes and sums that weren't proved safe are checked too.
 
 ## The code
 
@@ -159,10 +190,14 @@ It's all in site/src, with each file's tests and styles beside it.
 |-|-|
 | The rules | grid, luggage, geometry, layout, bracing, sliding, ride |
 | The puzzles | leg, route. To add one, draw its plan in route.stet, and route.tests says if it can be beaten. Once it has been released, list it in released.tests, which then guards its stars |
+| Charters | design, puzzle, link, charter, and solver, which runs as Wasm in a worker |
 | Other plain functions | placing, logbook, timetable, track, trail, outline, cues, words |
-| The state | packing, hand, keys, journey, saved |
+| The state | packing, hand, keys, journey, saved, office |
 | The views | app, and the rest |
 
-The page uses Stet's look, icons, dialog, toasts, tooltips, shortcuts and extra/undo. It leaves
+The page uses Stet's look, icons, dialog, menus, toasts, tooltips, shortcuts and extra/undo. It leaves
 extra/sortable, which orders a list and can't drop a shape on a grid. It also leaves widgets/tabs for
 the map of the line, since an arrow key there would switch legs at once, ending a ride and clearing Undo.
+The charters are a list with one fixed order and no columns, so it leaves extra/data_table. The workshop
+leaves combobox's MultiSelect, since cases are chosen by their shapes and not by typing their names, and
+widgets/list_keys, which goes along one axis where the floor has two.
