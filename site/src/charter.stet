@@ -19,8 +19,12 @@ spec fn is_sound(leg: Leg, proposal: Proposal) -> Bool {
     and leg.floor() == proposal.puzzle.floor()
     and leg.required == proposal.puzzle.required
     and leg.spares == proposal.puzzle.spares
-    and if leg.perfect_layout() returns layout {
-      ride.is_secure(layout) and every case in leg.required { layout.has(case) }
+    and if leg.perfect_layout() returns layout and leg.perfect_score() returns score {
+      score == ride.Score.of(layout)
+        and layout.floor == leg.floor()
+        and (every piece in layout.pieces { leg.rack().has(piece.case) })
+        and ride.is_secure(layout)
+        and every case in leg.required { layout.has(case) }
     }
 }
 

@@ -41,8 +41,12 @@ pub fn Leg.floor(self) -> Floor {
 }
 
 pub fn Leg.perfect_layout(self) -> Layout {
+  claim result.floor == @floor() and every piece in result.pieces { @rack().has(piece.case) }
+
   var pieces = List<Piece>()
   for i, case in @rack() {
+    invariant every piece in pieces { @rack().has(piece.case) }
+
     cells = grid.marked_cells(@plan.lines(), u8(Int('a') + i))
     if not cells.is_empty() { pieces.push(piece_covering(case, cells)) }
   }
