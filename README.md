@@ -63,20 +63,35 @@ A charter is a leg of your own. **Charters** lists yours, oldest first, and lead
 - A charter plays by all of a leg's rules. Its stars stay out of the line's total, and it has no Next leg.
 - Two charters are the same puzzle when their floors, their racks and the cases that must travel are the
   same. Making or opening one that you have opens yours, and says so. Names tell nothing apart, and a copy
-  of a leg has stars of its own. A charter never changes.
+  of a leg has stars of its own.
+- **Edit** opens the workshop on a charter's design. **Save changes** has Make charter's limits, refusals and
+  Stop, and opens the charter, which keeps its place in the list. The twelve legs can't be edited.
+  - If the puzzle is the same, there's no search, and it keeps its packing and its best. Any tab that's on it
+    shows the new name, and keeps its ride, its hints and its Undo.
+  - Otherwise its perfect is worked out afresh, and it starts again with an empty car and no stars. If it has
+    stars to lose once the search has succeeded, the page asks first. Any other tab that was on it goes to the
+    first leg.
+  - It's refused if another of your charters has the new puzzle, even one that can't be read, or if another tab
+    has meanwhile removed the charter or changed its puzzle. If two tabs name it, the later name stands.
+  - Stop, a refusal or declining leaves the edit in the workshop, and leaving the workshop drops it. Start from
+    replaces the edit's design, and it's still an edit. A design that you hadn't yet made is kept apart, and
+    Workshop leads back to it.
 - **Remove** asks first, and then drops the charter, its packing and its best. Any tab that's on it goes to
   the first leg.
-- **Share** shows a link and copies it. The link holds the puzzle and its name, and nothing else. Opening
-  it works out the perfect afresh, and adds and opens the charter, once. After a link that isn't whole,
-  Stop or a refusal, nothing is saved, and you're on the leg that you were last on.
+- **Share** shows a link and copies it. The link holds the puzzle and its name as they are then, and nothing
+  else, so no later edit changes it. Opening it works out the perfect afresh, and adds and opens the charter,
+  once. After a link that isn't whole, Stop or a refusal, nothing is saved, and you're on the leg that you
+  were last on.
 - A charter whose own entry can't be read is left out of the list, and stays in storage. Making its puzzle
   again, or opening its link, brings it back with its packing and stars.
 
 These must always hold:
 
 - A charter's perfect can be reached, and no layout beats it, whatever a link says.
-- Making, opening, playing or removing a charter never changes the stars or packing of any other charter
-  or leg.
+- Making, opening, playing, editing or removing a charter never changes the stars or packing of any other
+  charter or leg.
+- A new name alone never costs a charter its packing or its stars.
+- An edit that isn't saved changes nothing.
 - A link gives exactly the puzzle that was shared, or none, and goes on working after an update.
 
 ## Limits
