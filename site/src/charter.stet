@@ -79,9 +79,13 @@ pub fn find(book: Logbook, id: Str) -> Leg? {
 
   claim if not book.by_station.has(id) { result is none }
 
-  entry = try json.try_decode<Entry>((try book.by_station.get(id)).text())
+  entry = try entry_at(book, id)
   if entry.proposal.puzzle.id() != id { return none }
   leg_for(entry.proposal, entry.perfect)
+}
+
+fn entry_at(book: Logbook, id: Str) -> Entry? {
+  json.try_decode<Entry>((try book.by_station.get(id)).text())
 }
 
 pub fn all(book: Logbook) -> List<Leg> { book.by_station.keys().filter_map(id => find(book, id)) }
@@ -98,6 +102,52 @@ pub fn add(edit book: Logbook, proposal: Proposal, perfect: [Piece]) -> Bool {
   if find(book, id) is not none { return false }
   book.by_station[id] = json.encode_raw(Entry { proposal, perfect })
   true
+}
+
+// Why an edit can't be saved. The charter is no longer in the book, or another has the new puzzle,
+// and that one may be unreadable.
+pub type Clash = gone | taken(name: Text) | taken_unreadably
+
+// Gives the proposal's name to the charter that has its puzzle.
+pub fn rename(edit book: Logbook, proposal: Proposal) {
+  claim succeeds == (find(old book, proposal.puzzle.id()) is not none)
+  claim if fails { identical(book, old book) }
+  claim book.by_station.keys() == (old book).by_station.keys()
+  claim every other: Text {
+    other == proposal.puzzle.id() or book.by_station.get(other) == (old book).by_station.get(other)
+  }
+
+  id = proposal.puzzle.id()
+  if find(book, id) is none { fail Clash.gone }
+  entry = entry_at(book, id) else panic("a charter has no entry")
+  book.by_station[id] = json.encode_raw(Entry { ..entry, proposal })
+}
+
+// Fails unless the charter with this id can be given this other puzzle.
+pub fn check_replacing(book: Logbook, id: Str, puzzle: Puzzle) {
+  if find(book, id) is none { fail Clash.gone }
+  if find(book, puzzle.id()) is some(other) { fail Clash.taken(other.station) }
+  if book.by_station.has(puzzle.id()) { fail Clash.taken_unreadably }
+}
+
+// Puts a charter with another puzzle in the place of the one with this id.
+pub fn replace(edit book: Logbook, id: Str, proposal: Proposal, perfect: [Piece]) {
+  spec before = (old book).by_station
+  spec new_id = proposal.puzzle.id()
+  claim succeeds == (find(old book, id) is not none and not before.has(new_id))
+  claim if fails { identical(book, old book) }
+  claim if succeeds {
+    book.by_station.keys() == before.keys().map(key => if key == id { new_id } else { key })
+  }
+
+  // No other charter is lost or overwritten, whether or not it can be read.
+  claim every other, entry in before { other == id or book.by_station.get(other) == entry }
+
+  check_replacing(book, id, proposal.puzzle)
+  var entries = book.by_station.map((key, entry) => (key, entry))
+  place = book.by_station.position(id) else panic("a charter has no entry")
+  entries[place] = (proposal.puzzle.id(), json.encode_raw(Entry { proposal, perfect }))
+  book.by_station = Map.of_pairs(entries)
 }
 
 // No charter's saves are filed where a leg of the line keeps its own, whatever it's named.

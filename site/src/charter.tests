@@ -1,4 +1,4 @@
-import ./design { Design, finished, jazz_night }
+import ./design { Design, finished, jazz_duet, jazz_night, nook }
 import ./helpers { piece }
 import ./route { legs }
 import ./solver
@@ -9,11 +9,16 @@ pub const jazz_packing: List<Piece> = [
   piece(:valise, 2, 2),
 ]
 
+fn perfect_of(design: Design) -> List<Piece> {
+  outcome = solver.solve(finished(design).puzzle, solver.work_limit)
+  :perfect(pieces) = outcome else panic("it's refused")
+  pieces
+}
+
 // Returns the charter that the book then has for this design.
 pub fn make(edit book: Logbook, design: Design) -> Leg {
   proposal = finished(design)
-  :perfect(pieces) = solver.solve(proposal.puzzle, solver.work_limit) else panic("it's refused")
-  _ = add(edit book, proposal, pieces)
+  _ = add(edit book, proposal, perfect_of(design))
   find(book, proposal.puzzle.id()) else panic("it isn't read back")
 }
 
@@ -69,4 +74,42 @@ test "an entry that's filed under another's id is no charter" {
   jazz = make(edit book, jazz_night)
   book.by_station[legs[0].id()] = book.by_station.get(jazz.id()) else panic("it wasn't kept")
   expect all(book) == [jazz]
+}
+
+test "a new name changes nothing else about a charter, or its place" {
+  var book = Logbook {}
+  (jazz, other) = (make(edit book, jazz_night), make(edit book, nook))
+  name = each("Jazz Night", "Nook", "Little Wobbling", "<\"列車\">", "👨‍👩‍👧‍👦".repeat(30))
+  proposal = finished(Design { ..jazz_night, name })
+  rename(edit book, proposal)
+  expect all(book) == [Leg { ..jazz, station: name, charter: proposal }, other]
+}
+
+test "a charter with a new puzzle keeps its place, wherever that is" {
+  var book = Logbook {}
+  var made = [jazz_night, nook, Design.copy_of(legs[0])].map(design => make(edit book, design))
+  place = each(0..3)
+  replace(edit book, made[place].id(), finished(jazz_duet), perfect_of(jazz_duet))
+  made[place] = leg_for(finished(jazz_duet), perfect_of(jazz_duet)) else panic("it doesn't score")
+  expect all(book) == made and book.by_station.size == 3
+}
+
+test "an edit can't bring back a charter that has gone, or overwrite another" {
+  var book = Logbook {}
+  (jazz, other) = (make(edit book, jazz_night), make(edit book, nook))
+  expect replace(edit book, jazz.id(), finished(nook), perfect_of(nook)) fails Clash.taken("Nook")
+  book.by_station[other.id()] = json.encode_raw("spoiled")
+  expect replace(
+    edit book,
+    jazz.id(),
+    finished(nook),
+    perfect_of(nook),
+  ) fails Clash.taken_unreadably
+  expect rename(edit book, finished(nook)) fails Clash.gone
+  expect all(book) == [jazz]
+
+  book.forget(jazz)
+  expect rename(edit book, finished(jazz_night)) fails Clash.gone
+  expect replace(edit book, jazz.id(), finished(jazz_duet), perfect_of(jazz_duet)) fails Clash.gone
+  expect book.by_station.keys() == [other.id()]
 }

@@ -8,6 +8,17 @@ pub const jazz_night = Design {
   required: [:saxophone],
 }
 
+pub const jazz_duet = Design { ..jazz_night, name: "Jazz Duet", required: [:saxophone, :sextant] }
+
+pub const nook = Design {
+  name: "Nook",
+  width: 4,
+  height: 3,
+  walls: [Cell(1, 0), Cell(0, 1)],
+  rack: [:hatbox, :valise],
+  required: [:hatbox],
+}
+
 pub fn finished(design: Design) -> Proposal { design.proposal() else panic("it's unfinished") }
 
 fn id_of(design: Design) -> Text { finished(design).puzzle.id() }
