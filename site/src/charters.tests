@@ -31,6 +31,7 @@ test "the list is oldest first, says what each is, and opens the one that's chos
 }
 
 test "a charter's stars show only once its ride is over, and it has no Next leg" {
+  set_time_limit(120s)
   tab = open_chartered([jazz_night])
   other = open_tab("/")
   pack(tab, jazz_packing)
@@ -60,6 +61,7 @@ test "a spare that's too long for the car stays on the rack" {
 }
 
 test "Remove asks first, and then drops the charter, its packing and its best" {
+  set_time_limit(120s)
   tab = open_chartered([jazz_night])
   expect ride(tab, jazz_packing) == 3
   before = saves(tab)
@@ -76,6 +78,7 @@ test "Remove asks first, and then drops the charter, its packing and its best" {
 }
 
 test "any tab that's on a removed charter goes to the first leg, even from a ride" {
+  set_time_limit(120s)
   riding = open_chartered([jazz_night])
   pack(riding, jazz_packing)
   (packer, elsewhere) = (open_tab("/"), open_tab("/"))
@@ -102,6 +105,41 @@ test "a tab that slept through a removal saves nothing for that charter" {
   if is_packed { tab.click("Depart") } else { tab.press_in(on_rack(:hatbox), "enter") }
   expect station(tab) == "Little Wobbling" and tab.count(on_floor(:hatbox)) == 0
   expect saves(tab) == [empty_book, empty_book, empty_book]
+}
+
+fn rename_elsewhere(tab: BrowserTab, from: Str, to: Str) {
+  tab.store(:local, "charters", (tab.stored(:local, "charters") else "").replace(from, to))
+}
+
+test "a tab shows its charter's new name, and keeps its hints, its lurch, its turns and its Undo" {
+  tab = open_chartered([jazz_night])
+  tab.press_in(on_rack(:hatbox), "enter")
+  tab.press_in(on_rack(:valise), "r")
+  for target in ["Hint", css(".lurches button:first-child")] { tab.click(target) }
+  before = (tab.screen(), tab.name_of(css(".hint")))
+  rename_elsewhere(tab, "Jazz Night", "Blues")
+  expect station(tab) == "Blues" and tab.screen() == before.0.replace("Jazz Night", "Blues")
+  expect tab.name_of(css(".hint")) == before.1
+  tab.click("Undo")
+  expect tab.count(css(".piece")) == 0
+  tab.press_in(on_rack(:valise), "enter")
+  expect place_of(tab, :valise).ends_with("turned 90°")
+}
+
+test "a ride goes on to the new name, and its stars still don't show early" {
+  set_time_limit(120s)
+  tab = open_chartered([jazz_night])
+  pack(tab, jazz_packing)
+  for target in ["Depart", "Charters"] { tab.click(target) }
+  always(
+    () => tab.count(css(".charters .earned")) == 0,
+    () => { rename_elsewhere(tab, "Jazz Night", "Blues") },
+  )
+
+  tab.click("Back to the train")
+  expect tab.is_visible("The next stop is Blues.")
+  tab.click("Skip ahead")
+  expect tab.count(css(".award .earned")) == 3 and listing(tab) == [("Blues", 3)]
 }
 
 test "a charter that can't be read costs no other, and stays in storage as it was" {

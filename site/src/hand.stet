@@ -125,7 +125,7 @@ pub fn lose_pointer(event: PointerEvent) {
 
 // A release in another window is never reported, and a second finger may press any button.
 task let_go_when_interrupted {
-  restart on packing.leg, packing.aboard, journey.is_packing
+  restart on packing.leg_id, packing.aboard, journey.is_packing
 
   loop {
     cancel()

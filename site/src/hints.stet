@@ -23,7 +23,7 @@ pub fn give() {
 }
 
 task rub_out {
-  restart on packing.leg
+  restart on packing.leg_id
 
   @given = 0
 }

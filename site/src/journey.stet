@@ -52,7 +52,7 @@ pub live best = if @is_moving and @recorded == @trip?.score {
 }
 
 pub fn stars_on(leg: Leg) -> Int {
-  leg.stars(if leg == packing.leg { @best } else { saved.best_score(leg) })
+  leg.stars(if leg.id() == packing.leg_id { @best } else { saved.best_score(leg) })
 }
 
 // This has an item for each leg of the line.
@@ -66,12 +66,11 @@ task follow_other_tabs {
   if packing.aboard != saved.draft(packing.leg) { packing.take_saved_draft() }
 }
 
-// A tab that slept may find that its charter has since been made again, under another name.
-task leave_removed_charter {
-  restart on saved.find(packing.leg.id())
+// A charter may be renamed, which leaves even a ride alone, or be removed or given another puzzle.
+task follow_charter {
+  restart on saved.find(packing.leg_id)
 
-  leg = saved.find(packing.leg.id()) else legs[0]
-  if leg != packing.leg { go_to(leg) }
+  if saved.find(packing.leg_id) is none { go_to(legs[0]) } else { packing.take_saved_name() }
 }
 
 pub fn toggle(choice: Lurch) {
@@ -123,7 +122,7 @@ pub fn repack() {
 
 pub fn go_to(leg: Leg) {
   repack()
-  if leg == packing.leg { return }
+  if leg.id() == packing.leg_id { return }
   @chosen = none
   packing.open(leg)
 }

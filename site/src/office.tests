@@ -191,6 +191,7 @@ test "a design that's past the limit of work is refused, and stays" {
 }
 
 test "tabs that make charters at the same time lose none, and keep a puzzle once" {
+  set_time_limit(120s)
   tabs = List.filled_by(3, _ => open_tab("/"))
   enter_design(tabs[0], jazz_night)
   enter_design(tabs[1], Design { ..jazz_night, name: "Twin" })

@@ -10,6 +10,9 @@ import ./saved
 
 pub var leg = saved.last_leg()
 
+// This stays the same when a charter is renamed.
+pub live leg_id = @leg.id()
+
 // Its place on the line. A charter has none.
 pub live leg_index: Int? = route.legs.find(@leg)
 pub live is_last_leg = @leg_index == route.legs.size - 1
@@ -89,4 +92,9 @@ fn save_move(before: Layout) {
 pub fn take_saved_draft() {
   @aboard = saved.draft(@leg)
   @history.clear()
+}
+
+// It's still the same puzzle, so the car and its Undo stay.
+pub fn take_saved_name() {
+  if saved.find(@leg_id) is some(renamed) { @leg = renamed }
 }
