@@ -29,6 +29,10 @@ claim never uses saved.keep_if_best except [journey.depart]
 // A charter is added only by the function that runs the search.
 claim never uses saved.add_charter except [office.settle]
 
+// A charter is edited only by the function that asks before it costs any stars.
+claim never uses saved.rename_charter except [office.revise]
+claim never uses saved.replace_charter except [office.revise]
+
 // A charter is removed only by the action that asks first.
 claim never uses saved.remove_charter except [office.ask_to_remove]
 

@@ -108,6 +108,15 @@ pub fn add(edit book: Logbook, proposal: Proposal, perfect: [Piece]) -> Bool {
 // and that one may be unreadable.
 pub type Clash = gone | taken(name: Text) | taken_unreadably
 
+pub fn Clash.sentence(self) -> Text {
+  match self {
+    :gone => "This charter has been changed or removed in another tab."
+    :taken(name) => "You already have this puzzle, as “{name}”."
+    :taken_unreadably =>
+      "You already have this puzzle, but it can't be read. Making it afresh will bring it back."
+  }
+}
+
 // Gives the proposal's name to the charter that has its puzzle.
 pub fn rename(edit book: Logbook, proposal: Proposal) {
   claim succeeds == (find(old book, proposal.puzzle.id()) is not none)

@@ -5,16 +5,21 @@ import ./charter { make }
 import ./design { Design }
 import ./logbook { Logbook }
 import ./luggage { Piece }
-import ./playing { pack, ride_to_the_end }
+import ./playing { pack, ride_to_the_end, saved_text }
 import ./words
 
-// Opens a browser that has these charters, on the first of them.
-pub fn open_chartered(designs: [Design]) -> BrowserTab {
+// Opens a browser that has these charters, on the first of them. It has been ridden with the cases
+// that are given, and they're still aboard.
+pub fn open_chartered(designs: [Design], ridden: [Piece] = []) -> BrowserTab {
   var book = Logbook {}
   made = designs.map(design => make(edit book, design))
   tab = open_blank_tab()
   tab.store(:local, "charters", json.encode(book))
   tab.store(:local, "station", json.encode(made[0].id()))
+  if not ridden.is_empty() {
+    for key in ["drafts", "records"] { tab.store(:local, key, saved_text(made[0].id(), ridden)) }
+  }
+
   tab.visit("/")
   tab
 }
@@ -66,6 +71,10 @@ pub fn ride(tab: BrowserTab, pieces: [Piece]) -> Int {
   stars = tab.count(css(".award .earned"))
   tab.click("Repack")
   stars
+}
+
+pub fn saves(tab: BrowserTab) -> List<Text?> {
+  ["charters", "drafts", "records"].map(key => tab.stored(:local, key))
 }
 
 // The rows count from 1.

@@ -64,6 +64,10 @@ view Row(leg: Leg) {
     </button>
     <div class="deeds">
       <ShareButton leg={leg} aria-label="Share {leg.station}"/>
+      <button class="ghost" aria-label="Edit {leg.station}" on.click={office.start_editing(leg)}>
+        <Icon name={icons.pencil}/>
+        "Edit"
+      </button>
       <button
         class="ghost"
         aria-label="Copy {leg.station}"

@@ -1,15 +1,11 @@
 import test_tabs { BrowserTab, css, open_tab, wait }
 import ./charter { jazz_packing }
-import ./chartering { listing, open_chartered, perfect, remove, ride, station }
+import ./chartering { listing, open_chartered, perfect, remove, ride, saves, station }
 import ./design { Design, jazz_night }
 import ./playing { on_floor, on_rack, pack, place_of, total }
 import ./route { legs }
 
 with test_tabs
-
-fn saves(tab: BrowserTab) -> List<Text?> {
-  ["charters", "drafts", "records"].map(key => tab.stored(:local, key))
-}
 
 const empty_book = `{"by_station":{}}`
 

@@ -1,11 +1,13 @@
-// The charter office, where the player's own legs are made, opened and removed.
+// The charter office, where the player's own legs are made, opened, edited and removed.
 import worker
 import widgets/dialog
 import widgets/toasts
+import ./charter { Clash }
 import ./design { Design }
 import ./journey
 import ./leg { Leg }
-import ./puzzle { Proposal }
+import ./luggage { Piece }
+import ./puzzle { Proposal, Puzzle }
 import ./saved
 import ./solver
 
@@ -19,29 +21,50 @@ pub table Refusal | sentence: Str {
 
 pub var room: Room? = none
 
-// It stays while the workshop is shut, until it has been made.
-pub var draft = Design {}
+// A design, and why it was refused, if it has been tried.
+data Work { design: Design = Design {}, refusal: Text? = none }
 
-// Why this draft wasn't made, if it has been tried.
-pub var refusal: Refusal? = none
+// It stays while the workshop is shut, or is used for an edit, until it has been made.
+var unmade = Work {}
+
+// The charter that's being edited, and its edit. Leaving the workshop drops them.
+pub var edited: Leg? = none
+var unsaved = Work {}
+
+live work = if @edited is none { @unmade } else { @unsaved }
+pub live draft = @work.design
+pub live refusal = @work.refusal
+
+var is_asking = false
+pub live is_searching = make.running and not @is_asking
+
+fn set_work(next: Work) {
+  if @edited is none { @unmade = next } else { @unsaved = next }
+}
 
 // A search is called off when the player leaves the workshop, or changes the draft.
 pub fn enter(next: Room?) {
   make.stop()
   @room = next
+  @edited = none
 }
 
 pub fn leave() { enter(none) }
 
 pub fn redesign(design: Design) {
   make.stop()
-  @draft = design
-  @refusal = none
+  set_work(Work { design })
 }
 
 pub fn start_from(design: Design) {
-  redesign(design)
   enter(:workshop)
+  redesign(design)
+}
+
+pub fn start_editing(leg: Leg) {
+  enter(:workshop)
+  @edited = leg
+  redesign(Design.copy_of(leg))
 }
 
 pub fn open(leg: Leg) {
@@ -49,18 +72,40 @@ pub fn open(leg: Leg) {
   journey.go_to(leg)
 }
 
+// Makes the draft into a charter, or saves it as the one that's being edited.
 pub action make() {
   skip if running
 
-  proposal = @draft.proposal() else return
-  @refusal = none
-  leg = await settle(proposal) catch refused {
-    @refusal = refused
-    return
+  design = copy @draft
+  proposal = design.proposal() else return
+  set_work(Work { design })
+  @is_asking = false
+  leg = {
+    match @edited {
+      some(original) => await revise(original, proposal) else return
+      none => await settle(proposal)
+    }
+  } catch e {
+    sentence = match e {
+      Refusal(refusal) => Text(refusal.sentence)
+      Clash(clash) => clash.sentence()
+    }
+
+    return set_work(Work { design, refusal: sentence })
   }
 
-  @draft = Design {}
+  set_work(Work {})
   open(leg)
+}
+
+fn search(puzzle: Puzzle) -> List<Piece> {
+  outcome =
+    await worker.run(() => solver.solve(puzzle, solver.work_limit)) else fail Refusal.unreachable
+  match outcome {
+    :perfect(pieces) => pieces
+    :impossible => fail Refusal.impossible
+    :too_hard => fail Refusal.too_hard
+  }
 }
 
 // The player's charter for this puzzle, which is made if they haven't one.
@@ -68,13 +113,8 @@ pub fn settle(proposal: Proposal) -> Leg {
   puzzle = proposal.puzzle
   var is_new = false
   if saved.find_afresh(puzzle.id()) is none {
-    outcome =
-      await worker.run(() => solver.solve(puzzle, solver.work_limit)) else fail Refusal.unreachable
-    is_new = match outcome {
-      :perfect(pieces) => saved.add_charter(proposal, pieces)
-      :impossible => fail Refusal.impossible
-      :too_hard => fail Refusal.too_hard
-    }
+    perfect = await search(puzzle)
+    is_new = saved.add_charter(proposal, perfect)
   }
 
   leg = saved.find(puzzle.id()) else panic("a perfect layout doesn't score")
@@ -83,6 +123,32 @@ pub fn settle(proposal: Proposal) -> Leg {
   }
 
   leg
+}
+
+// The charter as it is once the edit is saved, or none if the player would rather keep its stars.
+fn revise(leg: Leg, proposal: Proposal) -> Leg? {
+  if proposal.puzzle.id() == leg.id() {
+    saved.rename_charter(proposal)
+    return saved.find(leg.id()) else panic("a renamed charter can't be read")
+  }
+
+  saved.check_replacing(leg, proposal.puzzle)
+  perfect = await search(proposal.puzzle)
+
+  // The question comes last, so that it covers any stars that were earned during the search.
+  if saved.has_stars(leg) {
+    @is_asking = true
+    is_sure = await dialog.confirm(
+      "Start “{leg.station}” again?",
+      detail: "Its puzzle has changed, so it will lose its packing and its stars.",
+      accept: "Save and start again",
+      is_destructive: true,
+    )
+
+    if not is_sure { return none }
+  }
+
+  saved.replace_charter(leg, proposal, perfect)
 }
 
 pub action ask_to_remove(leg: Leg) {

@@ -6,7 +6,7 @@ import ./layout { Layout }
 import ./leg { Leg }
 import ./logbook { Logbook }
 import ./luggage { Piece }
-import ./puzzle { Proposal }
+import ./puzzle { Proposal, Puzzle }
 import ./ride { Score }
 import ./route { legs }
 
@@ -45,6 +45,11 @@ pub fn find_afresh(id: Str) -> Leg? {
 
 pub fn is_removed(leg: Leg) -> Bool { leg.charter is not none and find_afresh(leg.id()) is none }
 
+pub fn has_stars(leg: Leg) -> Bool {
+  @records.read_again()
+  best_score(leg) is not none
+}
+
 pub fn last_leg() -> Leg { find(@station.value) else legs[0] }
 
 pub fn draft(leg: Leg) -> Layout { @drafts.value.layout(leg) }
@@ -66,11 +71,33 @@ pub fn add_charter(proposal: Proposal, perfect: List<Piece>) -> Bool {
   @charters.change(it => charter.add(edit it, proposal, perfect))
 }
 
+pub fn rename_charter(proposal: Proposal) {
+  @charters.change(it => charter.rename(edit it, proposal))
+}
+
+pub fn check_replacing(leg: Leg, puzzle: Puzzle) {
+  @charters.read_again()
+  charter.check_replacing(@charters.value, leg.id(), puzzle)
+}
+
+// Returns the charter that has taken this one's place, with an empty car and no stars.
+pub fn replace_charter(leg: Leg, proposal: Proposal, perfect: List<Piece>) -> Leg {
+  next = charter.leg_for(proposal, perfect) else panic("a perfect layout doesn't score")
+  @charters.change(it => charter.replace(edit it, leg.id(), proposal, perfect))
+  forget_saves(next)
+  forget_saves(leg)
+  next
+}
+
 // The charter goes first, so that other tabs have left it before its packing goes.
 pub fn remove_charter(leg: Leg) {
   require leg.charter is not none
 
   @charters.change(it => it.forget(leg))
+  forget_saves(leg)
+}
+
+fn forget_saves(leg: Leg) {
   @drafts.change(it => it.forget(leg))
   @records.change(it => it.forget(leg))
 }

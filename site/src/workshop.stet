@@ -1,4 +1,4 @@
-// Where a charter is designed.
+// Where a charter is designed or edited.
 import icons { Icon }
 import widgets/dialog
 import widgets/menus
@@ -19,7 +19,13 @@ pub view Workshop() {
   <dialog.Dialog class="bench" aria-labelledby="workshop" on.close={office.enter(:list)}>
     <form class="workshop" on.submit={office.make()}>
       <div class="heading">
-        <h2 id="workshop" tabindex="-1" autofocus>"The workshop"</h2>
+        <h2 id="workshop" tabindex="-1" autofocus>
+          if office.edited is some(leg) {
+            "Editing “" <bdi>{leg.station}</bdi> "”"
+          } else {
+            "The workshop"
+          }
+        </h2>
         <StartingPoints/>
       </div>
       <section>
@@ -34,15 +40,18 @@ pub view Workshop() {
 
 view Footer() {
   live missing = office.draft.what_is_missing()
+  live is_edit = office.edited is not none
 
   <footer>
     <p role="status" class.refused={office.refusal is not none}>
-      if office.make.running {
+      if office.is_searching {
         "Working out its perfect…"
       } else if office.refusal is some(refusal) {
-        {refusal.sentence}
+        {refusal}
+      } else if @missing is some(missing) {
+        {missing}
       } else {
-        {@missing else "It's ready to be made."}
+        if @is_edit { "It's ready to be saved." } else { "It's ready to be made." }
       }
     </p>
     <button type="button" on.click={office.enter(:list)}>"Back"</button>
@@ -51,14 +60,14 @@ view Footer() {
       disabled={@missing is not none}
       on.click={stop_if_searching(event)}
     >
-      if office.make.running { "Stop" } else { "Make charter" }
+      if office.is_searching { "Stop" } else if @is_edit { "Save changes" } else { "Make charter" }
     </button>
   </footer>
 }
 
 // The second half of a double click on Make charter doesn't stop it.
 fn stop_if_searching(event: PointerEvent) {
-  if not office.make.running { return }
+  if not office.is_searching { return }
   event.prevent_default()
   if event.click_count < 2 { office.make.stop() }
 }

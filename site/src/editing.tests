@@ -1,0 +1,169 @@
+// Editing a charter. The numbers are those of the cases in the ticket that asked for it.
+import test_tabs { BrowserTab, css, open_tab, wait }
+import ./charter { jazz_packing }
+import ./chartering { listing, open_chartered, perfect, press_make, saves, station }
+import ./design { jazz_night, nook }
+import ./luggage { Case }
+import ./playing { place_of }
+
+with test_tabs
+
+const question = "Start “Jazz Night” again?"
+const accept = "Save and start again"
+const sextant_travels = "The sextant case must travel"
+
+fn open_with_both() -> BrowserTab { open_chartered([jazz_night, nook], ridden: jazz_packing) }
+
+fn click_all(tab: BrowserTab, targets: [Str]) {
+  for target in targets { tab.click(target) }
+}
+
+fn start_editing(tab: BrowserTab, name: Str) { click_all(tab, ["Charters", "Edit {name}"]) }
+
+fn save(tab: BrowserTab) {
+  tab.click("Save changes")
+  wait(100ms)
+}
+
+fn rename(tab: BrowserTab, from: Str, to: Str) {
+  start_editing(tab, from)
+  tab.type("Name", to)
+  save(tab)
+}
+
+// Goes as far as the question, if there is one.
+fn have_the_sextant_travel(tab: BrowserTab) {
+  start_editing(tab, station(tab))
+  tab.click(sextant_travels)
+  save(tab)
+}
+
+fn expect_jazz_as_it_began(tab: BrowserTab, name: Str) {
+  expect station(tab) == name and perfect(tab) == [4, 3] and tab.count(css("dialog")) == 0
+  cases: List<Case> = [:saxophone, :hatbox, :valise, :sextant]
+  expect cases.map(case => place_of(tab, case)) == [
+    "column 1, row 1, turned 90°",
+    "column 2, row 3, turned 0°",
+    "column 3, row 3, turned 0°",
+    "rack",
+  ]
+  expect listing(tab) == [(name, 3), ("Nook", 0)]
+}
+
+test "1: a new name, or no change at all, keeps the packing, the stars and the place in the list" {
+  tab = open_with_both()
+  tab.click("Teeter Cross, 0 stars")
+  start_editing(tab, "Jazz Night")
+  tab.type("Name", "  Jazz Morning ")
+  expect tab.is_visible("Editing “Jazz Night”") and not tab.is_visible("Make charter")
+  save(tab)
+  expect_jazz_as_it_began(tab, "Jazz Morning")
+  tab.reload()
+  expect_jazz_as_it_began(tab, "Jazz Morning")
+
+  before = saves(tab)
+  start_editing(tab, "Jazz Morning")
+  save(tab)
+  expect_jazz_as_it_began(tab, "Jazz Morning")
+  expect saves(tab) == before and tab.count(css(".toast")) == 0
+}
+
+test "2: a new puzzle costs the stars, and only once I've accepted that" {
+  tab = open_with_both()
+  before = saves(tab)
+  have_the_sextant_travel(tab)
+  expect tab.is_visible(question) and not tab.is_visible("Stop") and saves(tab) == before
+  if each(true, false) { tab.click("Cancel") } else { tab.press("escape") }
+  expect tab.is_checked(sextant_travels) and tab.is_visible("It's ready to be saved.")
+  expect saves(tab) == before and tab.count(css(".piece")) == 3
+
+  save(tab)
+  tab.click(accept)
+  for _ in 0..2 {
+    expect station(tab) == "Jazz Night" and perfect(tab) == [2, 2]
+    expect tab.count(css(".piece, .best, dialog")) == 0 and tab.is_disabled("Undo")
+    expect listing(tab) == [("Jazz Night", 0), ("Nook", 0)]
+    tab.reload()
+  }
+}
+
+test "3: a refusal leaves the charter as it was, and one with no stars is saved without a question" {
+  tab = open_with_both()
+  before = saves(tab)
+  walls: List<Str> = ["Wall at column 2, row 1", "Wall at column 1, row 2"]
+  start_editing(tab, "Nook")
+  click_all(tab, walls)
+  save(tab)
+  expect tab.is_visible("Nothing can hold this luggage still.") and saves(tab) == before
+  click_all(tab, walls)
+  tab.type("Columns", "5")
+  save(tab)
+  expect station(tab) == "Nook" and perfect(tab) == [12, 1] and tab.count(css("dialog")) == 0
+  expect listing(tab) == [("Jazz Night", 3), ("Nook", 0)] and saves(tab)[1..] == before[1..]
+}
+
+test "4: going back drops the edit, and the workshop then makes a new charter" {
+  tab = open_with_both()
+  before = saves(tab)
+  start_editing(tab, "Jazz Night")
+  tab.type("Name", "   ")
+  tab.press_in("Name", "enter")
+  expect tab.is_disabled("Save changes") and tab.is_visible("It still needs a name.")
+  tab.type("Name", "Blues")
+  click_all(tab, ["Back", "Back to the train"])
+  expect_jazz_as_it_began(tab, "Jazz Night")
+  expect saves(tab) == before
+
+  click_all(tab, ["Charters", "Workshop"])
+  expect tab.is_visible("The workshop") and tab.value("Name") == ""
+  tab.type("Name", "Pantry")
+  for field in ["Columns", "Rows"] { tab.type(field, "3") }
+  click_all(tab, ["Hatbox", "Valise", "Golf bag", "Satchel", "The hatbox must travel"])
+  press_make(tab)
+  expect perfect(tab) == [0, 4] and listing(tab) == [("Jazz Night", 3), ("Nook", 0), ("Pantry", 0)]
+}
+
+// Returns the link from its path on.
+fn share(tab: BrowserTab) -> Text {
+  tab.click("Share")
+  fragment = Text(tab.value("The link").cut('#').1 else panic("the link has no #"))
+  tab.click("Done")
+  "/#{fragment}"
+}
+
+test "5: each link gives the charter as it was when it was shared" {
+  tab = open_with_both()
+  first = share(tab)
+  start_editing(tab, "Jazz Night")
+  tab.type("Name", "Jazz Duet")
+  tab.click(sextant_travels)
+  save(tab)
+  tab.click(accept)
+  second = share(tab)
+
+  friend = open_tab(first, browser: "friend")
+  wait(100ms)
+  expect station(friend) == "Jazz Night" and perfect(friend) == [4, 3]
+  friend.visit(second)
+  wait(100ms)
+  expect station(friend) == "Jazz Duet" and perfect(friend) == [2, 2]
+  expect listing(friend) == [("Jazz Night", 0), ("Jazz Duet", 0)]
+
+  // The old puzzle's stars went with the edit.
+  tab.visit(first)
+  wait(100ms)
+  expect listing(tab) == [("Jazz Duet", 0), ("Nook", 0), ("Jazz Night", 0)]
+  expect tab.count(css(".piece")) == 0
+}
+
+test "6: another tab shows a new name, and leaves a new puzzle for the first leg" {
+  first = open_with_both()
+  second = open_tab("/")
+  rename(first, "Jazz Night", "Jazz Morning")
+  expect_jazz_as_it_began(second, "Jazz Morning")
+  have_the_sextant_travel(first)
+  expect station(second) == "Jazz Morning"
+  first.click(accept)
+  expect station(second) == "Little Wobbling" and second.count(css(".piece")) == 0
+  expect station(first) == "Jazz Morning" and perfect(first) == [2, 2]
+}
