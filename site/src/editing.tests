@@ -1,10 +1,10 @@
 // Editing a charter. The numbers are those of the cases in the ticket that asked for it.
 import test_tabs { BrowserTab, css, open_tab, wait }
 import ./charter { jazz_packing }
-import ./chartering { listing, open_chartered, perfect, press_make, saves, station }
-import ./design { jazz_night, nook }
+import ./chartering { listing, open_chartered, perfect, press_make, remove, saves, station }
+import ./design { Design, finished, jazz_duet, jazz_night, nook }
 import ./luggage { Case }
-import ./playing { place_of }
+import ./playing { place_of, saved_text }
 
 with test_tabs
 
@@ -166,4 +166,153 @@ test "6: another tab shows a new name, and leaves a new puzzle for the first leg
   first.click(accept)
   expect station(second) == "Little Wobbling" and second.count(css(".piece")) == 0
   expect station(first) == "Jazz Morning" and perfect(first) == [2, 2]
+}
+
+test "Stop saves nothing and leaves the edit, and so does changing it" {
+  tab = open_with_both()
+  before = saves(tab)
+  start_editing(tab, "Nook")
+  tab.type("Columns", "5")
+  tab.click("Save changes")
+  expect tab.is_visible("Working out its perfect…")
+  tab.click(each("Stop", "Banjo case"))
+  wait(1s)
+  expect saves(tab) == before and tab.is_visible("Editing “Nook”") and tab.value("Columns") == "5"
+  save(tab)
+  expect station(tab) == "Nook" and tab.count(css(".parquet")) == 13
+}
+
+test "every way of leaving drops the edit, even during its search" {
+  tab = open_with_both()
+  before = saves(tab)
+  start_editing(tab, "Nook")
+  tab.type("Columns", "5")
+  tab.click("Save changes")
+  match each("Back", "escape", "reload") {
+    "Back" => tab.click("Back")
+    "escape" => tab.press("escape")
+    else => {
+      tab.reload()
+      tab.click("Charters")
+    }
+  }
+
+  wait(1s)
+  tab.click("Edit Nook")
+  expect saves(tab) == before and tab.value("Columns") == "4"
+  click_all(tab, ["Back", "Copy Nook"])
+  tab.type("Columns", "5")
+  press_make(tab)
+  expect listing(tab) == [("Jazz Night", 3), ("Nook", 0), ("Nook", 0)]
+}
+
+test "a design that I haven't made outlasts an edit, whether or not that's saved" {
+  tab = open_with_both()
+  click_all(tab, ["Charters", "Workshop", "Ski bag", "The ski bag must travel"])
+  tab.type("Name", "Half done")
+  press_make(tab)
+  click_all(tab, ["Back", "Edit Nook"])
+  expect tab.is_visible("It's ready to be saved.")
+  tab.type("Name", "Cranny")
+  if each(true, false) { click_all(tab, ["Save changes", "Charters"]) } else { tab.click("Back") }
+  tab.click("Workshop")
+  expect tab.value("Name") == "Half done" and tab.texts(css(".chosen .pick")) == ["Ski bag"]
+  expect tab.is_visible("Nothing can hold this luggage still.")
+}
+
+test "a design that's changed and changed back is the same puzzle" {
+  tab = open_with_both()
+  start_editing(tab, "Jazz Night")
+  tab.type("Columns", "5")
+  click_all(tab, ["Wall at column 5, row 1", "Hatbox", "Hatbox"])
+  tab.type("Columns", "4")
+  save(tab)
+  expect_jazz_as_it_began(tab, "Jazz Night")
+}
+
+test "an edit into another charter's puzzle is refused without a question, and costs neither" {
+  tab = open_with_both()
+  before = saves(tab)
+  (name, other) = each(("Jazz Night", "Nook"), ("Nook", "Jazz Night"))
+  start_editing(tab, name)
+  click_all(tab, ["Start from", css("[role=menuitem]", text: other)])
+  save(tab)
+  expect tab.is_visible("You already have this puzzle, as “{other}”.")
+  expect tab.is_visible("Editing “{name}”") and saves(tab) == before
+}
+
+test "so is one into the puzzle of a charter that can't be read, whose stars can still come back" {
+  tab = open_chartered([jazz_night, jazz_duet], ridden: jazz_packing)
+  tab.store(:local, "charters", (saves(tab)[0] else "").replace(`"name":"Jazz Night"`, `"name":7`))
+  before = saves(tab)
+  start_editing(tab, "Jazz Duet")
+  tab.click(sextant_travels)
+  save(tab)
+  expect tab.has_text(css(".refused"), "it can't be read.") and saves(tab) == before
+  click_all(tab, ["Back", "Copy Jazz Duet", sextant_travels])
+  press_make(tab)
+  expect listing(tab) == [("Jazz Duet", 3), ("Jazz Duet", 0)]
+}
+
+test "a new puzzle starts afresh even if saves were left behind for it" {
+  tab = open_chartered([jazz_duet])
+  left_behind = saved_text(finished(jazz_night).puzzle.id(), jazz_packing)
+  for key in ["drafts", "records"] { tab.store(:local, key, left_behind) }
+  start_editing(tab, "Jazz Duet")
+  tab.click(sextant_travels)
+  save(tab)
+  expect perfect(tab) == [4, 3] and tab.count(css(".piece, .best")) == 0
+}
+
+test "stars that another tab earns during the search are asked about, even if this one slept" {
+  tab = open_chartered([jazz_night])
+  start_editing(tab, "Jazz Night")
+  click_all(tab, [sextant_travels, "Save changes"])
+  record = saved_text(finished(jazz_night).puzzle.id(), jazz_packing)
+  tab.store(:local, "records", record, is_heard: each(true, false))
+  wait(100ms)
+  expect tab.is_visible(question)
+}
+
+test "an edit doesn't undo another tab's Remove or new puzzle, however late that came" {
+  tab = open_with_both()
+  other = open_tab("/")
+  (is_removed, is_asking) = (each(true, false), each(true, false))
+  start_editing(tab, "Jazz Night")
+  tab.type("Name", "Blues")
+  if is_asking {
+    tab.click("Wall at column 1, row 1")
+    save(tab)
+  }
+
+  if is_removed {
+    remove(other, 1)
+  } else {
+    have_the_sextant_travel(other)
+    other.click(accept)
+  }
+
+  before = saves(other)
+  if is_asking { tab.click(accept) } else { save(tab) }
+  expect tab.is_visible("This charter has been changed or removed in another tab.")
+  expect saves(tab) == before and tab.value("Name") == "Blues"
+}
+
+test "tabs that save edits at the same time lose no charter, and keep a puzzle once" {
+  set_time_limit(120s)
+  narrow = Design { ..nook, name: "Cranny", width: 3 }
+  tabs = [open_chartered([nook, jazz_night, narrow]), open_tab("/"), open_tab("/")]
+  for (tab, name) in [(tabs[0], "Nook"), (tabs[1], "Cranny"), (tabs[2], "Jazz Night")] {
+    start_editing(tab, name)
+    tab.type("Name", "New {name}")
+  }
+
+  for tab in tabs[..2] { tab.type("Columns", "5") }
+  for tab in tabs { tab.click("Save changes") }
+  wait(100ms)
+  expect tabs[1].is_visible("You already have this puzzle, as “New Nook”.")
+  click_all(tabs[1], ["Back", "Back to the train"])
+  for tab in tabs {
+    expect listing(tab) == [("New Nook", 0), ("New Jazz Night", 0), ("Cranny", 0)]
+  }
 }
