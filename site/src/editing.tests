@@ -316,3 +316,26 @@ test "tabs that save edits at the same time lose no charter, and keep a puzzle o
     expect listing(tab) == [("New Nook", 0), ("New Jazz Night", 0), ("Cranny", 0)]
   }
 }
+
+// A browser whose storage is really full still takes a text that's shorter than the last, which
+// set_storage_full doesn't. Chromium has room for 5 MiB of keys and texts.
+fn fill_storage(tab: BrowserTab) {
+  _ = tab.bounding_box(css("html"))  // This moves the test to Chromium.
+  used = tab.stored_keys(:local).sum(key => key.size + (tab.stored(:local, key) else "").size)
+  tab.store(:local, "filler", "x".repeat(5 * 1024 * 1024 - used - "filler".size))
+}
+
+test "an edit that the browser has no room for leaves the stored charter its packing and stars" {
+  set_time_limit(120s)
+  tab = open_with_both()
+  fill_storage(tab)
+  start_editing(tab, "Jazz Night")
+  tab.type("Name", "👨‍👩‍👧‍👦".repeat(30))
+  tab.click(sextant_travels)
+  save(tab)
+  tab.click(accept)
+  expect perfect(tab) == [2, 2] and tab.is_visible("Your changes couldn't be saved on this device.")
+  tab.reload()
+  click_all(tab, ["Charters", css(".charters li:first-child .open")])
+  expect_jazz_as_it_began(tab, "Jazz Night")
+}

@@ -85,7 +85,9 @@ pub fn replace_charter(leg: Leg, proposal: Proposal, perfect: List<Piece>) -> Le
   next = charter.leg_for(proposal, perfect) else panic("a perfect layout doesn't score")
   @charters.change(it => charter.replace(edit it, leg.id(), proposal, perfect))
   forget_saves(next)
-  forget_saves(leg)
+
+  // If the browser had no room for the edit, the old charter will be back after a reload.
+  if not @charters.has_failed { forget_saves(leg) }
   next
 }
 
