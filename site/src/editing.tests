@@ -165,7 +165,10 @@ test "6: another tab shows a new name, and leaves a new puzzle for the first leg
   expect station(second) == "Jazz Morning"
   first.click(accept)
   expect station(second) == "Little Wobbling" and second.count(css(".piece")) == 0
-  expect station(first) == "Jazz Morning" and perfect(first) == [2, 2]
+  for _ in 0..2 {
+    expect station(first) == "Jazz Morning" and perfect(first) == [2, 2]
+    first.reload()
+  }
 }
 
 test "Stop saves nothing and leaves the edit, and so does changing it" {

@@ -67,10 +67,11 @@ task follow_other_tabs {
 }
 
 // A charter may be renamed, which leaves even a ride alone, or be removed or given another puzzle.
+// A tab that's sent away doesn't save where it went, or a reload would take the editor there too.
 task follow_charter {
   restart on saved.find(packing.leg_id)
 
-  if saved.find(packing.leg_id) is none { go_to(legs[0]) } else { packing.take_saved_name() }
+  if saved.find(packing.leg_id) is none { show(legs[0]) } else { packing.take_saved_name() }
 }
 
 pub fn toggle(choice: Lurch) {
@@ -121,6 +122,11 @@ pub fn repack() {
 }
 
 pub fn go_to(leg: Leg) {
+  if leg.id() != packing.leg_id { saved.keep_leg(leg) }
+  show(leg)
+}
+
+fn show(leg: Leg) {
   repack()
   if leg.id() == packing.leg_id { return }
   @chosen = none

@@ -30,7 +30,6 @@ pub fn open(next: Leg) {
   @leg = next
   take_saved_draft()
   @rack_turns.clear()
-  saved.keep_leg(@leg)
 }
 
 pub fn turns_on_rack(case: Case) -> Turns { @rack_turns.get(case) else 0 }
