@@ -13,6 +13,7 @@
 }
 
 dialog { background: var(--paper) }
+dialog.confirm h2 { overflow-wrap: anywhere }
 h2, h3 { font-family: var(--font-heading) }
 
 .eyebrow {

@@ -35,3 +35,8 @@ li[aria-current="true"] { border-color: var(--livery) }
   .to-charters { flex-direction: column; gap: 0; padding: 0 2px 0 6px; border: 0; font-size: 0.7rem; line-height: 1.1 }
   .to-charters > :global(svg) { color: var(--brass); font-size: 1.05rem }
 }
+
+/* Four buttons only fit across a narrow phone with their icons on top. */
+@media (max-width: 460px) {
+  .deeds > :global(button) { flex: 1; flex-direction: column; gap: 0; height: auto; padding: 4px 0; font-size: 0.75rem }
+}

@@ -1,10 +1,10 @@
 // Editing a charter. The numbers are those of the cases in the ticket that asked for it.
-import test_tabs { BrowserTab, css, open_tab, wait }
+import test_tabs { BrowserTab, css, open_blank_tab, open_tab, wait }
 import ./charter { jazz_packing }
 import ./chartering { listing, open_chartered, perfect, press_make, remove, saves, station }
 import ./design { Design, finished, jazz_duet, jazz_night, nook }
 import ./luggage { Case }
-import ./playing { place_of, saved_text }
+import ./playing { place_of, press_all, saved_text }
 
 with test_tabs
 
@@ -341,4 +341,50 @@ test "an edit that the browser has no room for leaves the stored charter its pac
   tab.reload()
   click_all(tab, ["Charters", css(".charters li:first-child .open")])
   expect_jazz_as_it_began(tab, "Jazz Night")
+}
+
+test "a charter is edited by keys alone, and the focus is never lost" {
+  tab = open_with_both()
+  tab.press_in("Charters", "enter")
+  press_all(tab, "tab tab tab")
+  expect tab.is_focused("Edit Jazz Night")
+  tab.press("enter")
+  expect tab.is_focused(css("#workshop"))
+  tab.press_in(sextant_travels, "space")
+  for answer in ["enter", "tab enter"] {
+    tab.press_in("Name", "enter")
+    wait(100ms)
+    expect tab.is_focused("Cancel")
+    press_all(tab, answer)
+    expect tab.is_focused(if answer == "enter" { "Name" } else { "Charters" })
+  }
+
+  expect perfect(tab) == [2, 2]
+}
+
+test "on a phone either way up, a finger can edit a charter, and no long name hides a button" {
+  set_time_limit(120s)
+  (width, height) = each((320, 568), (375, 720), (667, 375))
+  name = "W".repeat(30)
+  open_chartered([Design { ..jazz_night, name }, nook], ridden: jazz_packing).close()
+  tab = open_blank_tab()
+  tab.add_touch_screen()
+  tab.resize(width, height)
+  tab.visit("/")
+  tab.tap("Charters")
+  row = tab.bounding_box(css(".charters li:first-child"))
+  expect tab.bounding_boxes(css(".deeds button"))
+    .all(box => row.x <= box.x and box.x + box.width <= row.x + row.width and box.width >= 44.0)
+  tab.tap("Edit {name}")
+  expect not tab.overflows_horizontally(css("dialog"))
+  for target in [sextant_travels, "Save changes"] { tab.tap(target) }
+  wait(100ms)
+  expect not tab.overflows_horizontally(css("dialog.confirm"))
+  tab.tap(accept)
+  expect perfect(tab) == [2, 2]
+
+  start_editing(tab, "Nook")
+  click_all(tab, ["Start from", css("[role=menuitem]", text: name)])
+  save(tab)
+  expect tab.has_text(css(".refused"), name) and not tab.overflows_horizontally(css("dialog"))
 }

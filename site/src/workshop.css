@@ -2,7 +2,7 @@
 
 .workshop { display: grid; grid-template-columns: minmax(0, 2fr) minmax(0, 3fr); gap: 12px 24px; align-items: start; max-width: none; padding: 18px 24px 0 }
 .heading { grid-column: 1 / -1; display: flex; align-items: center; justify-content: space-between; gap: 8px }
-h2 { margin: 0; font-size: 1.6rem; outline: none }
+h2 { margin: 0; font-size: 1.6rem; outline: none; overflow-wrap: anywhere }
 section { display: grid; grid-template-columns: minmax(0, 1fr); gap: 8px }
 .copies { display: grid; overflow-wrap: anywhere }
 .copies p { padding: 8px 8px 2px }
@@ -66,7 +66,7 @@ footer {
   background: var(--paper);
 }
 
-footer p { flex: 1 1 16rem; margin: 0; font-size: 0.95rem; line-height: 1.25 }
+footer p { flex: 1 1 16rem; margin: 0; font-size: 0.95rem; line-height: 1.25; overflow-wrap: anywhere }
 .refused { color: var(--loose); font-weight: 700 }
 .make { min-width: 9rem; font: 700 1.05rem var(--font-heading) }
 
