@@ -10,7 +10,7 @@ import ./saved
 import ./sharing { ShareButton }
 import ./stars { StarRow }
 import ./words
-import ./workshop { Workshop }
+import ./workshop { Shield, Workshop }
 
 pub view ChartersButton() {
   <button class="plain to-charters" on.click={office.enter(:list)}>
@@ -23,7 +23,7 @@ pub view Office() {
   match office.room {
     some(:list) => <CharterList/>
     some(:workshop) => <Workshop/>
-    none => {}
+    none => <Shield/>
   }
 }
 

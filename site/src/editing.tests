@@ -388,3 +388,23 @@ test "on a phone either way up, a finger can edit a charter, and no long name hi
   save(tab)
   expect tab.has_text(css(".refused"), name) and not tab.overflows_horizontally(css("dialog"))
 }
+
+test "a double click on Save changes doesn't press Clear, which was behind it" {
+  set_time_limit(120s)
+  tab = open_with_both()
+  tab.resize(1280, 720)
+  clear = tab.bounding_box("Clear")
+  start_editing(tab, "Jazz Night")
+  tab.type("Name", "Blues")
+  button = tab.bounding_box("Save changes")
+  tab.point_at("Save changes", clear.x - button.x + 10.0, clear.y - button.y + 10.0)
+
+  // The last of these comes too late to be part of a double click.
+  for (pause, cases_left) in [(0s, 3), (200ms, 3), (1s, 0)] {
+    wait(pause)
+    tab.pointer_down()
+    tab.pointer_up()
+    expect station(tab) == "Blues" and tab.count(css(".piece")) == cases_left
+    if cases_left > 0 { expect tab.is_focused("Charters") }
+  }
+}
