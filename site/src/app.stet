@@ -33,6 +33,9 @@ claim never uses saved.add_charter except [office.settle]
 claim never uses saved.rename_charter except [office.revise]
 claim never uses saved.replace_charter except [office.revise]
 
+// Only Remove and a new puzzle drop a packing or a best, so a new name can't.
+claim never uses saved.forget_saves except [saved.remove_charter, saved.replace_charter]
+
 // A charter is removed only by the action that asks first.
 claim never uses saved.remove_charter except [office.ask_to_remove]
 

@@ -126,10 +126,41 @@ pub fn rename(edit book: Logbook, proposal: Proposal) {
     other == proposal.puzzle.id() or book.by_station.get(other) == (old book).by_station.get(other)
   }
 
+  // It can still be read, and only its name is different.
+  claim if find(old book, proposal.puzzle.id()) is some(before)
+      and before.charter?.puzzle == proposal.puzzle
+      and find(book, proposal.puzzle.id()) returns after {
+    after == Leg { ..before, station: proposal.name, charter: proposal }
+  }
+
   id = proposal.puzzle.id()
   if find(book, id) is none { fail Clash.gone }
   entry = entry_at(book, id) else panic("a charter has no entry")
-  book.by_station[id] = json.encode_raw(Entry { ..entry, proposal })
+  spec was = entry
+  renamed = Entry { ..entry, proposal }
+  book.by_station[id] = json.encode_raw(renamed)
+  prove if entry_at(book, id) returns again { again == renamed }
+  proof only_the_name_differs(was.proposal, proposal, was.perfect)
+}
+
+proof fn only_the_name_differs(was: Proposal, now: Proposal, perfect: [Piece]) {
+  claim if was.puzzle == now.puzzle
+      and leg_for(was, perfect) is some(before)
+      and leg_for(now, perfect) returns after {
+    after == Leg { ..before, station: now.name, charter: now }
+  }
+}
+
+// Whatever has been saved, a charter under a new name has the same packing, best and stars.
+pub proof fn a_name_costs_nothing(leg: Leg, proposal: Proposal, saves: Logbook) {
+  spec renamed = Leg { ..leg, station: proposal.name, charter: proposal }
+  claim if leg.id() == proposal.puzzle.id()
+      and saves.layout(leg) returns packed
+      and saves.layout(renamed) returns still_packed
+      and leg.stars(saves.score(leg)) returns stars
+      and renamed.stars(saves.score(renamed)) returns stars_now {
+    still_packed == packed and stars_now == stars
+  }
 }
 
 // Fails unless the charter with this id can be given this other puzzle.
@@ -149,14 +180,37 @@ pub fn replace(edit book: Logbook, id: Str, proposal: Proposal, perfect: [Piece]
     book.by_station.keys() == before.keys().map(key => if key == id { new_id } else { key })
   }
 
+  // A new name alone never starts a charter again.
+  claim if new_id == id { fails }
+
   // No other charter is lost or overwritten, whether or not it can be read.
   claim every other, entry in before { other == id or book.by_station.get(other) == entry }
 
   check_replacing(book, id, proposal.puzzle)
-  var entries = book.by_station.map((key, entry) => (key, entry))
-  place = book.by_station.position(id) else panic("a charter has no entry")
-  entries[place] = (proposal.puzzle.id(), json.encode_raw(Entry { proposal, perfect }))
-  book.by_station = Map.of_pairs(entries)
+  entry = json.encode_raw(Entry { proposal, perfect })
+  book.by_station = with_replaced(book.by_station, id, proposal.puzzle.id(), entry)
+}
+
+fn with_replaced(
+  entries: Map<Text, json.RawJson>,
+  from: Str,
+  to: Str,
+  value: json.RawJson,
+) -> Map<Text, json.RawJson> {
+  proved require not entries.has(to)
+  claim result.keys() == entries.keys().map(key => if key == from { Text(to) } else { key })
+  claim every key, entry in entries { key == from or result.get(key) == entry }
+
+  var kept = Map<Text, json.RawJson>()
+  keys = entries.keys()
+  for at, key in keys {
+    invariant kept.keys() == keys[..at].map(key => if key == from { Text(to) } else { key })
+    invariant every other in keys[..at] { other == from or kept.get(other) == entries.get(other) }
+
+    if key == from { kept[to] = copy value } else { kept[key] = copy entries[key] }
+  }
+
+  kept
 }
 
 // No charter's saves are filed where a leg of the line keeps its own, whatever it's named.

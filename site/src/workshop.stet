@@ -55,11 +55,7 @@ view Footer() {
       }
     </p>
     <button type="button" on.click={office.enter(:list)}>"Back"</button>
-    <button
-      class="primary make"
-      disabled={@missing is not none}
-      on.click={press_make(event)}
-    >
+    <button class="primary make" disabled={@missing is not none} on.click={press_make(event)}>
       if office.is_searching { "Stop" } else if @is_edit { "Save changes" } else { "Make charter" }
     </button>
   </footer>
