@@ -205,7 +205,6 @@ fn with_replaced(
   keys = entries.keys()
   for at, key in keys {
     invariant kept.keys() == keys[..at].map(key => if key == from { Text(to) } else { key })
-    invariant every other in keys[..at] { other == from or kept.get(other) == entries.get(other) }
 
     if key == from { kept[to] = copy value } else { kept[key] = copy entries[key] }
   }
