@@ -26,7 +26,13 @@ pub fn open_chartered(designs: [Design], ridden: [Piece] = []) -> BrowserTab {
 
 // Goes from the train to the workshop, and enters this design there.
 pub fn enter_design(tab: BrowserTab, design: Design) {
-  for target in ["Charters", "Workshop", "Start from", "An empty car"] { tab.click(target) }
+  for target in ["Charters", "Workshop"] { tab.click(target) }
+  fill_in(tab, design)
+}
+
+// Replaces whatever is in the workshop with this design.
+pub fn fill_in(tab: BrowserTab, design: Design) {
+  for target in ["Start from", "An empty car"] { tab.click(target) }
   tab.type("Name", design.name)
   tab.type("Columns", "{design.width}")
   tab.type("Rows", "{design.height}")

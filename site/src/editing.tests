@@ -1,9 +1,12 @@
 // Editing a charter. The numbers are those of the cases in the ticket that asked for it.
 import test_tabs { BrowserTab, css, open_blank_tab, open_tab, wait }
 import ./charter { jazz_packing }
-import ./chartering { listing, open_chartered, perfect, press_make, remove, saves, station }
+import ./chartering {
+  fill_in, listing, open_chartered, perfect, press_make, remove, saves, station,
+}
 import ./design { Design, finished, jazz_duet, jazz_night, nook }
 import ./luggage { Case }
+import ./office { too_hard }
 import ./playing { place_of, press_all, saved_text }
 
 with test_tabs
@@ -183,6 +186,23 @@ test "Stop saves nothing and leaves the edit, and so does changing it" {
   expect saves(tab) == before and tab.is_visible("Editing “Nook”") and tab.value("Columns") == "5"
   save(tab)
   expect station(tab) == "Nook" and tab.count(css(".parquet")) == 13
+}
+
+test "an edit keeps to the limits on a name and on work" {
+  set_time_limit(180s)
+  tab = open_with_both()
+  longest = "a" + "\u{301}".repeat(959) + "a"
+  rename(tab, "Jazz Night", longest)
+  expect longest.size == 1_920 and listing(tab) == [(longest, 3), ("Nook", 0)]
+  before = saves(tab)
+  start_editing(tab, longest)
+  tab.type("Name", longest + "a")
+  expect tab.is_disabled("Save changes")
+
+  fill_in(tab, too_hard)
+  save(tab)
+  expect tab.is_visible("This one is too hard to check.") and saves(tab) == before
+  expect tab.value("Name") == "Knotty" and tab.count(css("dialog.confirm")) == 0
 }
 
 test "every way of leaving drops the edit, even during its search" {
