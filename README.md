@@ -66,8 +66,8 @@ A charter is a leg of your own. **Charters** lists yours, oldest first, and lead
   of a leg has stars of its own.
 - **Edit** opens the workshop on a charter's design. **Save changes** has Make charter's limits, refusals and
   Stop, and opens the charter, which keeps its place in the list. The twelve legs can't be edited.
-  - If the puzzle is the same, there's no search, and it keeps its packing and its best. Any tab that's on it
-    shows the new name, and keeps its ride, its hints and its Undo.
+  - If the puzzle is the same, there's no search, and it keeps its packing and its best. Any other tab that's on
+    it shows the new name, and keeps its ride, its hints and its Undo.
   - Otherwise its perfect is worked out afresh, and it starts again with an empty car and no stars. If it has
     stars to lose once the search has succeeded, the page asks first. Any other tab that was on it goes to the
     first leg.
@@ -76,8 +76,9 @@ A charter is a leg of your own. **Charters** lists yours, oldest first, and lead
   - Stop, a refusal or declining leaves the edit in the workshop, and leaving the workshop drops it. Start from
     replaces the edit's design, and it's still an edit. A design that you hadn't yet made is kept apart, and
     Workshop leads back to it.
+  - For half a second after Save changes is pressed, that spot takes no clicks, since Clear may be behind it.
 - **Remove** asks first, and then drops the charter, its packing and its best. Any tab that's on it goes to
-  the first leg.
+  the first leg. A tab that's sent there, by Remove or by an edit, doesn't change which leg a reload opens.
 - **Share** shows a link and copies it. The link holds the puzzle and its name as they are then, and nothing
   else, so no later edit changes it. Opening it works out the perfect afresh, and adds and opens the charter,
   once. After a link that isn't whole, Stop or a refusal, nothing is saved, and you're on the leg that you
@@ -99,10 +100,13 @@ These must always hold:
 - Undo doesn't outlast a reload or a change of leg. So a packing that Clear or Restore replaced is then
   gone, unless it's the leg's best.
 - A browser that's killed may lose its last minute of saves.
-- A design that hasn't been made doesn't outlast a reload.
+- A design that hasn't been made, or an edit that hasn't been saved, doesn't outlast a reload.
+- If the browser has no room for an edit, the page says so, and it may last only until a reload. The charter is
+  then back as it was stored, with its packing and stars.
 - A charter's perfect layout is saved with it. Each time that it's read, it's checked to score, but isn't
   searched for again. So someone who edits their own storage can give themselves an easier perfect.
-- The search is downloaded when it's first needed. If it can't be, the page says so and makes no charter.
+- The search is downloaded when it's first needed. If it can't be, the page says so, and makes no
+  charter and saves no new puzzle.
 - A link that has lost everything after its `#` is just the game's address, and opens it without a word.
 - No real screen reader has been tried.
 
@@ -141,6 +145,11 @@ proof says anything about a call that panics.
   floor, the walls on that floor, its rack and the cases that must travel. Two puzzles' saves are filed together
   exactly when those are the same, and never with a leg of the line's. Adding a charter touches no other entry
   in the list, and changes nothing if its puzzle is already there.
+- **Editing** (charter.stet). Renaming a charter changes nothing about it but its name, and whatever has been
+  saved, it has the same packing and stars under any name. A new puzzle takes the old one's place in the list.
+  That's refused exactly when the charter can't be found or the list has an entry for the new puzzle, so a new name
+  alone never starts a charter again. Neither touches another entry, and a refusal leaves the list as it was.
+  What a new puzzle's entry holds, and that its car and stars start afresh, are only tested.
 - **A charter's perfect can be reached** (charter.stet). Any charter that's read from storage, as each is before
   it opens, has its own puzzle's floor and cases, and its perfect is the score of a layout that scores there.
   That holds because it's checked on every read. That no layout beats it is only tested.
@@ -171,6 +180,9 @@ what it draws, what it passes to the rules, or the browser's storage.
 - The workshop, the list, Stop, Share, Remove and opening a link, by mouse, touch and keys and in several tabs.
   The compiler also checks that only `office.settle` adds a charter, and only `office.ask_to_remove` removes one.
   A refused clipboard and a search that can't be downloaded were only tried by hand.
+- Edit: that it asks before it costs stars, that an edit that isn't saved changes nothing, and what other tabs do,
+  including ones that edit or remove at the same time. The compiler also checks that only `office.revise` saves an
+  edit, and that only Remove and a new puzzle call `saved.forget_saves`, which drops a packing and a best.
 - Which place a case is given, and that one is found when there's room.
 - That each case is drawn going its own distance. On one rough ride for each leg, at four frames a
   second, none is drawn in a wall or over another.
@@ -194,8 +206,8 @@ chains, and pushes every possible group of cases.
 ## What's checked as it runs
 
 The page panics if a plan draws a case in the wrong shape, if a chain or an outline that it's drawing
-has a gap, if a case is in two parts, if it tries to save a layout for the wrong leg, or if the search
-offers a layout that doesn't score. Indexes and sums that weren't proved safe are checked too.
+has a gap, if a case is in two parts, if it tries to save a layout for the wrong leg, if the search
+offers a layout that doesn't score, or if a charter that it's renaming can't be read back. Indexes and sums that weren't proved safe are checked too.
 
 ## The code
 
