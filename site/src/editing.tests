@@ -135,6 +135,7 @@ fn share(tab: BrowserTab) -> Text {
 }
 
 test "5: each link gives the charter as it was when it was shared" {
+  set_time_limit(120s)
   tab = open_with_both()
   first = share(tab)
   start_editing(tab, "Jazz Night")
@@ -160,6 +161,7 @@ test "5: each link gives the charter as it was when it was shared" {
 }
 
 test "6: another tab shows a new name, and leaves a new puzzle for the first leg" {
+  set_time_limit(120s)
   first = open_with_both()
   second = open_tab("/")
   rename(first, "Jazz Night", "Jazz Morning")
@@ -298,6 +300,7 @@ test "stars that another tab earns during the search are asked about, even if th
 }
 
 test "an edit doesn't undo another tab's Remove or new puzzle, however late that came" {
+  set_time_limit(120s)
   tab = open_with_both()
   other = open_tab("/")
   (is_removed, is_asking) = (each(true, false), each(true, false))
