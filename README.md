@@ -132,33 +132,40 @@ proof says anything about a call that panics.
   lurch found it loose, and as left behind exactly when it's required and isn't aboard.
 - **Scoring** (ride.stet, leg.stet). A layout scores exactly when every required case is aboard and
   every case is held all four ways, so a ride that doesn't score always has a case to blame. The score
-  is the number of bare squares and of cases. Given the leg's "perfect", the stars follow the rule above
-  for any score that bares no more than it does, and a better score never earns fewer.
-- **Records** (logbook.stet). Whatever a logbook holds, a leg's layout is read back on that leg's floor,
-  with only its rack's cases, and scores by the rule above. A leg on which nothing was kept has no score.
-  Only a layout with that floor and such cases can be kept, and it's read back as it was. It replaces
-  the record exactly when it scores better, so a record never gets worse. It replaces the saved packing
-  exactly when that's the one that the move was made on. No other station's entry is touched, whether or
-  not it can be read. A leg's layout depends on its own entry alone, and is empty if that can't be read.
-  All this holds for charters too, and dropping one's entry touches no other.
-- **Which is which** (design.stet, puzzle.stet, charter.stet). If a design gives a puzzle, that has just its
-  floor, the walls on that floor, its rack and the cases that must travel. Two puzzles' saves are filed together
-  exactly when those are the same, and never with a leg of the line's. Adding a charter touches no other entry
-  in the list, and changes nothing if its puzzle is already there.
-- **Editing** (charter.stet). Renaming a charter changes nothing about it but its name, and whatever has been
-  saved, it has the same packing and stars under any name. A new puzzle takes the old one's place in the list.
-  That's refused exactly when the charter can't be found or the list has an entry for the new puzzle, so a new name
-  alone never starts a charter again. Neither touches another entry, and a refusal leaves the list as it was.
-  What a new puzzle's entry holds, and that its car and stars start afresh, are only tested.
-- **A charter's perfect can be reached** (charter.stet). Any charter that's read from storage, as each is before
-  it opens, has its own puzzle's floor and cases, and its perfect is the score of a layout that scores there.
-  That holds because it's checked on every read. That no layout beats it is only tested.
+  is the number of bare squares and of cases. Stars follow the rule above, so long as no layout bares more
+  than the leg's "perfect", and a better score never earns fewer.
+- **Saves** (logbook.stet), for legs and charters alike.
+  - Whatever is in storage, a leg's packing and best are on its own floor, with only its rack's cases, and
+    score by the rule above. If nothing was saved for it, or that can't be read, its car is empty.
+  - Only a layout that belongs to the leg can be saved, and it's read back as it was.
+  - A ride replaces the best exactly when it scores better, so a best never gets worse.
+  - A move is saved exactly when the saved packing is still the one that it was made on.
+  - Saving or dropping one leg's entry touches no other, even one that can't be read. No other entry
+    affects what a leg reads back.
+- **Which is which** (design.stet, puzzle.stet, charter.stet). A design's puzzle has just its floor, its
+  walls, its rack and its cases that must travel. Two charters share their saves exactly when all those are
+  the same, and none shares with a leg of the line. Adding a charter touches no other, and changes nothing
+  if you already have its puzzle.
+- **Editing** (charter.stet).
+  - A new name alone never costs a charter its packing or its stars. What's proved is that renaming changes
+    only the name, and that packing and stars don't depend on it. That the page treats such an edit as a
+    renaming is only tested.
+  - A new puzzle that has passed its search takes the old one's place in the list, unless the charter is gone
+    or the list already has that puzzle. That its name and perfect are stored, and that its car and stars
+    start afresh, are only tested.
+  - Neither kind of edit touches another charter in the list, and one that the list refuses leaves it as it was.
+- **A charter's perfect can be reached** (charter.stet). It's the score of a layout that scores on that
+  charter's floor, with its cases. That holds because it's checked each time that the charter is read, which
+  is always before it opens. That no layout beats it is only tested.
 - **Links** (link.stet). What's written after the `#` is read back as the same puzzle and name. Cut short anywhere,
   it's refused. Nothing is accepted but the very text that would be written for a puzzle and name within the limits.
 
 The proofs take as given the cases' shapes and turns, which way each lurch throws, and each leg's
-station, floor, rack and "perfect". They stop at the values that the page is handed, and don't cover
-what it draws, what it passes to the rules, or the browser's storage.
+station, floor, rack and "perfect". Two steps that the rules for charters rely on are only tested: that Edit
+and Copy start from the charter's own design, and that a puzzle's walls become the walls of its car.
+
+No proof covers the page itself: what it draws, what a click or a key does, what it passes to the rules, or
+the browser's storage. So it isn't proved that an edit that's stopped or dropped changes nothing.
 
 ## What's only tested
 
