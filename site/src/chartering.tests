@@ -9,17 +9,23 @@ import ./playing { pack, ride_to_the_end, saved_text }
 import ./words
 
 // Opens a browser that has these charters, on the first of them. It has been ridden with the cases
-// that are given, and they're still aboard.
-pub fn open_chartered(designs: [Design], ridden: [Piece] = []) -> BrowserTab {
+// that are given, and they're still aboard, unless others have been packed.
+pub fn open_chartered(
+  designs: [Design],
+  ridden: [Piece] = [],
+  packed: [Piece] = [],
+  browser: Str = "tab",
+) -> BrowserTab {
   var book = Logbook {}
   made = designs.map(design => make(edit book, design))
-  tab = open_blank_tab()
+  tab = open_blank_tab(browser: browser)
   tab.store(:local, "charters", json.encode(book))
   tab.store(:local, "station", json.encode(made[0].id()))
   if not ridden.is_empty() {
     for key in ["drafts", "records"] { tab.store(:local, key, saved_text(made[0].id(), ridden)) }
   }
 
+  if not packed.is_empty() { tab.store(:local, "drafts", saved_text(made[0].id(), packed)) }
   tab.visit("/")
   tab
 }
@@ -81,6 +87,10 @@ pub fn ride(tab: BrowserTab, pieces: [Piece]) -> Int {
 
 pub fn saves(tab: BrowserTab) -> List<Text?> {
   ["charters", "drafts", "records"].map(key => tab.stored(:local, key))
+}
+
+pub fn everything_saved(tab: BrowserTab) -> List<(Text, Text?)> {
+  tab.stored_keys(:local).map(key => (key, tab.stored(:local, key)))
 }
 
 // The rows count from 1.

@@ -19,6 +19,14 @@ pub const nook = Design {
   required: [:hatbox],
 }
 
+pub const pantry = Design {
+  name: "Pantry",
+  width: 3,
+  height: 3,
+  rack: [:hatbox, :valise, :golf, :satchel],
+  required: [:hatbox],
+}
+
 pub fn finished(design: Design) -> Proposal { design.proposal() else panic("it's unfinished") }
 
 fn id_of(design: Design) -> Text { finished(design).puzzle.id() }

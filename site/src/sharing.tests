@@ -1,7 +1,7 @@
 // Links. The numbers are those of the cases in the ticket that asked for them.
 import test_tabs { BrowserTab, css, open_tab, wait }
 import ./charter { jazz_packing }
-import ./chartering { listing, open_chartered, perfect, remove, ride, station }
+import ./chartering { everything_saved, listing, open_chartered, perfect, remove, ride, station }
 import ./design { Design, finished, jazz_night }
 import ./link { forged }
 import ./office { too_hard }
@@ -16,10 +16,6 @@ fn address_of(design: Design) -> Text { "/#{link.write(finished(design))}" }
 fn follow(tab: BrowserTab, address: Str) {
   tab.visit(address)
   wait(100ms)
-}
-
-fn everything_saved(tab: BrowserTab) -> List<(Text, Text?)> {
-  tab.stored_keys(:local).map(key => (key, tab.stored(:local, key)))
 }
 
 test "6: a link gives a friend the puzzle and its name alone, and only once" {
