@@ -1,7 +1,9 @@
 // Double clicks and double taps. The numbers are those of the cases in the ticket about them.
 import test_tabs { BoundingBox, BrowserTab, css, wait }
-import ./chartering { open_chartered }
-import ./design { jazz_night }
+import ./charter { jazz_packing }
+import ./chartering { everything_saved, open_chartered }
+import ./design { Design, finished, jazz_night, nook }
+import ./link
 import ./helpers { piece }
 import ./playing { on_floor, place_of }
 
@@ -58,4 +60,97 @@ test "two quick taps on a case turn it twice" {
   (x, y) = middle(tab.bounding_box(on_floor(:hatbox)))
   press_twice(tab, pointer, x, y)
   expect place_of(tab, :hatbox) == "column 2, row 2, turned 180°"
+}
+
+// Each of these is the steps that lead to a panel, and last the button that closes it.
+const ways_to_close: List<List<Text>> = [
+  ["Charters", "Back to the train"],
+  ["Charters", "Edit Nook"],
+  ["Charters", "Share Nook", "Done"],
+  ["Charters", "Remove Jazz Night", "Cancel"],
+  ["Charters", "Remove Jazz Night", "Remove"],
+  ["Charters", "Workshop", "Back"],
+  ["Charters", "Copy Nook", "Start from", "An empty car"],
+  ["Charters", "Copy Nook", "Make charter"],
+  ["Charters", "Copy Nook", "Golf bag", "Make charter"],
+  ["Charters", "Edit Nook", "Save changes"],
+  ["Charters", "Edit Jazz Night", "Golf bag", "Save changes", "Cancel"],
+  ["Charters", "Edit Jazz Night", "Golf bag", "Save changes", "Save and start again"],
+  ["Share", "Done"],
+  ["How to play", "Back to the train"],
+  ["Depart", "Skip ahead", "Repack"],
+  ["Charters", "Copy Jazz Night", "Make charter", "Dismiss"],
+]
+
+// The focus is part of it, since a click that's let through moves that even where it hits no
+// button.
+fn all_that_shows(tab: BrowserTab) -> (Text, List<Text>, List<(Text, Text?)>) {
+  (tab.screen(), tab.texts(css(":focus")), everything_saved(tab))
+}
+
+fn expect_second_half_to_do_nothing(tab: BrowserTab, pointer: Pointer, x: F64, y: F64) {
+  press(tab, pointer, x, y)
+  wait(120ms)
+  after_one = all_that_shows(tab)
+  press(tab, pointer, x + 3.0, y - 2.0)
+  expect all_that_shows(tab) == after_one
+}
+
+fn open_with_both(pointer: Pointer) -> BrowserTab {
+  tab = open_chartered([jazz_night, nook], ridden: jazz_packing)
+  tab.resize(pointer.width, pointer.height)
+  tab
+}
+
+test "whichever button closes a panel, the second half of a double click does nothing" {
+  set_time_limit(120s)
+  (pointer, steps) =
+    (each(Pointer.mouse, Pointer.finger), ways_to_close[each(0..ways_to_close.size)])
+  tab = open_with_both(pointer)
+  for step in steps[..steps.size - 1] {
+    tab.click(step)
+    wait(600ms)
+  }
+
+  tab.hover(steps[steps.size - 1])
+  (x, y) = middle(tab.bounding_box(steps[steps.size - 1]))
+  expect_second_half_to_do_nothing(tab, pointer, x, y)
+}
+
+test "nor does it after a click on the margin around a panel, or on a link's Stop" {
+  set_time_limit(120s)
+  pointer = each(Pointer.mouse, Pointer.finger)
+  tab = open_with_both(pointer)
+  (x, y) = middle(tab.bounding_box("Sound"))
+  tab.click("Charters")
+  expect_second_half_to_do_nothing(tab, pointer, x, y)
+  expect tab.count(css("dialog")) == 0
+
+  tab.visit("/#{link.write(finished(Design { ..nook, width: 5 }))}")
+  stop = middle(tab.bounding_box("Stop"))
+  expect_second_half_to_do_nothing(tab, pointer, stop.0, stop.1)
+}
+
+test "nor does it where Depart has scrolled the page, and brought the map under the pointer" {
+  tab = open_with_both(:mouse)
+  tab.resize(667, 260)
+  stop = middle(tab.bounding_box(css(".stop:nth-child(10)")))
+  tab.scroll_by(css(".rack"), 0.0, middle(tab.bounding_box("Depart")).1 - stop.1)
+  press_twice(tab, each(Pointer.mouse, Pointer.finger), stop.0, stop.1)
+  expect tab.is_visible("The next stop is Jazz Night.")
+}
+
+test "a click elsewhere counts at once, and one on the same spot after half a second" {
+  pointer = each(Pointer.mouse, Pointer.finger)
+  tab = open_with_both(pointer)
+  (x, y) = middle(tab.bounding_box("Sound"))
+  for (pause, spot) in [(0ms, middle(tab.bounding_box("How to play"))), (510ms, (x, y))] {
+    tab.click("Charters")
+    press(tab, pointer, x, y)
+    wait(pause)
+    press(tab, pointer, spot.0, spot.1)
+    if pause == 0ms { tab.click("Back to the train") }
+  }
+
+  expect tab.attribute("Sound", "aria-pressed") == "false"
 }
