@@ -19,6 +19,10 @@ pack the same car, and a move in one clears the others' Undo.
 A click that no pointer made, as from a screen reader or a voice, does what Enter does: it loads a case
 from the rack, and moves one on the floor to its next place. A tap by mouse or finger only turns it.
 
+When a click or a tap closes a list, a question, the verdict or any other panel, or scrolls the page, that
+spot takes no presses for half a second. So the second half of a double click does nothing to what was behind
+it. Two quick taps on a case still turn it twice.
+
 On a phone that's on its side, the car stays on the left, and the rack and Depart are beside it, all in
 view without scrolling. The ticket and the lurches are below Depart.
 
@@ -76,7 +80,6 @@ A charter is a leg of your own. **Charters** lists yours, oldest first, and lead
   - Stop, a refusal or declining leaves the edit in the workshop, and leaving the workshop drops it. Start from
     replaces the edit's design, and it's still an edit. A design that you hadn't yet made is kept apart, and
     Workshop leads back to it.
-  - For half a second after Save changes is pressed, that spot takes no clicks, since Clear may be behind it.
 - **Remove** asks first, and then drops the charter, its packing and its best. Any tab that's on it goes to
   the first leg. A tab that's sent there, by Remove or by an edit, doesn't change which leg a reload opens.
 - **Share** shows a link and copies it. The link holds the puzzle and its name as they are then, and nothing
@@ -226,7 +229,7 @@ It's all in site/src, with each file's tests and styles beside it.
 | The puzzles | leg, route. To add one, draw its plan in route.stet, and route.tests says if it can be beaten. Once it has been released, list it in released.tests, which then guards its stars |
 | Charters | design, puzzle, link, charter, and solver, which runs as Wasm in a worker |
 | Other plain functions | placing, logbook, timetable, track, trail, outline, cues, words |
-| The state | packing, hand, keys, journey, saved, office |
+| The state | packing, hand, keys, clicks, journey, saved, office |
 | The views | app, and the rest |
 
 The page uses Stet's look, icons, dialog, menus, toasts, tooltips, shortcuts and extra/undo. It leaves

@@ -4,6 +4,7 @@ import widgets/toasts
 import widgets/tooltips
 import ./cargo { CaseInHand }
 import ./charters { ChartersButton, Office }
+import ./clicks
 import ./hand
 import ./help { HelpButton }
 import ./journey

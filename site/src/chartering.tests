@@ -25,7 +25,10 @@ pub fn open_chartered(
     for key in ["drafts", "records"] { tab.store(:local, key, saved_text(made[0].id(), ridden)) }
   }
 
-  if not packed.is_empty() { tab.store(:local, "drafts", saved_text(made[0].id(), packed)) }
+  if not packed.is_empty() {
+    tab.store(:local, "drafts", saved_text(made[0].id(), packed))
+  }
+
   tab.visit("/")
   tab
 }

@@ -10,7 +10,7 @@ import ./saved
 import ./sharing { ShareButton }
 import ./stars { StarRow }
 import ./words
-import ./workshop { Shield, Workshop }
+import ./workshop { Workshop }
 
 pub view ChartersButton() {
   <button class="plain to-charters" on.click={office.enter(:list)}>
@@ -23,7 +23,7 @@ pub view Office() {
   match office.room {
     some(:list) => <CharterList/>
     some(:workshop) => <Workshop/>
-    none => <Shield/>
+    none => {}
   }
 }
 

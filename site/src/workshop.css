@@ -69,7 +69,6 @@ footer {
 footer p { flex: 1 1 16rem; margin: 0; font-size: 0.95rem; line-height: 1.25; overflow-wrap: anywhere }
 .refused { color: var(--loose); font-weight: 700 }
 .make { min-width: 9rem; font: 700 1.05rem var(--font-heading) }
-.shield { position: fixed; z-index: 10; width: 48px; height: 48px; translate: -50% -50%; touch-action: none }
 
 @media (hover: hover) {
   .square:hover { filter: brightness(1.08) }

@@ -55,15 +55,14 @@ view Footer() {
       }
     </p>
     <button type="button" on.click={office.enter(:list)}>"Back"</button>
-    <button class="primary make" disabled={@missing is not none} on.click={press_make(event)}>
+    <button
+      class="primary make"
+      disabled={@missing is not none}
+      on.click={stop_if_searching(event)}
+    >
       if office.is_searching { "Stop" } else if @is_edit { "Save changes" } else { "Make charter" }
     </button>
   </footer>
-}
-
-fn press_make(event: PointerEvent) {
-  if office.edited is not none and event.click_count > 0 { shield(event.client_x, event.client_y) }
-  stop_if_searching(event)
 }
 
 // The second half of a double click on Make charter doesn't stop it.
@@ -71,24 +70,6 @@ fn stop_if_searching(event: PointerEvent) {
   if not office.is_searching { return }
   event.prevent_default()
   if event.click_count < 2 { office.make.stop() }
-}
-
-// A new name is saved at once, so the second half of a double click on Save changes would land on
-// whatever was behind it, such as Clear. That spot is covered for a moment.
-var shielded: (F64, F64)? = none
-
-action shield(x: F64, y: F64) {
-  restart if running
-
-  @shielded = (x, y)
-  await sleep(500ms)
-  @shielded = none
-}
-
-pub view Shield() {
-  (x, y) = @shielded else return
-
-  <div class="shield" style.left="{x}px" style.top="{y}px" on.mousedown.prevent={}></div>
 }
 
 fn change(make_change: fn(edit Design)) {
