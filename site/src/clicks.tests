@@ -1,7 +1,9 @@
 // Double clicks and double taps. The numbers are those of the cases in the ticket about them.
-import test_tabs { BoundingBox, BrowserTab, css, wait }
+import test_tabs { BoundingBox, BrowserTab, css, open_tab, wait }
 import ./charter { jazz_packing }
-import ./chartering { everything_saved, open_chartered }
+import ./chartering {
+  enter_design, everything_saved, fill_in, listing, open_chartered, perfect, station,
+}
 import ./design { Design, finished, jazz_night, nook }
 import ./link
 import ./helpers { piece }
@@ -36,6 +38,54 @@ fn press_twice(tab: BrowserTab, pointer: Pointer, x: F64, y: F64) {
 }
 
 fn middle(box: BoundingBox) -> (F64, F64) { (box.x + box.width / 2.0, box.y + box.height / 2.0) }
+
+// A browser counts the clicks of a mouse that's still, but may take each tap or click for a first.
+type Double = counted | uncounted(Pointer)
+
+fn double_click(tab: BrowserTab, how: Double, target: Str) {
+  :uncounted(pointer) = how else return tab.double_click(target)
+  (x, y) = middle(tab.bounding_box(target))
+  press_twice(tab, pointer, x, y)
+}
+
+const hall = Design {
+  name: "Hall",
+  width: 9,
+  height: 6,
+  rack: [:carpetbag, :hatbox, :valise, :satchel, :hamper, :banjo, :boots],
+  required: [:carpetbag],
+}
+
+test "1: a double click on Stop saves no edit, and leaves it in the workshop" {
+  set_time_limit(120s)
+  how = each(Double.counted, Double.uncounted(:mouse), Double.uncounted(:finger))
+  tab = open_chartered([jazz_night], packed: jazz_packing)
+  before = everything_saved(tab)
+  for target in ["Charters", "Edit Jazz Night"] { tab.click(target) }
+  fill_in(tab, hall)
+  tab.click("Save changes")
+  double_click(tab, how, "Stop")
+  wait(10s)
+  expect tab.is_visible("It's ready to be saved.") and everything_saved(tab) == before
+  expect tab.value("Columns") == "9" and tab.count(css(".chosen")) == 7
+  tab.click("Back")
+  tab.reload()
+  expect station(tab) == "Jazz Night" and perfect(tab) == [4, 3]
+  expect tab.count(css(".parquet")) == 12 and tab.count(css(".piece")) == 3
+}
+
+test "2: nor does it make a charter, but a double click on Make charter makes one" {
+  set_time_limit(120s)
+  tab = open_tab("/")
+  enter_design(tab, hall)
+  tab.click("Make charter")
+  tab.double_click("Stop")
+  wait(10s)
+  expect tab.is_visible("It's ready to be made.") and everything_saved(tab) == []
+  tab.double_click("Make charter")
+  wait(10s)
+  expect station(tab) == "Hall" and tab.count(css(".piece")) == 0 and listing(tab) == [("Hall", 0)]
+}
 
 test "6: a double click anywhere on a charter's row opens it as it was left" {
   set_time_limit(120s)
