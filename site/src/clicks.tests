@@ -7,7 +7,7 @@ import ./chartering {
 import ./design { Design, finished, jazz_night, nook }
 import ./link
 import ./helpers { piece }
-import ./playing { on_floor, place_of }
+import ./playing { on_floor, place_of, press_all }
 
 with test_tabs
 
@@ -16,10 +16,15 @@ table Pointer | width: Int | height: Int {
   finger      | 375        | 667
 }
 
+// The dialog that's on top, or else the page.
+fn front_of(tab: BrowserTab) -> Text {
+  layers = [css("dialog.confirm"), css("dialog:has(.sharing)"), css("dialog")]
+  layers.first_where(it => tab.count(it) == 1) else css("html")
+}
+
 // Clicks or taps whatever is at this point of the window.
 fn press(tab: BrowserTab, pointer: Pointer, x: F64, y: F64) {
-  layers = [css("dialog.confirm"), css("dialog:has(.sharing)"), css("dialog")]
-  front = layers.first_where(it => tab.count(it) == 1) else css("html")
+  front = front_of(tab)
   corner = tab.bounding_box(front)
   if pointer == :finger {
     tab.finger_down(front, x - corner.x, y - corner.y)
@@ -203,4 +208,47 @@ test "a click elsewhere counts at once, and one on the same spot after half a se
   }
 
   expect tab.attribute("Sound", "aria-pressed") == "false"
+}
+
+// Each of these is the steps that lead to a screen, and the buttons to try there.
+const screens: List<(List<Text>, Text)> = [
+  ([], "header :is(.stop:first-child, button:not(.stop))"),
+  ([], ".toolbar button"),
+  ([], ":is(.rack, aside) button:enabled"),
+  (["Depart"], ".toolbar button:enabled"),
+  (["Charters"], "dialog :is(li:last-child, footer) button"),
+  (["Charters", "Edit Nook", "Golf bag"], "dialog footer button"),
+  (["Charters", "Edit Nook", "Golf bag", "Save changes"], "dialog footer button"),
+  (["Charters", "Remove Nook"], "dialog.confirm button"),
+]
+
+// Starts again from what was saved, with two moves to undo and two to redo, and takes these steps.
+fn set_up(tab: BrowserTab, saved: [(Text, Text?)], steps: [Text]) {
+  for key in tab.stored_keys(:local) { tab.store(:local, key, none, is_heard: false) }
+  for (key, text) in saved { tab.store(:local, key, text, is_heard: false) }
+  tab.reload()
+  tab.focus(on_floor(:hatbox))
+  press_all(tab, "r r r r ctrl+z ctrl+z")
+  for step in steps { tab.click(step) }
+}
+
+test "a double click on any button saves just what a single click does" {
+  set_time_limit(180s)
+  (steps, buttons) = screens[each(0..screens.size)]
+  tab = open_with_both(:mouse)
+  at_first = everything_saved(tab)
+  set_up(tab, at_first, steps)
+  for box in tab.bounding_boxes(css(buttons)) {
+    outcomes = [false, true].map(is_double => {
+      set_up(tab, at_first, steps)
+      (front, (x, y)) = (front_of(tab), middle(box))
+      corner = tab.bounding_box(front)
+      tab.point_at(front, x - corner.x, y - corner.y)
+      if is_double { tab.double_click(front) } else { press(tab, :mouse, x, y) }
+      wait(100ms)
+      everything_saved(tab)
+    })
+
+    expect outcomes[1] == outcomes[0]
+  }
 }
