@@ -21,7 +21,8 @@ from the rack, and moves one on the floor to its next place. A tap by mouse or f
 
 When a click or a tap closes a list, a question, the verdict or any other panel, or scrolls the page, that
 spot takes no presses for half a second. So the second half of a double click does nothing to what was behind
-it. Two quick taps on a case still turn it twice.
+it. Stop's spot is the same. Undo, Redo and Sound ignore the second half of a double click too, since it would be
+saved, but count a third click and every key. Two quick taps on a case still turn it twice.
 
 On a phone that's on its side, the car stays on the left, and the rack and Depart are beside it, all in
 view without scrolling. The ticket and the lurches are below Depart.
@@ -96,6 +97,7 @@ These must always hold:
   charter or leg.
 - A new name alone never costs a charter its packing or its stars.
 - An edit that isn't saved changes nothing.
+- A double click on a button or on a charter's row saves nothing that a single click wouldn't.
 - A link gives exactly the puzzle that was shared, or none, and goes on working after an update.
 
 ## Limits

@@ -13,7 +13,14 @@ const controls = "button, dialog"
 
 var last_press: browser.PointerEvent? = none
 var last_control: Element? = none
+var is_spent = false
 var is_dropping = false
+
+// A button that would save something again ignores this click. Any more in the same run do count.
+pub fn is_second_half(click: PointerEvent) -> Bool { click.click_count == 2 }
+
+// The button that's being pressed is about to mean something else, so it counts as gone.
+pub fn spend_button() { @is_spent = true }
 
 task listen {
   window.on_pointerdown(event => begin_press(event), capture: true)
@@ -26,16 +33,21 @@ fn begin_press(event: browser.PointerEvent) {
   await_second_half.stop()
   @last_press = event
   @last_control = event.target_element?.closest(controls)
+  @is_spent = false
 }
 
 fn is_stray(second: browser.PointerEvent) -> Bool {
   first = @last_press else return false
   control = @last_control else return false
-  slack = if second.pointer_type == "mouse" { mouse_slack } else { finger_slack }
+  if @is_spent { return is_near(first, second) }
   second.target_element?.closest(controls) != control
-    and (second.client_x - first.client_x).abs() <= slack
-    and (second.client_y - first.client_y).abs() <= slack
+    and is_near(first, second)
     and document.element_from_point(first.client_x, first.client_y)?.closest(controls) != control
+}
+
+fn is_near(first: browser.PointerEvent, second: browser.PointerEvent) -> Bool {
+  slack = if second.pointer_type == "mouse" { mouse_slack } else { finger_slack }
+  max((second.client_x - first.client_x).abs(), (second.client_y - first.client_y).abs()) <= slack
 }
 
 fn end_press(click: browser.PointerEvent) {

@@ -2,6 +2,7 @@
 import browser
 import icons { Icon }
 import storage
+import ./clicks
 import ./cues { Cue }
 
 live is_on = storage.slot("sound", true)
@@ -49,7 +50,7 @@ pub view SoundButton() {
     aria-label="Sound"
     data-tip="Sound"
     aria-pressed={@is_on.value}
-    on.click={@is_on.set(not @is_on.value)}
+    on.click={if not clicks.is_second_half(event) { @is_on.set(not @is_on.value) }}
   >
     <Icon name={if @is_on.value { icons.volume_2 } else { icons.volume_x }}/>
   </button>

@@ -4,6 +4,7 @@ import widgets/dialog
 import widgets/menus
 import ./car { Fixture, Parquet }
 import ./case_art { CaseArt }
+import ./clicks
 import ./design { Design }
 import ./grid { Cell, Direction, Floor }
 import ./leg { Leg }
@@ -65,11 +66,13 @@ view Footer() {
   </footer>
 }
 
-// The second half of a double click on Make charter doesn't stop it.
+// The second half of a double click neither stops a search nor starts one again.
 fn stop_if_searching(event: PointerEvent) {
+  if clicks.is_second_half(event) { return event.prevent_default() }
   if not office.is_searching { return }
   event.prevent_default()
-  if event.click_count < 2 { office.make.stop() }
+  clicks.spend_button()
+  office.make.stop()
 }
 
 fn change(make_change: fn(edit Design)) {
