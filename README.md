@@ -86,7 +86,7 @@ A charter is a leg of your own. **Charters** lists yours, oldest first, and lead
 - **Share** shows a link and copies it. The link holds the puzzle and its name as they are then, and nothing
   else, so no later edit changes it. Opening it works out the perfect afresh, and adds and opens the charter,
   once. After a link that isn't whole, Stop or a refusal, nothing is saved, and you're on the leg that you
-  were last on.
+  were last on. Links that open together are all added, and every tab lists them in the same order.
 - A charter whose own entry can't be read is left out of the list, and stays in storage. Making its puzzle
   again, or opening its link, brings it back with its packing and stars.
 
@@ -95,6 +95,8 @@ These must always hold:
 - A charter's perfect can be reached, and no layout beats it, whatever a link says.
 - Making, opening, playing, editing or removing a charter never changes the stars or packing of any other
   charter or leg.
+- Opening a link never costs another charter, whatever other tabs are doing.
+- What an earlier version saved is still there after an update, with the charters in the same order.
 - A new name alone never costs a charter its packing or its stars.
 - An edit that isn't saved changes nothing.
 - A double click on a button or on a charter's row saves nothing that a single click wouldn't.
@@ -231,7 +233,7 @@ It's all in site/src, with each file's tests and styles beside it.
 | The puzzles | leg, route. To add one, draw its plan in route.stet, and route.tests says if it can be beaten. Once it has been released, list it in released.tests, which then guards its stars |
 | Charters | design, puzzle, link, charter, and solver, which runs as Wasm in a worker |
 | Other plain functions | placing, logbook, timetable, track, trail, outline, cues, words |
-| The state | packing, hand, keys, clicks, journey, saved, office |
+| The state | packing, hand, keys, clicks, journey, saved, shelves, office |
 | The views | app, and the rest |
 
 The page uses Stet's look, icons, dialog, menus, toasts, tooltips, shortcuts and extra/undo. It leaves

@@ -1,6 +1,5 @@
 import site
 import widgets/dialog
-import widgets/toasts
 import widgets/tooltips
 import ./cargo { CaseInHand }
 import ./charters { ChartersButton, Office }
@@ -11,10 +10,12 @@ import ./journey
 import ./keys
 import ./line_map { LineMap }
 import ./lurches { Lurches }
+import ./messages { Messages }
 import ./office
 import ./rack { Rack }
 import ./saved
 import ./sharing { SharingDialogs }
+import ./shelves
 import ./sound { SoundButton }
 import ./stage { Stage }
 import ./ticket { Ticket }
@@ -29,6 +30,11 @@ claim never uses saved.keep_if_best except [journey.depart]
 
 // A charter is added only by the function that runs the search.
 claim never uses saved.add_charter except [office.settle]
+
+// Only these reach the shelves, so the claims on them here cover every change to a charter.
+claim never uses shelves.add except [saved.add_charter]
+claim never uses shelves.change except [saved.rename_charter, saved.replace_charter]
+claim never uses shelves.forget except [saved.remove_charter, saved.replace_charter]
 
 // A charter is edited only by the function that asks before it costs any stars.
 claim never uses saved.rename_charter except [office.revise]
@@ -67,7 +73,7 @@ view Page() {
     <Office/>
     <SharingDialogs/>
     <dialog.ConfirmDialog/>
-    <toasts.ToastList/>
+    <Messages/>
     <tooltips.Tooltips/>
   </div>
 }

@@ -90,6 +90,19 @@ fn entry_at(book: Logbook, id: Str) -> Entry? {
 
 pub fn all(book: Logbook) -> List<Leg> { book.by_station.keys().filter_map(id => find(book, id)) }
 
+// One book with the charters of all these. Each has the place where it first comes, and the first
+// of its entries that can be read.
+pub fn gather(books: [Logbook]) -> Logbook {
+  var whole = Logbook {}
+  for book in books {
+    for id, entry in book.by_station {
+      if find(whole, id) is none { whole.by_station[id] = copy entry }
+    }
+  }
+
+  whole
+}
+
 // Returns false if the book already has this puzzle, which then stays as it was.
 pub fn add(edit book: Logbook, proposal: Proposal, perfect: [Piece]) -> Bool {
   claim result == (find(old book, proposal.puzzle.id()) is none)

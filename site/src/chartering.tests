@@ -88,8 +88,11 @@ pub fn ride(tab: BrowserTab, pieces: [Piece]) -> Int {
   stars
 }
 
+// All that's stored of the charters, if anything is, and then of the packings and the bests.
 pub fn saves(tab: BrowserTab) -> List<Text?> {
-  ["charters", "drafts", "records"].map(key => tab.stored(:local, key))
+  shelves = everything_saved(tab).filter(it => it.0.starts_with("charters")).filter_map(it => it.1)
+  charters: Text? = if shelves.is_empty() { none } else { shelves.join("") }
+  [charters, tab.stored(:local, "drafts"), tab.stored(:local, "records")]
 }
 
 pub fn everything_saved(tab: BrowserTab) -> List<(Text, Text?)> {

@@ -70,7 +70,7 @@ test "Remove asks first, and then drops the charter, its packing and its best" {
 
   remove(tab, 1)
   expect station(tab) == "Little Wobbling" and listing(tab) == []
-  expect saves(tab) == [empty_book, empty_book, empty_book]
+  expect saves(tab) == [none, empty_book, empty_book]
 }
 
 test "any tab that's on a removed charter goes to the first leg, even from a ride" {
@@ -87,7 +87,7 @@ test "any tab that's on a removed charter goes to the first leg, even from a rid
   }
 
   expect station(elsewhere) == "Teeter Cross"
-  expect saves(riding) == [empty_book, empty_book, empty_book]
+  expect saves(riding) == [none, empty_book, empty_book]
 }
 
 test "a tab that slept through a removal saves nothing for that charter" {

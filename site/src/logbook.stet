@@ -30,6 +30,11 @@ fn split_into_entries(text: Str) -> Logbook? {
   book
 }
 
+// A slot's own reader would respell an entry, and give up on the whole text if one were very deep.
+pub fn read(text: Str) -> Logbook? {
+  json.decode_saved<Logbook>(text) catch json.Error(_) { none }
+}
+
 // A layout would have been kept for a leg that it doesn't belong to. Only a bug can cause that.
 pub type WrongLeg {}
 

@@ -2,7 +2,7 @@
 import test_tabs { BrowserTab, css, open_tab, wait }
 import ./charter { jazz_packing }
 import ./chartering {
-  enter_design, listing, make_charter, perfect, press_make, remove, ride, station,
+  enter_design, listing, make_charter, perfect, press_make, remove, ride, saves, station,
 }
 import ./design { jazz_night }
 import ./helpers { piece }
@@ -29,8 +29,7 @@ fn copy_leg(tab: BrowserTab, name: Str) {
 // Goes back to the list, which has to be empty, and returns to the workshop.
 fn expect_no_charter(tab: BrowserTab) {
   tab.click("Back")
-  expect tab.has_text(css("dialog"), "You have none yet.")
-    and tab.stored(:local, "charters") is none
+  expect tab.has_text(css("dialog"), "You have none yet.") and saves(tab)[0] is none
   tab.click("Workshop")
 }
 
@@ -216,7 +215,10 @@ test "a charter that's made again starts afresh, even in a tab that slept throug
   tab = open_tab("/")
   make_charter(tab, jazz_night)
   tab.press_in(css("#rack-hatbox"), "enter")
-  for key in ["charters", "drafts"] { tab.store(:local, key, `{"by_station":{}}`, is_heard: false) }
+  for key in tab.stored_keys(:local).filter(it => it.starts_with("charters") or it == "drafts") {
+    tab.store(:local, key, none, is_heard: false)
+  }
+
   make_charter(tab, Design { ..jazz_night, name: "Encore" })
   expect station(tab) == "Encore" and tab.count(css(".piece, .toast")) == 0
 }

@@ -1,5 +1,4 @@
 // What the browser remembers between visits.
-import json
 import storage
 import ./charter
 import ./layout { Layout }
@@ -9,16 +8,14 @@ import ./luggage { Piece }
 import ./puzzle { Proposal, Puzzle }
 import ./ride { Score }
 import ./route { legs }
+import ./shelves
 
-live station = storage.slot<Text>("station", "")
-live drafts = storage.slot("drafts", Logbook {}, from_text: read_logbook)
-live records = storage.slot("records", Logbook {}, from_text: read_logbook)
-live charters = storage.slot("charters", Logbook {}, from_text: read_logbook)
+live station = storage.slot<Text>("station", "", shows_notice: false)
+live drafts = storage.slot("drafts", Logbook {}, from_text: logbook.read, shows_notice: false)
+live records = storage.slot("records", Logbook {}, from_text: logbook.read, shows_notice: false)
 
-// A slot's own reader would respell an entry, and give up on the whole text if one were very deep.
-fn read_logbook(text: Str) -> Logbook? {
-  json.decode_saved<Logbook>(text) catch json.Error(_) { none }
-}
+pub live has_failed =
+  @station.has_failed or @drafts.has_failed or @records.has_failed or shelves.has_failed
 
 live best_on_the_line = legs.map(leg => @records.value.score(leg))
 
@@ -28,16 +25,16 @@ pub fn best_score(leg: Leg) -> Score? {
   @best_on_the_line[index]
 }
 
-pub fn all_charters() -> List<Leg> { charter.all(@charters.value) }
+pub fn all_charters() -> List<Leg> { charter.all(shelves.book) }
 
 pub fn find(id: Str) -> Leg? {
   if legs.first_where(leg => leg.id() == id) is some(leg) { return leg }
-  charter.find(@charters.value, id)
+  charter.find(shelves.book, id)
 }
 
 // A tab that was asleep may not have heard that a charter was made or removed.
 pub fn find_afresh(id: Str) -> Leg? {
-  @charters.read_again()
+  shelves.read_again()
   @drafts.read_again()
   @records.read_again()
   find(id)
@@ -68,26 +65,31 @@ pub fn keep_if_best(leg: Leg, layout: Layout) {
 
 // Returns false if this puzzle is already a charter.
 pub fn add_charter(proposal: Proposal, perfect: List<Piece>) -> Bool {
-  @charters.change(it => charter.add(edit it, proposal, perfect))
+  shelves.add(proposal, perfect)
 }
 
 pub fn rename_charter(proposal: Proposal) {
-  @charters.change(it => charter.rename(edit it, proposal))
+  _ = shelves.change(proposal.puzzle.id(), it => charter.rename(edit it, proposal))
 }
 
 pub fn check_replacing(leg: Leg, puzzle: Puzzle) {
-  @charters.read_again()
-  charter.check_replacing(@charters.value, leg.id(), puzzle)
+  shelves.read_again()
+  charter.check_replacing(shelves.book, leg.id(), puzzle)
 }
 
 // Returns the charter that has taken this one's place, with an empty car and no stars.
 pub fn replace_charter(leg: Leg, proposal: Proposal, perfect: List<Piece>) -> Leg {
   next = charter.leg_for(proposal, perfect) else panic("a perfect layout doesn't score")
-  @charters.change(it => charter.replace(edit it, leg.id(), proposal, perfect))
+  check_replacing(leg, proposal.puzzle)
+  is_saved = shelves.change(leg.id(), it => charter.replace(edit it, leg.id(), proposal, perfect))
   forget_saves(next)
 
   // If the browser had no room for the edit, the old charter will be back after a reload.
-  if not @charters.has_failed { forget_saves(leg) }
+  if is_saved {
+    shelves.forget(leg)
+    forget_saves(leg)
+  }
+
   next
 }
 
@@ -95,7 +97,7 @@ pub fn replace_charter(leg: Leg, proposal: Proposal, perfect: List<Piece>) -> Le
 pub fn remove_charter(leg: Leg) {
   require leg.charter is not none
 
-  @charters.change(it => it.forget(leg))
+  shelves.forget(leg)
   forget_saves(leg)
 }
 

@@ -5,7 +5,8 @@ import storage
 import ./clicks
 import ./cues { Cue }
 
-live is_on = storage.slot("sound", true)
+live is_on = storage.slot("sound", true, shows_notice: false)
+pub live has_failed_to_save = @is_on.has_failed
 
 // A browser allows sound only after a click or a key press, so this is made for the first tone.
 var audio: AudioContext? = none

@@ -1,0 +1,2 @@
+/* A message that has its own Dismiss needs no ×. */
+:global(.toast > button + .toast-dismiss) { display: none }
