@@ -1,6 +1,6 @@
 // Steps and questions that the page tests share.
 import json
-import test_tabs { BrowserTab, css, open_blank_tab, open_tab, wait }
+import test_tabs { BoundingBox, BrowserTab, css, open_blank_tab, open_tab, wait }
 import ./luggage { Case, Piece }
 import ./route
 
@@ -73,4 +73,17 @@ pub fn ride_to_the_end(tab: BrowserTab) {
   tab.click("Depart")
   wait(1s)
   tab.click("Skip ahead")
+}
+
+pub fn is_within(box: BoundingBox, outer: BoundingBox) -> Bool {
+  outer.x <= box.x
+    and box.x + box.width <= outer.x + outer.width
+    and outer.y <= box.y
+    and box.y + box.height <= outer.y + outer.height
+}
+
+// Returns the window's box.
+pub fn resize(tab: BrowserTab, width: Int, height: Int) -> BoundingBox {
+  tab.resize(width, height)
+  BoundingBox { x: 0.0, y: 0.0, width: F64(width), height: F64(height) }
 }

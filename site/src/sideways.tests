@@ -3,22 +3,10 @@ import test_tabs { BoundingBox, BrowserTab, css, open_tab }
 import ./chartering { open_chartered }
 import ./design { Design }
 import ./luggage { Case }
-import ./playing { open_packed }
+import ./playing { is_within, open_packed, resize }
 import ./route { legs }
 
 with test_tabs
-
-fn is_within(box: BoundingBox, outer: BoundingBox) -> Bool {
-  outer.x <= box.x
-    and box.x + box.width <= outer.x + outer.width
-    and outer.y <= box.y
-    and box.y + box.height <= outer.y + outer.height
-}
-
-fn resize(tab: BrowserTab, width: Int, height: Int) -> BoundingBox {
-  tab.resize(width, height)
-  BoundingBox { x: 0.0, y: 0.0, width: F64(width), height: F64(height) }
-}
 
 test "at 844 by 390, Corkscrew Summit's floor, its rack and Depart are all on the first screen" {
   tab = open_tab("/")

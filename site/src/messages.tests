@@ -1,0 +1,37 @@
+// Where messages go. The numbers are those of the cases in the ticket about that.
+import test_tabs { BoundingBox, BrowserTab, css, wait }
+import ./charter { jazz_packing }
+import ./chartering { open_chartered }
+import ./design { finished, jazz_night }
+import ./link
+import ./playing { is_within, resize }
+
+with test_tabs
+
+const windows: List<(Int, Int)> = [(1280, 720), (375, 667), (844, 390)]
+
+// The newest message can be read whole, and no message lies over any of these.
+fn expect_clear_of(tab: BrowserTab, window: BoundingBox, selector: Str) {
+  area = tab.bounding_box(css(".toasts"))
+  expect is_within(area, window) and is_within(tab.bounding_box(css(".toast:last-child")), area)
+  expect tab.bounding_boxes(css(selector)).all(box => not box.overlaps(area))
+}
+
+test "7: a message about a link covers neither the floor, the buttons nor the verdict" {
+  set_time_limit(120s)
+  (width, height) = windows[each(0..windows.size)]
+  tab = open_chartered([jazz_night], packed: jazz_packing)
+  window = resize(tab, width, height)
+  address = "/#{link.write(finished(jazz_night))}"
+  tab.visit(address)
+  expect tab.is_visible("You already have this puzzle, as “Jazz Night”.")
+  expect_clear_of(tab, window, "#floor, .toolbar button")
+
+  tab.visit(address[..address.size - 5])
+  wait(10s)
+  for target in ["Depart", "Skip ahead"] { tab.click(target) }
+  expect tab.texts(css(".toast > span")) == ["This link isn't a whole charter."]
+  expect tab.count(css(".award .earned")) == 3 and tab.is_visible("Repack")
+  expect_clear_of(tab, window, "#floor, .toolbar button, .board")
+  expect tab.bounding_boxes(css(".board > *")).all(box => is_within(box, window))
+}
