@@ -2,9 +2,10 @@
 import test_tabs { BoundingBox, BrowserTab, css, wait }
 import ./charter { jazz_packing }
 import ./chartering { open_chartered }
-import ./design { finished, jazz_night }
+import ./design { Design, finished, jazz_night }
 import ./link
-import ./playing { is_within, resize }
+import ./luggage { Case }
+import ./playing { is_within, on_rack, resize }
 
 with test_tabs
 
@@ -34,4 +35,30 @@ test "7: a message about a link covers neither the floor, the buttons nor the ve
   expect tab.count(css(".award .earned")) == 3 and tab.is_visible("Repack")
   expect_clear_of(tab, window, "#floor, .toolbar button, .board")
   expect tab.bounding_boxes(css(".board > *")).all(box => is_within(box, window))
+}
+
+test "however many messages there are, on any floor, the newest shows and none covers the game" {
+  set_time_limit(120s)
+  long_rack: List<Case> = [:propeller, :trombone, :saddle, :sextant, :antlers, :saxophone, :trunk]
+  (columns, rows, rack) =
+    each((3, 6, long_rack), (9, 3, long_rack), (9, 6, long_rack[..1] + [:skis, :golf, :telescope]))
+  design = Design {
+    name: "W".repeat(30),
+    width: columns,
+    height: rows,
+    rack,
+    required: [:propeller],
+  }
+
+  tab = open_chartered([design])
+  address = "/#{link.write(finished(design))}"
+  tab.set_storage_full(true)
+  tab.press_in(on_rack(:propeller), "enter")
+  for i, size in [address.size, 9, 10, 11, address.size] {
+    tab.visit(address[..size])
+    expect tab.count(css(".toast")) == i + 2
+    for (width, height) in windows {
+      expect_clear_of(tab, resize(tab, width, height), "#floor, .toolbar button, .rack")
+    }
+  }
 }
