@@ -24,6 +24,10 @@ spot takes no presses for half a second. So the second half of a double click do
 it. Stop's spot is the same. Undo, Redo and Sound ignore the second half of a double click too, since it would be
 saved, but count a third click and every key. Two quick taps on a case still turn it twice.
 
+Messages keep clear of the floor, the verdict, Depart and the buttons beside it. They're above those buttons in a
+wide window, and above the car on a phone, where several cover the header. The newest comes first, and if there
+are too many for their room, they scroll.
+
 On a phone that's on its side, the car stays on the left, and the rack and Depart are beside it, all in
 view without scrolling. The ticket and the lurches are below Depart.
 

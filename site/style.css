@@ -14,6 +14,10 @@
 
 dialog { background: var(--paper) }
 dialog.confirm h2 { overflow-wrap: anywhere }
+
+/* Stet's own notices, such as after a panic, would lie over Depart at the foot of the window. */
+#notices { inset: 2px 1rem auto }
+
 h2, h3 { font-family: var(--font-heading) }
 
 .eyebrow {

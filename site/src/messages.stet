@@ -3,7 +3,7 @@ import widgets/toasts
 import ./saved
 import ./sound
 
-pub view Messages() { <toasts.ToastList/> }
+pub view Messages() { <toasts.ToastList class="messages"/> }
 
 // The slots would each give this notice themselves, but it has to speak for the shelves too.
 task warn_while_unsaved {

@@ -14,7 +14,7 @@ const windows: List<(Int, Int)> = [(1280, 720), (375, 667), (844, 390)]
 // The newest message can be read whole, and no message lies over any of these.
 fn expect_clear_of(tab: BrowserTab, window: BoundingBox, selector: Str) {
   area = tab.bounding_box(css(".toasts"))
-  expect is_within(area, window) and is_within(tab.bounding_box(css(".toast:last-child")), area)
+  expect is_within(area, window) and is_within(tab.bounding_box(css(".toast:first-child")), area)
   expect tab.bounding_boxes(css(selector)).all(box => not box.overlaps(area))
 }
 
@@ -57,6 +57,7 @@ test "however many messages there are, on any floor, the newest shows and none c
   for i, size in [address.size, 9, 10, 11, address.size] {
     tab.visit(address[..size])
     expect tab.count(css(".toast")) == i + 2
+    expect tab.has_text(css(".toast:first-child"), design.name) == (size == address.size)
     for (width, height) in windows {
       expect_clear_of(tab, resize(tab, width, height), "#floor, .toolbar button, .rack")
     }
