@@ -1,5 +1,5 @@
 #!/usr/bin/env python3
-"""Case 5 of the ticket about high contrast. It judges by the pixels on the screen."""
+"""Case 5 of the ticket about high contrast, and each screen on the way. It judges by the pixels on the screen."""
 import json
 
 from chromium import JAZZ_NIGHT, Chromium, serve
@@ -43,14 +43,44 @@ def stars_that_look_earned(tab, selector):
     return [sum(solid[i:i + 3]) for i in range(0, len(solid), 3)]
 
 
-def expect_to_see(tab, selector):
-    [icon] = measure(tab, f"[document.querySelector('{selector}').getBoundingClientRect()]")
-    assert icon["contrast"] >= 4.5, (selector, icon)
+# The words and icons of every button that's in view. Stars are only for counting.
+LABELS = """[...document.querySelectorAll("button")].flatMap(button => {
+  const parts = [...button.querySelectorAll(".glyph")]
+  for (const holder of [button, ...button.querySelectorAll(":not(svg *, .stars *)")]) {
+    for (const node of holder.childNodes) {
+      if (node.nodeType != Node.TEXT_NODE || !node.data.trim()) continue
+      parts.push(new Range())
+      parts.at(-1).selectNode(node)
+    }
+  }
+  const shows = (x, y) => button.contains(document.elementFromPoint(x, y))
+  return parts.map(part => part.getBoundingClientRect().toJSON())
+    .filter(box => shows(box.left + 1, box.top + 1) && shows(box.right - 1, box.bottom - 1))
+    .map(box => ({ ...box, name: button.ariaLabel ?? button.textContent }))
+})"""
+
+
+def expect_a_clear_screen(tab, with_button):
+    """Every button can be read, and every row of stars looks like what it tells a screen reader."""
+    tab.wait_for(with_button)
+    tab.run(f"document.querySelector({json.dumps(with_button)}).scrollIntoView({{ block: 'end' }})")
+    contrasts = [label["contrast"] for label in measure(tab, LABELS)]
+    names = [label["name"] for label in tab.run(LABELS)]
+    assert tab.each(with_button, "it.ariaLabel ?? it.textContent")[0] in names, (with_button, names)
+    faint = [name for name, contrast in zip(names, contrasts) if contrast < 4.5]
+    assert not faint, faint
+
+    tab.run("scrollTo(0, 0)")
+    front = next(it for it in ["dialog.confirm", "dialog", "body"] if tab.texts(it))
+    said = tab.each(f"{front} .stars", "parseInt(it.ariaLabel)")
+    assert stars_that_look_earned(tab, front) == said, said
 
 
 def play(tab):
     tab.wait_for(".game")
     tab.load("trombone", turns=0, x=1, y=1)
+    tab.click(".lurch")
+    expect_a_clear_screen(tab, ".lurch[aria-pressed=true]")
     tab.ride()
     assert stars_that_look_earned(tab, ".award") == [0]
     assert stars_that_look_earned(tab, "nav") == [0] * 12
@@ -59,19 +89,27 @@ def play(tab):
     tab.load("saddle", turns=0, x=0, y=0)
     tab.ride()
     assert stars_that_look_earned(tab, ".award") == [2]
+    expect_a_clear_screen(tab, ".choices .brass")
     assert stars_that_look_earned(tab, "nav") == [2] + [0] * 11
 
     tab.run(f"location.hash = '{JAZZ_NIGHT}'")
     tab.wait_for_link()
     assert stars_that_look_earned(tab, "nav") == [2] + [0] * 11
     for is_on in ["true", "false"]:
-        tab.wait_for(f"[aria-label=Sound][aria-pressed={is_on}]")
-        expect_to_see(tab, "[aria-label=Sound] svg")
+        expect_a_clear_screen(tab, f"[aria-label=Sound][aria-pressed={is_on}]")
         tab.click("[aria-label=Sound]")
 
     tab.click(".to-charters")
     tab.wait_for(".charters")
     assert stars_that_look_earned(tab, ".charters") == [0]
+    expect_a_clear_screen(tab, ".charters .open")
+    tab.click("[aria-label^=Remove]")
+    expect_a_clear_screen(tab, "dialog.confirm .danger")
+    tab.click("dialog.confirm button")
+    tab.click("[aria-label^=Edit]")
+    expect_a_clear_screen(tab, ".pick[aria-pressed=true]")
+    tab.click(".workshop .heading button")
+    expect_a_clear_screen(tab, "[role=menuitem]")
 
 
 with serve() as site, Chromium() as chromium:
