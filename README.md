@@ -28,6 +28,8 @@ Messages keep clear of the floor, the verdict, Depart and the buttons beside it.
 wide window, and above the car on a phone, where several cover the header. The newest comes first, and if there
 are too many for their room, they scroll.
 
+In a contrast theme, stars that are earned are solid and the rest are hollow.
+
 On a phone that's on its side, the car stays on the left, and the rack and Depart are beside it, all in
 view without scrolling. The ticket and the lurches are below Depart.
 

@@ -31,3 +31,19 @@ h2, h3 { font-family: var(--font-heading) }
 @media (prefers-reduced-motion: reduce) {
   * { animation: none !important; transition: none !important }
 }
+
+/* A contrast theme leaves the colors of icons, and of a button that's pressed or current, to the page,
+   so the game's own mustn't show there. It has a color for a disabled one, which needs no dimming. */
+@media (forced-colors: active) {
+  button:is([aria-pressed="true"], [aria-current="step"]) {
+    border-color: ButtonText !important;
+    outline-color: CanvasText !important;
+    background: Highlight !important;
+    color: HighlightText !important;
+
+    & :is(b, small, span) { border-color: currentColor !important; background: none !important; color: inherit !important }
+  }
+
+  button:disabled { opacity: 1 }
+  button > .glyph { color: inherit !important }
+}

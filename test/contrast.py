@@ -43,9 +43,9 @@ def stars_that_look_earned(tab, selector):
     return [sum(solid[i:i + 3]) for i in range(0, len(solid), 3)]
 
 
-# The words and icons of every button that's in view. Stars are only for counting.
+# The words and icons of every button that's in view, apart from its stars and its picture of a case.
 LABELS = """[...document.querySelectorAll("button")].flatMap(button => {
-  const parts = [...button.querySelectorAll(".glyph")]
+  const parts = [...button.querySelectorAll(".glyph:not(svg *)")]
   for (const holder of [button, ...button.querySelectorAll(":not(svg *, .stars *)")]) {
     for (const node of holder.childNodes) {
       if (node.nodeType != Node.TEXT_NODE || !node.data.trim()) continue

@@ -70,6 +70,11 @@ footer p { flex: 1 1 16rem; margin: 0; font-size: 0.95rem; line-height: 1.25; ov
 .refused { color: var(--loose); font-weight: 700 }
 .make { min-width: 9rem; font: 700 1.05rem var(--font-heading) }
 
+/* The browser then draws its own arrow, so the room for the look's would hide the number. */
+@media (forced-colors: active) {
+  .particulars select { padding-right: 0 }
+}
+
 @media (hover: hover) {
   .square:hover { filter: brightness(1.08) }
   .offer:not(.chosen):hover { background: #ffffff14 }
