@@ -93,9 +93,30 @@ pub fn all(book: Logbook) -> List<Leg> { book.by_station.keys().filter_map(id =>
 // One book with the charters of all these. Each has the place where it first comes, and the first
 // of its entries that can be read.
 pub fn gather(books: [Logbook]) -> Logbook {
+  // No charter is lost, and none is made up.
+  claim every book in books {
+    every id, _ in book.by_station { result.by_station.has(id) }
+  }
+
+  claim every id, entry in result.by_station {
+    any book in books { book.by_station.get(id) == entry }
+  }
+
   var whole = Logbook {}
-  for book in books {
+  for at, book in books {
+    invariant every earlier in books[..at] {
+      every id, _ in earlier.by_station { whole.by_station.has(id) }
+    }
+
     for id, entry in book.by_station {
+      invariant every earlier in books[..at] {
+        every other, _ in earlier.by_station { whole.by_station.has(other) }
+      }
+
+      invariant every other, _ in book.by_station {
+        _rest.has(other) or whole.by_station.has(other)
+      }
+
       if find(whole, id) is none { whole.by_station[id] = copy entry }
     }
   }

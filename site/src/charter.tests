@@ -113,3 +113,14 @@ test "an edit can't bring back a charter that has gone, or overwrite another" {
   expect replace(edit book, jazz.id(), finished(jazz_duet), perfect_of(jazz_duet)) fails Clash.gone
   expect book.by_station.keys() == [other.id()]
 }
+
+test "gathered books have each charter once, where it first came, by its first readable entry" {
+  var books = List.filled(3, Logbook {})
+  (jazz, other) = (make(edit books[0], jazz_night), make(edit books[0], nook))
+  books[0].by_station[jazz.id()] = json.encode_raw("spoiled")
+  duet = make(edit books[1], jazz_duet)
+  _ = make(edit books[1], Design { ..nook, name: "Twin" })
+  _ = make(edit books[2], jazz_night)
+  books[2].by_station[duet.id()] = json.encode_raw("spoiled")
+  expect all(gather(books)) == [jazz, other, duet] and all(gather([])) == []
+}

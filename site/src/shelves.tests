@@ -48,6 +48,20 @@ test "a shelf that can't be read costs no other, and stays in storage" {
   expect names(tab) == ["Jazz Night", "Nook"] and tab.stored(:local, key) == "[oops"
 }
 
+test "a charter that was brought back by its link keeps its old place, through an edit too" {
+  tab = open_chartered([nook, jazz_night])
+  tab.store(:local, "charters", (saves(tab)[0] else "").replace(`"name":"Nook"`, `"name":7`))
+  follow(tab, nook)
+  expect names(tab) == ["Nook", "Jazz Night"]
+  for target in ["Charters", "Edit Nook"] { tab.click(target) }
+  tab.type("Name", "Cranny")
+  tab.type("Columns", each("3", "4"))
+  tab.click("Save changes")
+  wait(100ms)
+  tab.reload()
+  expect names(tab) == ["Cranny", "Jazz Night"]
+}
+
 test "a charter that the browser refused is said not to be saved, and is once there's room" {
   tab = open_chartered([nook, jazz_night])
   tab.set_storage_full(true)
