@@ -34,7 +34,7 @@ pub fn find(id: Str) -> Leg? {
 
 // A tab that was asleep may not have heard that a charter was made or removed.
 pub fn find_afresh(id: Str) -> Leg? {
-  shelves.read_again()
+  shelves.read_again_for(id)
   @drafts.read_again()
   @records.read_again()
   find(id)

@@ -42,6 +42,14 @@ fn read_shelves(known: Map<Text, Shelf>) -> Map<Text, Shelf> {
 
 pub fn read_again() { @shelves = read_shelves(@shelves) }
 
+// Every move asks for this, so it reads the other shelves only if this charter's may have changed.
+pub fn read_again_for(id: Str) {
+  keys = keys_with(id)
+  if keys.is_empty() or keys.any(key => Storage.get(:local, key) != @shelves[key].stored) {
+    read_again()
+  }
+}
+
 // It sorts after every key that this tab has seen, whatever the clock says.
 fn new_key() -> Text {
   numbers = @shelves.keys().filter_map(key => {
@@ -54,11 +62,11 @@ fn new_key() -> Text {
 // Returns false if this puzzle is already a charter.
 pub fn add(proposal: Proposal, perfect: [Piece]) -> Bool {
   read_again()
-  if charter.find(@book, proposal.puzzle.id()) is not none { return false }
-  var alone = Logbook {}
-  _ = charter.add(edit alone, proposal, perfect)
-  key = new_key()
-  @shelves[key] = Shelf { book: alone, is_saved: false }
+  var added = copy @book
+  if not charter.add(edit added, proposal, perfect) { return false }
+  (id, key) = (proposal.puzzle.id(), new_key())
+  added.by_station.retain((other, _) => other == id)
+  @shelves[key] = Shelf { book: added, is_saved: false }
   save()
   true
 }
