@@ -7,6 +7,7 @@ and SVG, written in Stet, whose pages are experimental. It has only been tried i
     stet run --watch    # serves the page, and prints its address
     stet release        # writes the site to site/dist
     stet prove --thorough && stet test --thorough --scripts
+    slow/links.sh       # opens links together 80 times, which the line above does 8 times
 
 ## How to play
 
@@ -113,6 +114,11 @@ These must always hold:
 - Undo doesn't outlast a reload or a change of leg. So a packing that Clear or Restore replaced is then
   gone, unless it's the leg's best.
 - A browser that's killed may lose its last minute of saves.
+- Each new charter has a storage key of its own. But the packings share one, and so do the bests, and the charters
+  from before that change. If two tabs change one of those within a few milliseconds, one change may be lost.
+  Opening a link changes none of them.
+- A version from before that change lists only those older charters, and leaves the others in storage.
+- On a phone that has been scrolled down, a message may lie over the car.
 - A design that hasn't been made, or an edit that hasn't been saved, doesn't outlast a reload.
 - If the browser has no room for an edit, the page says so, and it may last only until a reload. The charter is
   then back as it was stored, with its packing and stars.
@@ -159,6 +165,10 @@ proof says anything about a call that panics.
   walls, its rack and its cases that must travel. Two charters share their saves exactly when all those are
   the same, and none shares with a leg of the line. Adding a charter touches no other, and changes nothing
   if you already have its puzzle.
+- **The list** (charter.stet). Charters are stored under several keys. The list that's gathered from them has an
+  entry for every puzzle that's under any of them, and no entry that isn't stored. The proofs of adding and
+  editing are about a single list. Which key is then written (shelves.stet), the order across keys, and which
+  of a puzzle's entries is shown are only tested.
 - **Editing** (charter.stet).
   - A new name alone never costs a charter its packing or its stars. What's proved is that renaming changes
     only the name, and that packing and stars don't depend on it. That the page treats such an edit as a
@@ -203,6 +213,13 @@ the browser's storage. So it isn't proved that an edit that's stopped or dropped
 - Edit: that it asks before it costs stars, that an edit that isn't saved changes nothing, and what other tabs do,
   including ones that edit or remove at the same time. The compiler also checks that only `office.revise` saves an
   edit, and that only Remove and a new puzzle call `saved.forget_saves`, which drops a packing and a best.
+- That a link loses no charter, and undoes nothing, when another tab opens a link, makes, edits or removes a charter
+  at the same moment. racing.tests tries both orders of each, and test/links.py opens links together in Chromium.
+- That a double click saves only what a single click does, for the buttons of eight screens, and that its second
+  half does nothing behind a panel, by mouse and by finger (clicks.tests).
+- That messages keep clear of the game at 1280 by 720, 375 by 667 and 844 by 390 (messages.tests).
+- That stars can be counted and buttons read in a light and a dark contrast theme. test/contrast.py reads the
+  pixels, with Chromium's own themes and not a real system's.
 - Which place a case is given, and that one is found when there's room.
 - That each case is drawn going its own distance. On one rough ride for each leg, at four frames a
   second, none is drawn in a wall or over another.
@@ -231,7 +248,7 @@ offers a layout that doesn't score, or if a charter that it's renaming can't be 
 
 ## The code
 
-It's all in site/src, with each file's tests and styles beside it.
+It's all in site/src, with each file's tests and styles beside it. The scripts in test/ need Python 3 and Chromium.
 
 | Part | Files |
 |-|-|
