@@ -26,8 +26,8 @@ it. Stop's spot is the same. Undo, Redo and Sound ignore the second half of a do
 saved, but count a third click and every key. Two quick taps on a case still turn it twice.
 
 Messages keep clear of the floor, the verdict, Depart and the buttons beside it. They're above those buttons in a
-wide window, and above the car on a phone, where several cover the header. The newest comes first, and if there
-are too many for their room, they scroll.
+wide window, and above the car on a phone, where several cover the header. Over a dialog they're at the top. The
+newest comes first, and if there are too many for their room, they scroll.
 
 In a contrast theme, stars that are earned are solid and the rest are hollow.
 

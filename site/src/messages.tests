@@ -63,3 +63,16 @@ test "however many messages there are, on any floor, the newest shows and none c
     }
   }
 }
+
+test "a message that's still up leaves the workshop's fields and its footer clear" {
+  tab = open_chartered([jazz_night])
+  tab.visit("/#charter-")
+  for target in ["Charters", "Edit Jazz Night"] { tab.click(target) }
+  for (width, height) in windows + [(1280, 800), (900, 600)] {
+    expect_clear_of(
+      tab,
+      resize(tab, width, height),
+      ".particulars :is(input, select), footer button",
+    )
+  }
+}
