@@ -28,8 +28,8 @@
   .messages > :global(.toast) { padding-block: 2px; font-size: 0.8rem; line-height: 1.2 }
 }
 
-/* There they'd cover the workshop's fields or its footer, so over a dialog they go to the top. */
-:global(body:has(dialog[open])) .messages { --toasts-inset: 2px max(6px, 50% - 240px) auto; --room: 20dvh; width: auto }
+/* There they'd cover the workshop's fields or its footer, so in a dialog they go to the top. */
+:global(dialog) .messages { --toasts-inset: 2px max(6px, 50% - 240px) auto; --room: 20dvh; width: auto }
 
 /* Beside the rack, the floor is never higher than a fifth of the way down. */
 @media (max-height: 500px) and (min-width: 560px) and (min-aspect-ratio: 5/3) {
