@@ -104,10 +104,6 @@ pub fn gather(books: [Logbook]) -> Logbook {
 
   var whole = Logbook {}
   for at, book in books {
-    invariant every earlier in books[..at] {
-      every id, _ in earlier.by_station { whole.by_station.has(id) }
-    }
-
     for id, entry in book.by_station {
       invariant every earlier in books[..at] {
         every other, _ in earlier.by_station { whole.by_station.has(other) }
