@@ -1,5 +1,5 @@
 """Drives the built site in a real Chromium, for what a page test can't do: run tabs at the very
-same time, and force a contrast theme."""
+same time, count a long run of clicks, and force a contrast theme."""
 import base64
 import contextlib
 import functools
