@@ -1,4 +1,5 @@
 // Double clicks and double taps. The numbers are those of the cases in the ticket about them.
+import random
 import test_tabs { BoundingBox, BrowserTab, css, open_tab, wait }
 import ./charter { jazz_packing }
 import ./chartering {
@@ -7,7 +8,8 @@ import ./chartering {
 import ./design { Design, finished, jazz_night, nook }
 import ./link
 import ./helpers { piece }
-import ./playing { on_floor, place_of, press_all }
+import ./luggage { Case }
+import ./playing { on_floor, on_rack, open_packed, place_of, press_all }
 
 with test_tabs
 
@@ -34,6 +36,14 @@ fn press(tab: BrowserTab, pointer: Pointer, x: F64, y: F64) {
     tab.pointer_down()
     tab.pointer_up()
   }
+}
+
+// The browser counts these two clicks as a run.
+fn double_click_at(tab: BrowserTab, x: F64, y: F64) {
+  front = front_of(tab)
+  corner = tab.bounding_box(front)
+  tab.point_at(front, x - corner.x, y - corner.y)
+  tab.double_click(front)
 }
 
 fn press_twice(tab: BrowserTab, pointer: Pointer, x: F64, y: F64) {
@@ -241,14 +251,47 @@ test "a double click on any button saves just what a single click does" {
   for box in tab.bounding_boxes(css(buttons)) {
     outcomes = [false, true].map(is_double => {
       set_up(tab, at_first, steps)
-      (front, (x, y)) = (front_of(tab), middle(box))
-      corner = tab.bounding_box(front)
-      tab.point_at(front, x - corner.x, y - corner.y)
-      if is_double { tab.double_click(front) } else { press(tab, :mouse, x, y) }
+      (x, y) = middle(box)
+      if is_double { double_click_at(tab, x, y) } else { press(tab, :mouse, x, y) }
       wait(100ms)
       everything_saved(tab)
     })
 
     expect outcomes[1] == outcomes[0]
+  }
+}
+
+const six_cases: List<Case> = [:trunk, :carpetbag, :hatbox, :valise, :boots, :trombone]
+
+fn floor_and_storage(tab: BrowserTab) -> (List<Text>, List<(Text, Text?)>) {
+  (six_cases.map(case => place_of(tab, case)), everything_saved(tab))
+}
+
+// Opening a page is slow, so this draws a few long sessions instead of many short ones. It presses
+// spots and not buttons, since a run may go on after its button is disabled.
+test "each press on Undo or Redo is one move, on the floor and saved, however soon it comes" {
+  set_time_limit(120s)
+  pointer = each(Pointer.mouse, Pointer.finger)
+  var rng = random.new(each(0..2))
+  tab = open_packed("Corkscrew Summit", [])
+  var stages: List<(List<Text>, List<(Text, Text?)>)> = [floor_and_storage(tab)]
+  for case in six_cases {
+    tab.press_in(on_rack(case), "enter")
+    stages.push(floor_and_storage(tab))
+  }
+
+  // These spots are so close that a press on one could be taken for a slip from the other.
+  (undo, redo) = (tab.bounding_box("Undo"), tab.bounding_box("Redo"))
+  var moves = six_cases.size
+  for run in 0..4 {
+    (x, step) = if run % 2 == 0 { (undo.x + undo.width - 2.0, -1) } else { (redo.x + 2.0, 1) }
+    y = middle(undo).1
+    for _ in 0..=rng.below(6) {
+      presses = if pointer == :mouse { 1 + rng.below(2) } else { 1 }
+      if presses == 2 { double_click_at(tab, x, y) } else { press(tab, pointer, x, y) }
+      moves = (moves + step * presses).clamp(0, six_cases.size)
+      expect floor_and_storage(tab) == stages[moves]
+      wait([0ms, 200ms, 600ms][rng.below(3)])
+    }
   }
 }
