@@ -22,8 +22,11 @@ from the rack, and moves one on the floor to its next place. A tap by mouse or f
 
 When a click or a tap closes a list, a question, the verdict or any other panel, or scrolls the page, that
 spot takes no presses for half a second. So the second half of a double click does nothing to what was behind
-it. Stop's spot is the same. Undo, Redo and Sound ignore the second half of a double click too, since it would be
-saved, but count a third click and every key. Two quick taps on a case still turn it twice.
+it, even to Undo or Redo. Stop's spot is the same. Sound ignores the second half of a double click too, but counts
+a third click and every key. Two quick taps on a case still turn it twice.
+
+Otherwise each press on Undo or Redo, by mouse or by finger, takes back or puts back one move, however soon it
+follows the last. Presses after the last move do nothing.
 
 Messages keep clear of the floor, the verdict, Depart and the buttons beside it. They're above those buttons in a
 wide window, and above the car on a phone, where several cover the header. Over a dialog they're at the top. The
@@ -106,7 +109,8 @@ These must always hold:
 - What an earlier version saved is still there after an update, with the charters in the same order.
 - A new name alone never costs a charter its packing or its stars.
 - An edit that isn't saved changes nothing.
-- A double click on a button or on a charter's row saves nothing that a single click wouldn't.
+- A run of presses on Undo or Redo leaves the same packing, on the floor and saved, whether it's quick or slow.
+- A double click on any other button, or on a charter's row, saves nothing that a single click wouldn't.
 - A link gives exactly the puzzle that was shared, or none, and goes on working after an update.
 
 ## Limits
@@ -215,8 +219,10 @@ the browser's storage. So it isn't proved that an edit that's stopped or dropped
   edit, and that only Remove and a new puzzle call `saved.forget_saves`, which drops a packing and a best.
 - That a link loses no charter, and undoes nothing, when another tab opens a link, makes, edits or removes a charter
   at the same moment. racing.tests tries both orders of each, and test/links.py opens links together in Chromium.
-- That a double click saves only what a single click does, for the buttons of eight screens, and that its second
-  half does nothing behind a panel, by mouse and by finger (clicks.tests).
+- That each press on Undo or Redo is one move, by mouse and by finger. clicks.tests draws runs of them at several
+  speeds, and test/presses.py makes runs of up to eight that Chromium counts as runs.
+- That a double click saves only what a single click does, for the other buttons of eight screens, and that its
+  second half does nothing behind a panel, by mouse and by finger (clicks.tests).
 - That messages keep clear of the game at 1280 by 720, 375 by 667 and 844 by 390 (messages.tests).
 - That stars can be counted and buttons read in a light and a dark contrast theme. test/contrast.py reads the
   pixels, with Chromium's own themes and not a real system's.

@@ -16,7 +16,7 @@ var last_control: Element? = none
 var is_spent = false
 var is_dropping = false
 
-// A button that would save something again ignores this click. Any more in the same run do count.
+// A button for which this click would be a slip ignores it. Any more in the same run do count.
 pub fn is_second_half(click: PointerEvent) -> Bool { click.click_count == 2 }
 
 // The button that's being pressed is about to mean something else, so it counts as gone.

@@ -196,6 +196,28 @@ test "nor does it after a click on the margin around a panel, or on a link's Sto
   expect_second_half_to_do_nothing(tab, pointer, stop.0, stop.1)
 }
 
+test "nor does it to Undo or Redo, though a later press on that spot counts" {
+  set_time_limit(120s)
+  how = each(Double.counted, Double.uncounted(:mouse), Double.uncounted(:finger))
+  tab = open_chartered([jazz_night], packed: [piece(:hatbox, 1, 1)])
+  tab.focus(on_floor(:hatbox))
+  press_all(tab, "r r ctrl+z")
+  for (button, before, after) in [("Redo", 90, 180), ("Undo", 180, 90)] {
+    (x, y) = middle(tab.bounding_box(button))
+    tab.click("Charters")
+    match how {
+      :counted => double_click_at(tab, x, y)
+      :uncounted(pointer) => press_twice(tab, pointer, x, y)
+    }
+
+    wait(1s)
+    expect tab.count(css("dialog")) == 0
+    expect place_of(tab, :hatbox) == "column 2, row 2, turned {before}°"
+    tab.click(button)
+    expect place_of(tab, :hatbox) == "column 2, row 2, turned {after}°"
+  }
+}
+
 test "nor does it where Depart has scrolled the page, and brought the map under the pointer" {
   tab = open_with_both(:mouse)
   tab.resize(667, 260)
@@ -220,10 +242,11 @@ test "a click elsewhere counts at once, and one on the same spot after half a se
   expect tab.attribute("Sound", "aria-pressed") == "false"
 }
 
-// Each of these is the steps that lead to a screen, and the buttons to try there.
+// Each of these is the steps that lead to a screen, and the buttons to try there. The first two
+// tools are Undo and Redo, which count every press.
 const screens: List<(List<Text>, Text)> = [
   ([], "header :is(.stop:first-child, button:not(.stop))"),
-  ([], ".toolbar button"),
+  ([], ".toolbar button:not(.tools > :nth-child(-n + 2))"),
   ([], ":is(.rack, aside) button:enabled"),
   (["Depart"], ".toolbar button:enabled"),
   (["Charters"], "dialog :is(li:last-child, footer) button"),
@@ -242,7 +265,7 @@ fn set_up(tab: BrowserTab, saved: [(Text, Text?)], steps: [Text]) {
   for step in steps { tab.click(step) }
 }
 
-test "a double click on any button saves just what a single click does" {
+test "a double click on any button but Undo and Redo saves just what a single click does" {
   set_time_limit(180s)
   (steps, buttons) = screens[each(0..screens.size)]
   tab = open_with_both(:mouse)

@@ -1,6 +1,5 @@
 // The buttons that act on the whole layout.
 import icons { Icon }
-import ./clicks
 import ./hints
 import ./journey
 import ./packing
@@ -14,13 +13,13 @@ pub view Toolbar() {
         label="Undo"
         icon={icons.undo_2}
         applies={packing.history.can_undo()}
-        on.use={if not clicks.is_second_half(value) { packing.undo_change() }}
+        on.use={packing.undo_change()}
       />
       <Tool
         label="Redo"
         icon={icons.redo_2}
         applies={packing.history.can_redo()}
-        on.use={if not clicks.is_second_half(value) { packing.redo_change() }}
+        on.use={packing.redo_change()}
       />
       <Tool label="Clear" icon={icons.eraser} applies={@has_cases} on.use={packing.clear()}/>
       <Tool label="Hint" icon={icons.lightbulb} applies={hints.has_more} on.use={hints.give()}/>
@@ -41,8 +40,8 @@ fn depart_or_skip(event: PointerEvent) {
   if journey.is_packing { journey.depart() } else if event.click_count < 2 { journey.arrive() }
 }
 
-view Tool(label: Str, icon: icons.Drawing, applies: Bool, on.use: PointerEvent) {
-  <button class="ghost" disabled={not applies or not journey.is_packing} on.click={on.use(event)}>
+view Tool(label: Str, icon: icons.Drawing, applies: Bool, on.use) {
+  <button class="ghost" disabled={not applies or not journey.is_packing} on.click={on.use()}>
     <Icon name={icon}/>
     {label}
   </button>
