@@ -123,6 +123,8 @@ These must always hold:
   Opening a link changes none of them.
 - A version from before that change lists only those older charters, and leaves the others in storage.
 - On a phone that has been scrolled down, a message may lie over the car.
+- At 320 by 568 and 568 by 320, a move may shift the toolbar by 15 pixels, as "must travel" wraps on the rack. So a
+  run of presses on the edge of Undo or Redo may slip off the button.
 - A design that hasn't been made, or an edit that hasn't been saved, doesn't outlast a reload.
 - If the browser has no room for an edit, the page says so, and it may last only until a reload. The charter is
   then back as it was stored, with its packing and stars.
