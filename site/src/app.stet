@@ -2,7 +2,7 @@ import site
 import widgets/dialog
 import widgets/tooltips
 import ./cargo { CaseInHand }
-import ./charters { ChartersButton, Office }
+import ./charter_list { ChartersButton, Office }
 import ./clicks
 import ./hand
 import ./help { HelpButton }

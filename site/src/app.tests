@@ -1,6 +1,6 @@
 import test_tabs { css, open_tab }
-import ./helpers { piece }
-import ./playing { on_floor, open_packed, press_all }
+import ./helpers/layouts { piece }
+import ./helpers/page_steps { on_floor, open_packed, press_all }
 
 with test_tabs
 

@@ -1,5 +1,5 @@
 import ./grid { Cell }
-import ./helpers { packed, piece }
+import ./helpers/layouts { packed, piece }
 
 test "a chain runs through other cases to the wall, in that direction alone" {
   layout = packed(7, 3, [piece(:hatbox, 1, 1), piece(:valise, 2, 1), piece(:golf, 4, 1)])

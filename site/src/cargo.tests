@@ -1,8 +1,8 @@
 import test_tabs { BrowserTab, css, wait }
 import ./grid { Cell }
-import ./helpers { piece }
+import ./helpers/layouts { piece }
+import ./helpers/page_steps { call, open_packed }
 import ./luggage { Case }
-import ./playing { call, open_packed }
 import ./route { legs }
 
 with test_tabs

@@ -1,5 +1,6 @@
+// The rules for a book of charters, without the page.
 import ./design { Design, finished, jazz_duet, jazz_night, nook }
-import ./helpers { piece }
+import ./helpers/layouts { piece }
 import ./route { legs }
 import ./solver
 

@@ -2,14 +2,14 @@
 import random
 import test_tabs { BoundingBox, BrowserTab, css, open_tab, wait }
 import ./charter { jazz_packing }
-import ./chartering {
+import ./design { Design, finished, jazz_night, nook }
+import ./helpers/charter_steps {
   enter_design, everything_saved, fill_in, listing, open_chartered, perfect, station,
 }
-import ./design { Design, finished, jazz_night, nook }
+import ./helpers/layouts { piece }
+import ./helpers/page_steps { on_floor, on_rack, open_packed, place_of, press_all }
 import ./link
-import ./helpers { piece }
 import ./luggage { Case }
-import ./playing { on_floor, on_rack, open_packed, place_of, press_all }
 
 with test_tabs
 

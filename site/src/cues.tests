@@ -1,4 +1,4 @@
-import ./helpers { packed, piece }
+import ./helpers/layouts { packed, piece }
 
 test "a case thuds once each time it's stopped, at any frame rate, and a held one is silent" {
   ride = Ride(packed(4, 3, [piece(:propeller, 0, 0), piece(:hatbox, 3, 1)]), [])

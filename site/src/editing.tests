@@ -1,13 +1,13 @@
 // Editing a charter. The numbers are those of the cases in the ticket that asked for it.
 import test_tabs { BrowserTab, css, open_blank_tab, open_tab, wait }
 import ./charter { jazz_packing }
-import ./chartering {
+import ./design { Design, finished, jazz_duet, jazz_night, nook }
+import ./helpers/charter_steps {
   fill_in, listing, open_chartered, perfect, press_make, remove, saves, station,
 }
-import ./design { Design, finished, jazz_duet, jazz_night, nook }
+import ./helpers/page_steps { place_of, press_all, saved_text }
 import ./luggage { Case }
 import ./office { too_hard }
-import ./playing { place_of, press_all, saved_text }
 
 with test_tabs
 

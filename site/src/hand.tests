@@ -1,5 +1,5 @@
 import test_tabs { BrowserTab, css }
-import ./playing { lift_from_rack, on_rack, open_leg, place_of, point }
+import ./helpers/page_steps { lift_from_rack, on_rack, open_leg, place_of, point }
 
 with test_tabs
 

@@ -1,6 +1,6 @@
 import test_tabs { css }
-import ./helpers { piece }
-import ./playing { open_leg, pack }
+import ./helpers/layouts { piece }
+import ./helpers/page_steps { open_leg, pack }
 
 with test_tabs
 

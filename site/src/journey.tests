@@ -1,7 +1,7 @@
 import test_tabs { BrowserTab, css, wait }
-import ./helpers { piece }
+import ./helpers/layouts { piece }
+import ./helpers/page_steps { call, open_leg, pack, place_of }
 import ./luggage { Piece }
-import ./playing { call, open_leg, pack, place_of }
 
 with test_tabs
 

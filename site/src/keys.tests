@@ -1,10 +1,10 @@
 import random
 import test_tabs { BrowserTab, css, open_tab }
-import ./helpers { piece }
-import ./outline
-import ./playing {
+import ./helpers/layouts { piece }
+import ./helpers/page_steps {
   lift_from_rack, on_floor, on_rack, open_leg, open_packed, place_of, press_all, ride_to_the_end,
 }
+import ./outline
 import ./ride { Lurch }
 import ./route { legs }
 

@@ -1,4 +1,4 @@
-import ./helpers { Attempt, crowded, packed, piece }
+import ./helpers/layouts { Attempt, crowded, packed, piece }
 
 test "a case is refused on another, and may move across its own old place" {
   var layout = packed(4, 2, [piece(:valise, 0, 0), piece(:hatbox, 3, 0)])

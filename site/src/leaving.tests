@@ -1,9 +1,9 @@
 // What a ride earns, however it ends.
 import random
 import test_tabs { BrowserTab, becomes_true, css, open_tab, wait }
-import ./helpers { piece }
+import ./helpers/layouts { piece }
+import ./helpers/page_steps { on_floor, open_leg, open_packed, pack, place_of, saved_text, total }
 import ./luggage { Piece }
-import ./playing { open_leg, open_packed, on_floor, pack, place_of, saved_text, total }
 
 with test_tabs
 

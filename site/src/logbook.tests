@@ -1,5 +1,5 @@
 import json
-import ./helpers { packed, piece }
+import ./helpers/layouts { packed, piece }
 import ./route { legs }
 
 test "a record is only replaced by a better layout that scores" {

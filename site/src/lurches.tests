@@ -1,6 +1,6 @@
 import test_tabs { css, wait }
-import ./helpers { piece }
-import ./playing { open_leg, open_packed, pack }
+import ./helpers/layouts { piece }
+import ./helpers/page_steps { open_leg, open_packed, pack }
 
 with test_tabs
 

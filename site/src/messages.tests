@@ -1,11 +1,11 @@
 // Where messages go. The numbers are those of the cases in the ticket about that.
 import test_tabs { BoundingBox, BrowserTab, css, wait }
 import ./charter { jazz_packing }
-import ./chartering { open_chartered }
 import ./design { Design, finished, jazz_night }
+import ./helpers/charter_steps { open_chartered }
+import ./helpers/page_steps { is_within, on_rack, resize }
 import ./link
 import ./luggage { Case }
-import ./playing { is_within, on_rack, resize }
 
 with test_tabs
 

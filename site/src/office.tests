@@ -1,13 +1,13 @@
 // Making charters. The numbers are those of the cases in the ticket that asked for them.
 import test_tabs { BrowserTab, css, open_tab, wait }
 import ./charter { jazz_packing }
-import ./chartering {
+import ./design { jazz_night }
+import ./helpers/charter_steps {
   enter_design, listing, make_charter, perfect, press_make, remove, ride, saves, station,
 }
-import ./design { jazz_night }
-import ./helpers { piece }
+import ./helpers/layouts { piece }
+import ./helpers/page_steps { place_of, total }
 import ./luggage { Case, Piece }
-import ./playing { place_of, total }
 import ./route { legs }
 
 with test_tabs

@@ -1,7 +1,7 @@
 import random
 import test_tabs { BrowserTab, css, open_tab }
-import ./helpers { piece }
-import ./playing { on_floor, on_rack, open_packed, place_of, saved_text }
+import ./helpers/layouts { piece }
+import ./helpers/page_steps { on_floor, on_rack, open_packed, place_of, saved_text }
 
 with test_tabs
 

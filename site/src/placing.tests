@@ -1,5 +1,5 @@
-import ./helpers { Attempt, crowded, packed, piece }
-import ./search { every_piece }
+import ./helpers/layouts { Attempt, crowded, packed, piece }
+import ./helpers/search { every_piece }
 
 test "a drop snaps to the nearest room, but not to room that's far away" {
   layout = packed(6, 2, [piece(:trunk, 0, 0)])

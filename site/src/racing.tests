@@ -1,9 +1,11 @@
 // Tabs that save at the same moment. A browser has no lock on its storage, so neither sees what the
 // other writes, and of two writes to one key the later stands.
-import test_tabs { BrowserTab, css, open_blank_tab, wait }
+import test_tabs { BrowserTab, open_blank_tab, wait }
 import ./charter { jazz_packing }
-import ./chartering { everything_saved, listing, make_charter, open_chartered, remove, station }
 import ./design { Design, finished, jazz_duet, jazz_night, nook, pantry }
+import ./helpers/charter_steps {
+  everything_saved, listing, make_charter, open_chartered, remove, station,
+}
 import ./link
 
 with test_tabs

@@ -5,7 +5,7 @@ import json
 import ./charter
 import ./design { Design, finished, jazz_night }
 import ./grid { Cell, Floor }
-import ./helpers { piece }
+import ./helpers/layouts { piece }
 import ./leg { Leg }
 import ./link
 import ./logbook { Logbook }

@@ -1,5 +1,5 @@
 import ./grid { Cell }
-import ./helpers { packed, piece }
+import ./helpers/layouts { packed, piece }
 
 // The propeller reaches three walls by itself, and the hatbox wedges it against the fourth. But
 // nothing holds the hatbox in a bend.

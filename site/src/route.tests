@@ -1,6 +1,6 @@
+import ./helpers/search { can_score, every_piece }
 import ./layout { Layout }
 import ./ride { Ride, Score }
-import ./search { can_score, every_piece }
 
 expect Set.of(legs.map(leg => leg.station)).size == legs.size
 expect legs.all(leg => Set.of(leg.rack()).size == leg.rack().size)

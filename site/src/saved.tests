@@ -1,7 +1,7 @@
 import json
 import test_tabs { css, open_blank_tab }
-import ./helpers { piece }
-import ./playing { on_rack, open_leg, open_packed, pack, place_of, press_all, ride_to_the_end }
+import ./helpers/layouts { piece }
+import ./helpers/page_steps { on_rack, open_leg, pack, place_of, press_all, ride_to_the_end }
 
 with test_tabs
 

@@ -1,11 +1,13 @@
 // Links. The numbers are those of the cases in the ticket that asked for them.
 import test_tabs { BrowserTab, css, open_tab, wait }
 import ./charter { jazz_packing }
-import ./chartering { everything_saved, listing, open_chartered, perfect, remove, ride, station }
 import ./design { Design, finished, jazz_night }
+import ./helpers/charter_steps {
+  everything_saved, listing, open_chartered, perfect, remove, ride, station,
+}
+import ./helpers/page_steps { open_leg }
 import ./link { forged }
 import ./office { too_hard }
-import ./playing { open_leg }
 
 with test_tabs
 

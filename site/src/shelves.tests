@@ -1,7 +1,7 @@
 import test_tabs { BrowserTab, css, open_tab, wait }
 import ./charter { jazz_packing }
-import ./chartering { listing, open_chartered, remove, saves }
 import ./design { Design, finished, jazz_duet, jazz_night, nook, pantry }
+import ./helpers/charter_steps { listing, open_chartered, remove, saves }
 import ./link
 
 with test_tabs

@@ -1,9 +1,9 @@
 // A phone that's on its side.
 import test_tabs { BoundingBox, BrowserTab, css, open_tab }
-import ./chartering { open_chartered }
 import ./design { Design }
+import ./helpers/charter_steps { open_chartered }
+import ./helpers/page_steps { is_within, open_packed, resize }
 import ./luggage { Case }
-import ./playing { is_within, open_packed, resize }
 import ./route { legs }
 
 with test_tabs

@@ -1,5 +1,5 @@
 import ./grid { Cell }
-import ./helpers { Attempt, crowded, packed, piece }
+import ./helpers/layouts { Attempt, crowded, packed, piece }
 
 test "loose cases close up against the wall, each going as far as it can" {
   layout = packed(8, 2, [piece(:hatbox, 0, 0), piece(:valise, 3, 0), piece(:golf, 5, 1)])

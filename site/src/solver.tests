@@ -1,10 +1,10 @@
 import random
 import ./design { Design, finished, jazz_night }
+import ./helpers/search { can_score, every_piece }
 import ./layout { Layout }
 import ./leg { Leg }
 import ./ride { Ride, Score }
 import ./route { legs }
-import ./search { can_score, every_piece }
 
 // What the solver's layout earns on a real ride, or none if it says that nothing can score.
 fn perfect_of(design: Design) -> Score? {

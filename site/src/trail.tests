@@ -1,5 +1,5 @@
 import ./bracing
-import ./helpers { Attempt, crowded, packed, piece }
+import ./helpers/layouts { Attempt, crowded, packed, piece }
 
 test "a push turns the corners of the case that it passes through" {
   layout = packed(4, 2, [piece(:hatbox, 0, 0), piece(:boots, 1, 0)])

@@ -1,6 +1,6 @@
 // Saves that another version wrote, or that were damaged.
 import test_tabs { BrowserTab, css, open_blank_tab }
-import ./playing { on_floor, pack, place_of, ride_to_the_end, total }
+import ./helpers/page_steps { on_floor, pack, place_of, ride_to_the_end, total }
 import ./route { legs }
 
 with test_tabs

@@ -1,6 +1,6 @@
 import test_tabs { css, wait }
-import ./helpers { piece }
-import ./playing { call, open_packed, ride_to_the_end }
+import ./helpers/layouts { piece }
+import ./helpers/page_steps { call, open_packed, ride_to_the_end }
 
 with test_tabs
 

@@ -1,6 +1,6 @@
 import test_tabs { BrowserTab, css, open_blank_tab, open_tab }
-import ./chartering { open_chartered }
 import ./design { jazz_night }
+import ./helpers/charter_steps { open_chartered }
 
 with test_tabs
 

@@ -1,6 +1,7 @@
-import ./grid { Cell, Floor }
-import ./layout { Layout }
-import ./luggage { Case, Piece, Turns }
+// Short ways to write pieces and layouts, and to generate them.
+import ../grid { Cell, Floor }
+import ../layout { Layout }
+import ../luggage { Case, Piece, Turns }
 
 pub fn piece(case: Case, x: Int, y: Int, turns: Turns = 0) -> Piece {
   Piece { case, turns, at: Cell(x, y) }

@@ -1,8 +1,8 @@
 // Steps and questions that the page tests share.
 import json
 import test_tabs { BoundingBox, BrowserTab, css, open_blank_tab, open_tab, wait }
-import ./luggage { Case, Piece }
-import ./route
+import ../luggage { Case, Piece }
+import ../route
 
 pub fn open_leg(station: Str) -> BrowserTab {
   tab = open_tab("/")

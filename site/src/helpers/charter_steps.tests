@@ -1,12 +1,12 @@
 // Steps and questions that the page tests of charters share.
 import json
 import test_tabs { BrowserTab, css, open_blank_tab, wait }
-import ./charter { make }
-import ./design { Design }
-import ./logbook { Logbook }
-import ./luggage { Piece }
-import ./playing { pack, ride_to_the_end, saved_text }
-import ./words
+import ../charter { make }
+import ../design { Design }
+import ../logbook { Logbook }
+import ../luggage { Piece }
+import ../words
+import ./page_steps { pack, ride_to_the_end, saved_text }
 
 // Opens a browser that has these charters, on the first of them. It has been ridden with the cases
 // that are given, and they're still aboard, unless others have been packed.

@@ -2,9 +2,9 @@
 //
 // Any scoring layout can be grown from a part of itself. If a group in that part is loose, the rest
 // must have a case just ahead of the group, so only those places need to be tried.
-import ./grid { Cell, Direction, Floor }
-import ./leg { Leg }
-import ./luggage { Case, Piece }
+import ../grid { Cell, Direction, Floor }
+import ../leg { Leg }
+import ../luggage { Case, Piece }
 
 const wall: u64 = 1 << 63
 

@@ -1,8 +1,9 @@
+// Listing, opening, playing and removing charters on the page.
 import test_tabs { BrowserTab, css, open_tab, wait }
 import ./charter { jazz_packing }
-import ./chartering { listing, open_chartered, perfect, remove, ride, saves, station }
 import ./design { Design, jazz_night }
-import ./playing { on_floor, on_rack, pack, place_of, total }
+import ./helpers/charter_steps { listing, open_chartered, perfect, remove, ride, saves, station }
+import ./helpers/page_steps { on_floor, on_rack, pack, place_of, total }
 import ./route { legs }
 
 with test_tabs
