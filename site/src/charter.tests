@@ -1,34 +1,17 @@
 // The rules for a book of charters, without the page.
-import ./design { Design, finished, jazz_duet, jazz_night, nook }
+import ./design { Design }
+import ./helpers/fixtures {
+  add_charter, finished, jazz_duet, jazz_night, jazz_packing, nook, perfect_pieces,
+}
 import ./helpers/layouts { piece }
 import ./route { legs }
-import ./solver
-
-pub const jazz_packing: List<Piece> = [
-  piece(:saxophone, 0, 0, turns: 1),
-  piece(:hatbox, 1, 2),
-  piece(:valise, 2, 2),
-]
-
-fn perfect_of(design: Design) -> List<Piece> {
-  outcome = solver.solve(finished(design).puzzle, solver.work_limit)
-  :perfect(pieces) = outcome else panic("it's refused")
-  pieces
-}
-
-// Returns the charter that the book then has for this design.
-pub fn make(edit book: Logbook, design: Design) -> Leg {
-  proposal = finished(design)
-  _ = add(edit book, proposal, perfect_of(design))
-  find(book, proposal.puzzle.id()) else panic("it isn't read back")
-}
 
 fn names(book: Logbook) -> List<Text> { all(book).map(leg => leg.station) }
 
 test "a copy of any leg has that leg's floor and perfect, and saves of its own" {
   var book = Logbook {}
   for leg in legs {
-    made = make(edit book, Design.copy_of(leg))
+    made = add_charter(edit book, Design.copy_of(leg))
     expect made.floor() == leg.floor() and made.perfect_score() == leg.perfect_score()
     expect legs.all(other => other.id() != made.id())
   }
@@ -38,12 +21,12 @@ test "a copy of any leg has that leg's floor and perfect, and saves of its own" 
 
 test "a puzzle is kept once, under its first name, and the rest stay in order when one goes" {
   var book = Logbook {}
-  first = make(edit book, jazz_night)
+  first = add_charter(edit book, jazz_night)
   for leg in legs[..3] {
-    _ = make(edit book, Design { ..Design.copy_of(leg), name: leg.passenger })
+    _ = add_charter(edit book, Design { ..Design.copy_of(leg), name: leg.passenger })
   }
 
-  expect make(edit book, Design { ..jazz_night, name: "Again" }) == first
+  expect add_charter(edit book, Design { ..jazz_night, name: "Again" }) == first
   book.forget(first)
   expect names(book) == ["Mr. Oompah", "Lady Fennimore", "Banjo Pete"]
 }
@@ -61,25 +44,25 @@ test "any entry leaves the other charters alone, and is mended by making its puz
   is_whole: Bool,
 ) {
   var book = Logbook {}
-  jazz = make(edit book, jazz_night)
-  other = make(edit book, Design.copy_of(legs[0]))
+  jazz = add_charter(edit book, jazz_night)
+  other = add_charter(edit book, Design.copy_of(legs[0]))
   spoiled = json.fill(`{"proposal":?,"perfect":?}`, finished(jazz_night), junk.tree())
   book.by_station[jazz.id()] =
     json.decode<json.RawJson>(if is_whole { json.encode(junk.tree()) } else { spoiled })
   expect all(book) == [other]
-  expect make(edit book, jazz_night) == jazz and all(book) == [jazz, other]
+  expect add_charter(edit book, jazz_night) == jazz and all(book) == [jazz, other]
 }
 
 test "an entry that's filed under another's id is no charter" {
   var book = Logbook {}
-  jazz = make(edit book, jazz_night)
+  jazz = add_charter(edit book, jazz_night)
   book.by_station[legs[0].id()] = book.by_station.get(jazz.id()) else panic("it wasn't kept")
   expect all(book) == [jazz]
 }
 
 test "a new name changes nothing else about a charter, or its place" {
   var book = Logbook {}
-  (jazz, other) = (make(edit book, jazz_night), make(edit book, nook))
+  (jazz, other) = (add_charter(edit book, jazz_night), add_charter(edit book, nook))
   name = each("Jazz Night", "Nook", "Little Wobbling", "<\"列車\">", "👨‍👩‍👧‍👦".repeat(30))
   proposal = finished(Design { ..jazz_night, name })
   rename(edit book, proposal)
@@ -88,40 +71,49 @@ test "a new name changes nothing else about a charter, or its place" {
 
 test "a charter with a new puzzle keeps its place, wherever that is" {
   var book = Logbook {}
-  var made = [jazz_night, nook, Design.copy_of(legs[0])].map(design => make(edit book, design))
+  var made =
+    [jazz_night, nook, Design.copy_of(legs[0])].map(design => add_charter(edit book, design))
   place = each(0..3)
-  replace(edit book, made[place].id(), finished(jazz_duet), perfect_of(jazz_duet))
-  made[place] = leg_for(finished(jazz_duet), perfect_of(jazz_duet)) else panic("it doesn't score")
+  replace(edit book, made[place].id(), finished(jazz_duet), perfect_pieces(jazz_duet))
+  made[place] =
+    leg_for(finished(jazz_duet), perfect_pieces(jazz_duet)) else panic("it doesn't score")
   expect all(book) == made and book.by_station.size == 3
 }
 
 test "an edit can't bring back a charter that has gone, or overwrite another" {
   var book = Logbook {}
-  (jazz, other) = (make(edit book, jazz_night), make(edit book, nook))
-  expect replace(edit book, jazz.id(), finished(nook), perfect_of(nook)) fails Clash.taken("Nook")
+  (jazz, other) = (add_charter(edit book, jazz_night), add_charter(edit book, nook))
+  expect replace(edit book, jazz.id(), finished(nook), perfect_pieces(nook)) fails Clash.taken(
+    "Nook"
+  )
   book.by_station[other.id()] = json.encode_raw("spoiled")
   expect replace(
     edit book,
     jazz.id(),
     finished(nook),
-    perfect_of(nook),
+    perfect_pieces(nook),
   ) fails Clash.taken_unreadably
   expect rename(edit book, finished(nook)) fails Clash.gone
   expect all(book) == [jazz]
 
   book.forget(jazz)
   expect rename(edit book, finished(jazz_night)) fails Clash.gone
-  expect replace(edit book, jazz.id(), finished(jazz_duet), perfect_of(jazz_duet)) fails Clash.gone
+  expect replace(
+    edit book,
+    jazz.id(),
+    finished(jazz_duet),
+    perfect_pieces(jazz_duet),
+  ) fails Clash.gone
   expect book.by_station.keys() == [other.id()]
 }
 
 test "gathered books have each charter once, where it first came, by its first readable entry" {
   var books = List.filled(3, Logbook {})
-  (jazz, other) = (make(edit books[0], jazz_night), make(edit books[0], nook))
+  (jazz, other) = (add_charter(edit books[0], jazz_night), add_charter(edit books[0], nook))
   books[0].by_station[jazz.id()] = json.encode_raw("spoiled")
-  duet = make(edit books[1], jazz_duet)
-  _ = make(edit books[1], Design { ..nook, name: "Twin" })
-  _ = make(edit books[2], jazz_night)
+  duet = add_charter(edit books[1], jazz_duet)
+  _ = add_charter(edit books[1], Design { ..nook, name: "Twin" })
+  _ = add_charter(edit books[2], jazz_night)
   books[2].by_station[duet.id()] = json.encode_raw("spoiled")
   expect all(gather(books)) == [jazz, other, duet] and all(gather([])) == []
 }

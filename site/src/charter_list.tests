@@ -1,8 +1,8 @@
 // Listing, opening, playing and removing charters on the page.
 import test_tabs { BrowserTab, css, open_tab, wait }
-import ./charter { jazz_packing }
-import ./design { Design, jazz_night }
+import ./design { Design }
 import ./helpers/charter_steps { listing, open_chartered, perfect, remove, ride, saves, station }
+import ./helpers/fixtures { jazz_night, jazz_packing }
 import ./helpers/page_steps { on_floor, on_rack, pack, place_of, total }
 import ./route { legs }
 

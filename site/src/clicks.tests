@@ -1,14 +1,13 @@
 // Double clicks and double taps. The numbers are those of the cases in the ticket about them.
 import random
 import test_tabs { BoundingBox, BrowserTab, css, open_tab, wait }
-import ./charter { jazz_packing }
-import ./design { Design, finished, jazz_night, nook }
+import ./design { Design }
 import ./helpers/charter_steps {
   enter_design, everything_saved, fill_in, listing, open_chartered, perfect, station,
 }
+import ./helpers/fixtures { address_of, jazz_night, jazz_packing, nook }
 import ./helpers/layouts { piece }
 import ./helpers/page_steps { on_floor, on_rack, open_packed, place_of, press_all }
-import ./link
 import ./luggage { Case }
 
 with test_tabs
@@ -191,7 +190,7 @@ test "nor does it after a click on the margin around a panel, or on a link's Sto
   expect_second_half_to_do_nothing(tab, pointer, x, y)
   expect tab.count(css("dialog")) == 0
 
-  tab.visit("/#{link.write(finished(Design { ..nook, width: 5 }))}")
+  tab.visit(address_of(Design { ..nook, width: 5 }))
   stop = middle(tab.bounding_box("Stop"))
   expect_second_half_to_do_nothing(tab, pointer, stop.0, stop.1)
 }

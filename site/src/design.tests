@@ -1,35 +1,5 @@
+import ./helpers/fixtures { finished, id_of, jazz_night }
 import ./route { legs }
-
-pub const jazz_night = Design {
-  name: "Jazz Night",
-  width: 4,
-  height: 3,
-  rack: [:saxophone, :hatbox, :valise, :sextant],
-  required: [:saxophone],
-}
-
-pub const jazz_duet = Design { ..jazz_night, name: "Jazz Duet", required: [:saxophone, :sextant] }
-
-pub const nook = Design {
-  name: "Nook",
-  width: 4,
-  height: 3,
-  walls: [Cell(1, 0), Cell(0, 1)],
-  rack: [:hatbox, :valise],
-  required: [:hatbox],
-}
-
-pub const pantry = Design {
-  name: "Pantry",
-  width: 3,
-  height: 3,
-  rack: [:hatbox, :valise, :golf, :satchel],
-  required: [:hatbox],
-}
-
-pub fn finished(design: Design) -> Proposal { design.proposal() else panic("it's unfinished") }
-
-fn id_of(design: Design) -> Text { finished(design).puzzle.id() }
 
 test "a sentence says all that's missing" {
   expect (Design {}).what_is_missing() == "It still needs a name, and a case that must travel."

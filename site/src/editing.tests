@@ -1,13 +1,12 @@
 // Editing a charter. The numbers are those of the cases in the ticket that asked for it.
 import test_tabs { BrowserTab, css, open_blank_tab, open_tab, wait }
-import ./charter { jazz_packing }
-import ./design { Design, finished, jazz_duet, jazz_night, nook }
+import ./design { Design }
 import ./helpers/charter_steps {
   fill_in, listing, open_chartered, perfect, press_make, remove, saves, station,
 }
+import ./helpers/fixtures { id_of, jazz_duet, jazz_night, jazz_packing, nook, too_hard }
 import ./helpers/page_steps { place_of, press_all, saved_text }
 import ./luggage { Case }
-import ./office { too_hard }
 
 with test_tabs
 
@@ -281,7 +280,7 @@ test "so is one into the puzzle of a charter that can't be read, whose stars can
 
 test "a new puzzle starts afresh even if saves were left behind for it" {
   tab = open_chartered([jazz_duet])
-  left_behind = saved_text(finished(jazz_night).puzzle.id(), jazz_packing)
+  left_behind = saved_text(id_of(jazz_night), jazz_packing)
   for key in ["drafts", "records"] { tab.store(:local, key, left_behind) }
   start_editing(tab, "Jazz Duet")
   tab.click(sextant_travels)
@@ -293,7 +292,7 @@ test "stars that another tab earns during the search are asked about, even if th
   tab = open_chartered([jazz_night])
   start_editing(tab, "Jazz Night")
   click_all(tab, [sextant_travels, "Save changes"])
-  record = saved_text(finished(jazz_night).puzzle.id(), jazz_packing)
+  record = saved_text(id_of(jazz_night), jazz_packing)
   tab.store(:local, "records", record, is_heard: each(true, false))
   wait(100ms)
   expect tab.is_visible(question)

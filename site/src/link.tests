@@ -1,11 +1,7 @@
-import ./design { Design, finished, jazz_night }
+import ./design { Design }
 import ./grid { Cell }
+import ./helpers/fixtures { finished, forged, jazz_night }
 import ./luggage
-
-// A link with a true checksum, whatever it holds.
-pub fn forged(body: Str) -> Text {
-  "charter-{codec.base64_url(body)}.{crc.crc32(0, body).hex(8)}"
-}
 
 const walled = Design { ..jazz_night, name: "Zoë's <b>#1</b> & 50% 列車", walls: [Cell(3, 2)] }
 

@@ -1,10 +1,9 @@
 // Where messages go. The numbers are those of the cases in the ticket about that.
 import test_tabs { BoundingBox, BrowserTab, css, wait }
-import ./charter { jazz_packing }
-import ./design { Design, finished, jazz_night }
+import ./design { Design }
 import ./helpers/charter_steps { open_chartered }
+import ./helpers/fixtures { address_of, jazz_night, jazz_packing }
 import ./helpers/page_steps { is_within, on_rack, resize }
-import ./link
 import ./luggage { Case }
 
 with test_tabs
@@ -23,7 +22,7 @@ test "7: a message about a link covers neither the floor, the buttons nor the ve
   (width, height) = windows[each(0..windows.size)]
   tab = open_chartered([jazz_night], packed: jazz_packing)
   window = resize(tab, width, height)
-  address = "/#{link.write(finished(jazz_night))}"
+  address = address_of(jazz_night)
   tab.visit(address)
   expect tab.is_visible("You already have this puzzle, as “Jazz Night”.")
   expect_clear_of(tab, window, "#floor, .toolbar button")
@@ -51,7 +50,7 @@ test "however many messages there are, on any floor, the newest shows and none c
   }
 
   tab = open_chartered([design])
-  address = "/#{link.write(finished(design))}"
+  address = address_of(design)
   tab.set_storage_full(true)
   tab.press_in(on_rack(:propeller), "enter")
   for i, size in [address.size, 9, 10, 11, address.size] {

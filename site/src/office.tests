@@ -1,10 +1,9 @@
 // Making charters. The numbers are those of the cases in the ticket that asked for them.
 import test_tabs { BrowserTab, css, open_tab, wait }
-import ./charter { jazz_packing }
-import ./design { jazz_night }
 import ./helpers/charter_steps {
   enter_design, listing, make_charter, perfect, press_make, remove, ride, saves, station,
 }
+import ./helpers/fixtures { jazz_night, jazz_packing, too_hard }
 import ./helpers/layouts { piece }
 import ./helpers/page_steps { place_of, total }
 import ./luggage { Case, Piece }
@@ -169,15 +168,6 @@ test "Stop makes no charter and leaves the design, and so does changing it or go
   tab.double_click("Make charter")
   wait(100ms)
   expect station(tab) == "Jazz Night"
-}
-
-// It would take over twice the work that's allowed.
-pub const too_hard = Design {
-  name: "Knotty",
-  width: 9,
-  height: 6,
-  rack: [:hamper, :banjo, :valise, :golf, :satchel, :trombone, :easel],
-  required: [:hamper, :banjo],
 }
 
 test "a design that's past the limit of work is refused, and stays" {

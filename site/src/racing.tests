@@ -1,12 +1,11 @@
 // Tabs that save at the same moment. A browser has no lock on its storage, so neither sees what the
 // other writes, and of two writes to one key the later stands.
 import test_tabs { BrowserTab, open_blank_tab, wait }
-import ./charter { jazz_packing }
-import ./design { Design, finished, jazz_duet, jazz_night, nook, pantry }
+import ./design { Design }
 import ./helpers/charter_steps {
   everything_saved, listing, make_charter, open_chartered, remove, station,
 }
-import ./link
+import ./helpers/fixtures { address_of, jazz_duet, jazz_night, jazz_packing, nook, pantry }
 
 with test_tabs
 
@@ -16,7 +15,7 @@ type Deed = follow(Design) | make(Design) | rename(Text) | widen(Text) | remove(
 
 fn perform(tab: BrowserTab, deed: Deed) {
   match deed {
-    :follow(design) => tab.visit("/#{link.write(finished(design))}")
+    :follow(design) => tab.visit(address_of(design))
     :make(design) => make_charter(tab, design)
     :rename(name) => edit_charter(tab, name, "Renamed", columns: 4)
     :widen(name) => edit_charter(tab, name, "Wider", columns: 5)

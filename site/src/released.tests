@@ -3,8 +3,9 @@
 // case passes without being listed, and should be added once it has been released.
 import json
 import ./charter
-import ./design { Design, finished, jazz_night }
+import ./design { Design }
 import ./grid { Cell, Floor }
+import ./helpers/fixtures { finished, jazz_night }
 import ./helpers/layouts { piece }
 import ./leg { Leg }
 import ./link

@@ -1,19 +1,15 @@
 // Links. The numbers are those of the cases in the ticket that asked for them.
 import test_tabs { BrowserTab, css, open_tab, wait }
-import ./charter { jazz_packing }
-import ./design { Design, finished, jazz_night }
+import ./design { Design }
 import ./helpers/charter_steps {
   everything_saved, listing, open_chartered, perfect, remove, ride, station,
 }
+import ./helpers/fixtures { address_of, forged, jazz_night, jazz_packing, too_hard }
 import ./helpers/page_steps { open_leg }
-import ./link { forged }
-import ./office { too_hard }
 
 with test_tabs
 
 const odd_name = "Zoë's <b>#1</b> & 50% 列車"
-
-fn address_of(design: Design) -> Text { "/#{link.write(finished(design))}" }
 
 fn follow(tab: BrowserTab, address: Str) {
   tab.visit(address)

@@ -1,15 +1,14 @@
 import test_tabs { BrowserTab, css, open_tab, wait }
-import ./charter { jazz_packing }
-import ./design { Design, finished, jazz_duet, jazz_night, nook, pantry }
+import ./design { Design }
 import ./helpers/charter_steps { listing, open_chartered, remove, saves }
-import ./link
+import ./helpers/fixtures { address_of, jazz_duet, jazz_night, jazz_packing, nook, pantry }
 
 with test_tabs
 
 const no_room = "Your changes couldn't be saved on this device."
 
 fn follow(tab: BrowserTab, design: Design) {
-  tab.visit("/#{link.write(finished(design))}")
+  tab.visit(address_of(design))
   wait(100ms)
 }
 

@@ -1,5 +1,6 @@
 import random
-import ./design { Design, finished, jazz_night }
+import ./design { Design }
+import ./helpers/fixtures { finished, jazz_night }
 import ./helpers/search { can_score, every_piece }
 import ./layout { Layout }
 import ./leg { Leg }

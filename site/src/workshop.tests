@@ -1,6 +1,6 @@
 import test_tabs { BrowserTab, css, open_blank_tab, open_tab }
-import ./design { jazz_night }
 import ./helpers/charter_steps { open_chartered }
+import ./helpers/fixtures { jazz_night }
 
 with test_tabs
 

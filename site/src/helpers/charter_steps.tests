@@ -1,11 +1,11 @@
 // Steps and questions that the page tests of charters share.
 import json
 import test_tabs { BrowserTab, css, open_blank_tab, wait }
-import ../charter { make }
 import ../design { Design }
 import ../logbook { Logbook }
 import ../luggage { Piece }
 import ../words
+import ./fixtures { add_charter }
 import ./page_steps { pack, ride_to_the_end, saved_text }
 
 // Opens a browser that has these charters, on the first of them. It has been ridden with the cases
@@ -17,7 +17,7 @@ pub fn open_chartered(
   browser: Str = "tab",
 ) -> BrowserTab {
   var book = Logbook {}
-  made = designs.map(design => make(edit book, design))
+  made = designs.map(design => add_charter(edit book, design))
   tab = open_blank_tab(browser: browser)
   tab.store(:local, "charters", json.encode(book))
   tab.store(:local, "station", json.encode(made[0].id()))
