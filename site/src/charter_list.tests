@@ -1,9 +1,11 @@
 // Listing, opening, playing and removing charters on the page.
 import test_tabs { BrowserTab, css, open_tab, wait }
 import ./design { Design }
-import ./helpers/charter_steps { listing, open_chartered, perfect, remove, ride, saves, station }
+import ./helpers/charter_steps {
+  Saves, listing, open_with_old_charters, perfect, remove, ride, saves, station,
+}
 import ./helpers/fixtures { jazz_night, jazz_packing }
-import ./helpers/page_steps { on_floor, on_rack, pack, place_of, total }
+import ./helpers/page_steps { click_all, on_floor, on_rack, pack, place_of, total }
 import ./route { legs }
 
 with test_tabs
@@ -17,7 +19,7 @@ test "the list begins empty" {
 }
 
 test "the list is oldest first, says what each is, and opens the one that's chosen" {
-  tab = open_chartered([jazz_night, Design { ..Design.copy_of(legs[4]), name: "Another" }])
+  tab = open_with_old_charters([jazz_night, Design { ..Design.copy_of(legs[4]), name: "Another" }])
   tab.click("Charters")
   expect tab.texts(css(".charters b")) == ["Jazz Night", "Another"]
   expect tab.texts(css(".charters small"))
@@ -29,7 +31,7 @@ test "the list is oldest first, says what each is, and opens the one that's chos
 
 test "a charter's stars show only once its ride is over, and it has no Next leg" {
   set_time_limit(120s)
-  tab = open_chartered([jazz_night])
+  tab = open_with_old_charters([jazz_night])
   other = open_tab("/")
   pack(tab, jazz_packing)
   expect place_of(other, :valise) == "column 3, row 3, turned 0°"
@@ -50,7 +52,7 @@ test "a charter's stars show only once its ride is over, and it has no Next leg"
 }
 
 test "a spare that's too long for the car stays on the rack" {
-  tab = open_chartered([
+  tab = open_with_old_charters([
     Design { ..jazz_night, width: 3, rack: [:propeller, :skis], required: [:propeller] },
   ])
   tab.press_in(on_rack(:skis), "enter")
@@ -59,7 +61,7 @@ test "a spare that's too long for the car stays on the rack" {
 
 test "Remove asks first, and then drops the charter, its packing and its best" {
   set_time_limit(120s)
-  tab = open_chartered([jazz_night])
+  tab = open_with_old_charters([jazz_night])
   expect ride(tab, jazz_packing) == 3
   before = saves(tab)
   tab.click("Charters")
@@ -71,12 +73,12 @@ test "Remove asks first, and then drops the charter, its packing and its best" {
 
   remove(tab, 1)
   expect station(tab) == "Little Wobbling" and listing(tab) == []
-  expect saves(tab) == [none, empty_book, empty_book]
+  expect saves(tab) == Saves { charters: none, packings: empty_book, bests: empty_book }
 }
 
 test "any tab that's on a removed charter goes to the first leg, even from a ride" {
   set_time_limit(120s)
-  riding = open_chartered([jazz_night])
+  riding = open_with_old_charters([jazz_night])
   pack(riding, jazz_packing)
   (packer, elsewhere) = (open_tab("/"), open_tab("/"))
   elsewhere.click("Teeter Cross, 0 stars")
@@ -88,11 +90,11 @@ test "any tab that's on a removed charter goes to the first leg, even from a rid
   }
 
   expect station(elsewhere) == "Teeter Cross"
-  expect saves(riding) == [none, empty_book, empty_book]
+  expect saves(riding) == Saves { charters: none, packings: empty_book, bests: empty_book }
 }
 
 test "a tab that slept through a removal saves nothing for that charter" {
-  tab = open_chartered([jazz_night])
+  tab = open_with_old_charters([jazz_night])
   is_packed = each(false, true)
   if is_packed { pack(tab, jazz_packing) }
   for key in ["charters", "drafts", "records"] {
@@ -101,7 +103,7 @@ test "a tab that slept through a removal saves nothing for that charter" {
 
   if is_packed { tab.click("Depart") } else { tab.press_in(on_rack(:hatbox), "enter") }
   expect station(tab) == "Little Wobbling" and tab.count(on_floor(:hatbox)) == 0
-  expect saves(tab) == [empty_book, empty_book, empty_book]
+  expect saves(tab) == Saves { charters: empty_book, packings: empty_book, bests: empty_book }
 }
 
 fn rename_elsewhere(tab: BrowserTab, from: Str, to: Str) {
@@ -109,10 +111,10 @@ fn rename_elsewhere(tab: BrowserTab, from: Str, to: Str) {
 }
 
 test "a tab shows its charter's new name, and keeps its hints, its lurch, its turns and its Undo" {
-  tab = open_chartered([jazz_night])
+  tab = open_with_old_charters([jazz_night])
   tab.press_in(on_rack(:hatbox), "enter")
   tab.press_in(on_rack(:valise), "r")
-  for target in ["Hint", css(".lurches button:first-child")] { tab.click(target) }
+  click_all(tab, ["Hint", css(".lurches button:first-child")])
   before = (tab.screen(), tab.name_of(css(".hint")))
   rename_elsewhere(tab, "Jazz Night", "Blues")
   expect station(tab) == "Blues" and tab.screen() == before.0.replace("Jazz Night", "Blues")
@@ -125,9 +127,9 @@ test "a tab shows its charter's new name, and keeps its hints, its lurch, its tu
 
 test "a ride goes on to the new name, and its stars still don't show early" {
   set_time_limit(120s)
-  tab = open_chartered([jazz_night])
+  tab = open_with_old_charters([jazz_night])
   pack(tab, jazz_packing)
-  for target in ["Depart", "Charters"] { tab.click(target) }
+  click_all(tab, ["Depart", "Charters"])
   always(
     () => tab.count(css(".charters .earned")) == 0,
     () => { rename_elsewhere(tab, "Jazz Night", "Blues") },
@@ -140,7 +142,7 @@ test "a ride goes on to the new name, and its stars still don't show early" {
 }
 
 test "a charter that can't be read costs no other, and stays in storage as it was" {
-  tab = open_chartered([jazz_night, Design.copy_of(legs[0]), Design.copy_of(legs[1])])
+  tab = open_with_old_charters([jazz_night, Design.copy_of(legs[0]), Design.copy_of(legs[1])])
   spoiled = (tab.stored(:local, "charters") else "").replace(`"case":"saxophone"`, `"case":"harp"`)
   tab.store(:local, "charters", spoiled)
   tab.reload()
@@ -156,7 +158,11 @@ test "a charter that can't be read costs no other, and stays in storage as it wa
 
 test "on a phone either way up, a long list leaves its buttons in view, and no name is cut off" {
   set_time_limit(120s)
-  tab = open_chartered(legs[..6].map(leg => Design { ..Design.copy_of(leg), name: "W".repeat(30) }))
+  tab = open_with_old_charters(legs[..6].map(leg => Design {
+    ..Design.copy_of(leg),
+    name: "W".repeat(30),
+  }))
+
   (width, height) = each((320, 568), (667, 375))
   tab.resize(width, height)
   expect not tab.overflows_horizontally(css("html"))

@@ -3,11 +3,12 @@ import random
 import test_tabs { BoundingBox, BrowserTab, css, open_tab, wait }
 import ./design { Design }
 import ./helpers/charter_steps {
-  enter_design, everything_saved, fill_in, listing, open_chartered, perfect, station,
+  enter_design, everything_saved, fill_in, listing, open_jazz_and_nook, open_with_old_charters,
+  perfect, start_editing, station,
 }
 import ./helpers/fixtures { address_of, jazz_night, jazz_packing, nook }
 import ./helpers/layouts { piece }
-import ./helpers/page_steps { on_floor, on_rack, open_packed, place_of, press_all }
+import ./helpers/page_steps { click_all, on_floor, on_rack, open_packed, place_of, press_all }
 import ./luggage { Case }
 
 with test_tabs
@@ -16,6 +17,8 @@ table Pointer | width: Int | height: Int {
   mouse       | 1280       | 720
   finger      | 375        | 667
 }
+
+fn resize_for(tab: BrowserTab, pointer: Pointer) { tab.resize(pointer.width, pointer.height) }
 
 // The dialog that's on top, or else the page.
 fn front_of(tab: BrowserTab) -> Text {
@@ -73,9 +76,9 @@ const hall = Design {
 test "1: a double click on Stop saves no edit, and leaves it in the workshop" {
   set_time_limit(120s)
   how = each(Double.counted, Double.uncounted(:mouse), Double.uncounted(:finger))
-  tab = open_chartered([jazz_night], packed: jazz_packing)
+  tab = open_with_old_charters([jazz_night], packed: jazz_packing)
   before = everything_saved(tab)
-  for target in ["Charters", "Edit Jazz Night"] { tab.click(target) }
+  start_editing(tab, "Jazz Night")
   fill_in(tab, hall)
   tab.click("Save changes")
   double_click(tab, how, "Stop")
@@ -104,8 +107,8 @@ test "2: nor does it make a charter, but a double click on Make charter makes on
 test "6: a double click anywhere on a charter's row opens it as it was left" {
   set_time_limit(120s)
   pointer = each(Pointer.mouse, Pointer.finger)
-  tab = open_chartered([jazz_night], packed: [piece(:saxophone, 0, 0, turns: 1)])
-  tab.resize(pointer.width, pointer.height)
+  tab = open_with_old_charters([jazz_night], packed: [piece(:saxophone, 0, 0, turns: 1)])
+  resize_for(tab, pointer)
   for share in [0.05, 0.25, 0.5, 0.75, 0.95] {
     tab.click("Charters")
     row = tab.bounding_box(css(".charters .open"))
@@ -120,7 +123,7 @@ test "6: a double click anywhere on a charter's row opens it as it was left" {
 
 test "two quick taps on a case turn it twice" {
   pointer = each(Pointer.mouse, Pointer.finger)
-  tab = open_chartered([jazz_night], packed: [piece(:hatbox, 1, 1)])
+  tab = open_with_old_charters([jazz_night], packed: [piece(:hatbox, 1, 1)])
   (x, y) = middle(tab.bounding_box(on_floor(:hatbox)))
   press_twice(tab, pointer, x, y)
   expect place_of(tab, :hatbox) == "column 2, row 2, turned 180°"
@@ -160,17 +163,12 @@ fn expect_second_half_to_do_nothing(tab: BrowserTab, pointer: Pointer, x: F64, y
   expect all_that_shows(tab) == after_one
 }
 
-fn open_with_both(pointer: Pointer) -> BrowserTab {
-  tab = open_chartered([jazz_night, nook], ridden: jazz_packing)
-  tab.resize(pointer.width, pointer.height)
-  tab
-}
-
 test "whichever button closes a panel, the second half of a double click does nothing" {
   set_time_limit(120s)
   (pointer, steps) =
     (each(Pointer.mouse, Pointer.finger), ways_to_close[each(0..ways_to_close.size)])
-  tab = open_with_both(pointer)
+  tab = open_jazz_and_nook()
+  resize_for(tab, pointer)
   for step in steps[..steps.size - 1] {
     tab.click(step)
     wait(600ms)
@@ -184,7 +182,8 @@ test "whichever button closes a panel, the second half of a double click does no
 test "nor does it after a click on the margin around a panel, or on a link's Stop" {
   set_time_limit(120s)
   pointer = each(Pointer.mouse, Pointer.finger)
-  tab = open_with_both(pointer)
+  tab = open_jazz_and_nook()
+  resize_for(tab, pointer)
   (x, y) = middle(tab.bounding_box("Sound"))
   tab.click("Charters")
   expect_second_half_to_do_nothing(tab, pointer, x, y)
@@ -198,7 +197,7 @@ test "nor does it after a click on the margin around a panel, or on a link's Sto
 test "nor does it to Undo or Redo, though a later press on that spot counts" {
   set_time_limit(120s)
   how = each(Double.counted, Double.uncounted(:mouse), Double.uncounted(:finger))
-  tab = open_chartered([jazz_night], packed: [piece(:hatbox, 1, 1)])
+  tab = open_with_old_charters([jazz_night], packed: [piece(:hatbox, 1, 1)])
   tab.focus(on_floor(:hatbox))
   press_all(tab, "r r ctrl+z")
   for (button, before, after) in [("Redo", 90, 180), ("Undo", 180, 90)] {
@@ -218,7 +217,7 @@ test "nor does it to Undo or Redo, though a later press on that spot counts" {
 }
 
 test "nor does it where Depart has scrolled the page, and brought the map under the pointer" {
-  tab = open_with_both(:mouse)
+  tab = open_jazz_and_nook()
   tab.resize(667, 260)
   stop = middle(tab.bounding_box(css(".stop:nth-child(10)")))
   tab.scroll_by(css(".rack"), 0.0, middle(tab.bounding_box("Depart")).1 - stop.1)
@@ -228,7 +227,8 @@ test "nor does it where Depart has scrolled the page, and brought the map under 
 
 test "a click elsewhere counts at once, and one on the same spot after half a second" {
   pointer = each(Pointer.mouse, Pointer.finger)
-  tab = open_with_both(pointer)
+  tab = open_jazz_and_nook()
+  resize_for(tab, pointer)
   (x, y) = middle(tab.bounding_box("Sound"))
   for (pause, spot) in [(0ms, middle(tab.bounding_box("How to play"))), (510ms, (x, y))] {
     tab.click("Charters")
@@ -261,13 +261,14 @@ fn set_up(tab: BrowserTab, saved: [(Text, Text?)], steps: [Text]) {
   tab.reload()
   tab.focus(on_floor(:hatbox))
   press_all(tab, "r r r r ctrl+z ctrl+z")
-  for step in steps { tab.click(step) }
+  click_all(tab, steps)
 }
 
 test "a double click on any button but Undo and Redo saves just what a single click does" {
   set_time_limit(180s)
   (steps, buttons) = screens[each(0..screens.size)]
-  tab = open_with_both(:mouse)
+  tab = open_jazz_and_nook()
+  resize_for(tab, :mouse)
   at_first = everything_saved(tab)
   set_up(tab, at_first, steps)
   for box in tab.bounding_boxes(css(buttons)) {

@@ -2,10 +2,11 @@
 import test_tabs { BrowserTab, css, open_blank_tab, open_tab, wait }
 import ./design { Design }
 import ./helpers/charter_steps {
-  fill_in, listing, open_chartered, perfect, press_make, remove, saves, station,
+  edit_charter, fill_in, follow, listing, open_jazz_and_nook, open_with_old_charters, perfect,
+  press_make, press_save, remove, saves, start_editing, station,
 }
 import ./helpers/fixtures { id_of, jazz_duet, jazz_night, jazz_packing, nook, too_hard }
-import ./helpers/page_steps { place_of, press_all, saved_text }
+import ./helpers/page_steps { click_all, place_of, press_all, saved_text }
 import ./luggage { Case }
 
 with test_tabs
@@ -14,30 +15,11 @@ const question = "Start “Jazz Night” again?"
 const accept = "Save and start again"
 const sextant_travels = "The sextant case must travel"
 
-fn open_with_both() -> BrowserTab { open_chartered([jazz_night, nook], ridden: jazz_packing) }
-
-fn click_all(tab: BrowserTab, targets: [Str]) {
-  for target in targets { tab.click(target) }
-}
-
-fn start_editing(tab: BrowserTab, name: Str) { click_all(tab, ["Charters", "Edit {name}"]) }
-
-fn save(tab: BrowserTab) {
-  tab.click("Save changes")
-  wait(100ms)
-}
-
-fn rename(tab: BrowserTab, from: Str, to: Str) {
-  start_editing(tab, from)
-  tab.type("Name", to)
-  save(tab)
-}
-
 // Goes as far as the question, if there is one.
 fn have_the_sextant_travel(tab: BrowserTab) {
   start_editing(tab, station(tab))
   tab.click(sextant_travels)
-  save(tab)
+  press_save(tab)
 }
 
 fn expect_jazz_as_it_began(tab: BrowserTab, name: Str) {
@@ -53,25 +35,25 @@ fn expect_jazz_as_it_began(tab: BrowserTab, name: Str) {
 }
 
 test "1: a new name, or no change at all, keeps the packing, the stars and the place in the list" {
-  tab = open_with_both()
+  tab = open_jazz_and_nook()
   tab.click("Teeter Cross, 0 stars")
   start_editing(tab, "Jazz Night")
   tab.type("Name", "  Jazz Morning ")
   expect tab.is_visible("Editing “Jazz Night”") and not tab.is_visible("Make charter")
-  save(tab)
+  press_save(tab)
   expect_jazz_as_it_began(tab, "Jazz Morning")
   tab.reload()
   expect_jazz_as_it_began(tab, "Jazz Morning")
 
   before = saves(tab)
   start_editing(tab, "Jazz Morning")
-  save(tab)
+  press_save(tab)
   expect_jazz_as_it_began(tab, "Jazz Morning")
   expect saves(tab) == before and tab.count(css(".toast")) == 0
 }
 
 test "2: a new puzzle costs the stars, and only once I've accepted that" {
-  tab = open_with_both()
+  tab = open_jazz_and_nook()
   before = saves(tab)
   have_the_sextant_travel(tab)
   expect tab.is_visible(question) and not tab.is_visible("Stop") and saves(tab) == before
@@ -79,7 +61,7 @@ test "2: a new puzzle costs the stars, and only once I've accepted that" {
   expect tab.is_checked(sextant_travels) and tab.is_visible("It's ready to be saved.")
   expect saves(tab) == before and tab.count(css(".piece")) == 3
 
-  save(tab)
+  press_save(tab)
   tab.click(accept)
   for _ in 0..2 {
     expect station(tab) == "Jazz Night" and perfect(tab) == [2, 2]
@@ -90,22 +72,23 @@ test "2: a new puzzle costs the stars, and only once I've accepted that" {
 }
 
 test "3: a refusal leaves the charter as it was, and one with no stars is saved without a question" {
-  tab = open_with_both()
+  tab = open_jazz_and_nook()
   before = saves(tab)
   walls: List<Str> = ["Wall at column 2, row 1", "Wall at column 1, row 2"]
   start_editing(tab, "Nook")
   click_all(tab, walls)
-  save(tab)
+  press_save(tab)
   expect tab.is_visible("Nothing can hold this luggage still.") and saves(tab) == before
   click_all(tab, walls)
   tab.type("Columns", "5")
-  save(tab)
+  press_save(tab)
   expect station(tab) == "Nook" and perfect(tab) == [12, 1] and tab.count(css("dialog")) == 0
-  expect listing(tab) == [("Jazz Night", 3), ("Nook", 0)] and saves(tab)[1..] == before[1..]
+  expect listing(tab) == [("Jazz Night", 3), ("Nook", 0)]
+    and saves(tab).packings_and_bests() == before.packings_and_bests()
 }
 
 test "4: going back drops the edit, and the workshop then makes a new charter" {
-  tab = open_with_both()
+  tab = open_jazz_and_nook()
   before = saves(tab)
   start_editing(tab, "Jazz Night")
   tab.type("Name", "   ")
@@ -135,35 +118,33 @@ fn share(tab: BrowserTab) -> Text {
 
 test "5: each link gives the charter as it was when it was shared" {
   set_time_limit(120s)
-  tab = open_with_both()
+  tab = open_jazz_and_nook()
   first = share(tab)
   start_editing(tab, "Jazz Night")
   tab.type("Name", "Jazz Duet")
   tab.click(sextant_travels)
-  save(tab)
+  press_save(tab)
   tab.click(accept)
   second = share(tab)
 
   friend = open_tab(first, browser: "friend")
   wait(100ms)
   expect station(friend) == "Jazz Night" and perfect(friend) == [4, 3]
-  friend.visit(second)
-  wait(100ms)
+  follow(friend, second)
   expect station(friend) == "Jazz Duet" and perfect(friend) == [2, 2]
   expect listing(friend) == [("Jazz Night", 0), ("Jazz Duet", 0)]
 
   // The old puzzle's stars went with the edit.
-  tab.visit(first)
-  wait(100ms)
+  follow(tab, first)
   expect listing(tab) == [("Jazz Duet", 0), ("Nook", 0), ("Jazz Night", 0)]
   expect tab.count(css(".piece")) == 0
 }
 
 test "6: another tab shows a new name, and leaves a new puzzle for the first leg" {
   set_time_limit(120s)
-  first = open_with_both()
+  first = open_jazz_and_nook()
   second = open_tab("/")
-  rename(first, "Jazz Night", "Jazz Morning")
+  edit_charter(first, "Jazz Night", "Jazz Morning")
   expect_jazz_as_it_began(second, "Jazz Morning")
   have_the_sextant_travel(first)
   expect station(second) == "Jazz Morning"
@@ -176,7 +157,7 @@ test "6: another tab shows a new name, and leaves a new puzzle for the first leg
 }
 
 test "Stop saves nothing and leaves the edit, and so does changing it" {
-  tab = open_with_both()
+  tab = open_jazz_and_nook()
   before = saves(tab)
   start_editing(tab, "Nook")
   tab.type("Columns", "5")
@@ -185,15 +166,15 @@ test "Stop saves nothing and leaves the edit, and so does changing it" {
   tab.click(each("Stop", "Banjo case"))
   wait(1s)
   expect saves(tab) == before and tab.is_visible("Editing “Nook”") and tab.value("Columns") == "5"
-  save(tab)
+  press_save(tab)
   expect station(tab) == "Nook" and tab.count(css(".parquet")) == 13
 }
 
 test "an edit keeps to the limits on a name and on work" {
   set_time_limit(180s)
-  tab = open_with_both()
+  tab = open_jazz_and_nook()
   longest = "a" + "\u{301}".repeat(959) + "a"
-  rename(tab, "Jazz Night", longest)
+  edit_charter(tab, "Jazz Night", longest)
   expect longest.size == 1_920 and listing(tab) == [(longest, 3), ("Nook", 0)]
   before = saves(tab)
   start_editing(tab, longest)
@@ -201,13 +182,13 @@ test "an edit keeps to the limits on a name and on work" {
   expect tab.is_disabled("Save changes")
 
   fill_in(tab, too_hard)
-  save(tab)
+  press_save(tab)
   expect tab.is_visible("This one is too hard to check.") and saves(tab) == before
   expect tab.value("Name") == "Knotty" and tab.count(css("dialog.confirm")) == 0
 }
 
 test "every way of leaving drops the edit, even during its search" {
-  tab = open_with_both()
+  tab = open_jazz_and_nook()
   before = saves(tab)
   start_editing(tab, "Nook")
   tab.type("Columns", "5")
@@ -231,7 +212,7 @@ test "every way of leaving drops the edit, even during its search" {
 }
 
 test "a design that I haven't made outlasts an edit, whether or not that's saved" {
-  tab = open_with_both()
+  tab = open_jazz_and_nook()
   click_all(tab, ["Charters", "Workshop", "Ski bag", "The ski bag must travel"])
   tab.type("Name", "Half done")
   press_make(tab)
@@ -245,33 +226,37 @@ test "a design that I haven't made outlasts an edit, whether or not that's saved
 }
 
 test "a design that's changed and changed back is the same puzzle" {
-  tab = open_with_both()
+  tab = open_jazz_and_nook()
   start_editing(tab, "Jazz Night")
   tab.type("Columns", "5")
   click_all(tab, ["Wall at column 5, row 1", "Hatbox", "Hatbox"])
   tab.type("Columns", "4")
-  save(tab)
+  press_save(tab)
   expect_jazz_as_it_began(tab, "Jazz Night")
 }
 
 test "an edit into another charter's puzzle is refused without a question, and costs neither" {
-  tab = open_with_both()
+  tab = open_jazz_and_nook()
   before = saves(tab)
   (name, other) = each(("Jazz Night", "Nook"), ("Nook", "Jazz Night"))
   start_editing(tab, name)
   click_all(tab, ["Start from", css("[role=menuitem]", text: other)])
-  save(tab)
+  press_save(tab)
   expect tab.is_visible("You already have this puzzle, as “{other}”.")
   expect tab.is_visible("Editing “{name}”") and saves(tab) == before
 }
 
 test "so is one into the puzzle of a charter that can't be read, whose stars can still come back" {
-  tab = open_chartered([jazz_night, jazz_duet], ridden: jazz_packing)
-  tab.store(:local, "charters", (saves(tab)[0] else "").replace(`"name":"Jazz Night"`, `"name":7`))
+  tab = open_with_old_charters([jazz_night, jazz_duet], ridden: jazz_packing)
+  tab.store(
+    :local,
+    "charters",
+    (saves(tab).charters else "").replace(`"name":"Jazz Night"`, `"name":7`),
+  )
   before = saves(tab)
   start_editing(tab, "Jazz Duet")
   tab.click(sextant_travels)
-  save(tab)
+  press_save(tab)
   expect tab.has_text(css(".refused"), "it can't be read.") and saves(tab) == before
   click_all(tab, ["Back", "Copy Jazz Duet", sextant_travels])
   press_make(tab)
@@ -279,17 +264,17 @@ test "so is one into the puzzle of a charter that can't be read, whose stars can
 }
 
 test "a new puzzle starts afresh even if saves were left behind for it" {
-  tab = open_chartered([jazz_duet])
+  tab = open_with_old_charters([jazz_duet])
   left_behind = saved_text(id_of(jazz_night), jazz_packing)
   for key in ["drafts", "records"] { tab.store(:local, key, left_behind) }
   start_editing(tab, "Jazz Duet")
   tab.click(sextant_travels)
-  save(tab)
+  press_save(tab)
   expect perfect(tab) == [4, 3] and tab.count(css(".piece, .best")) == 0
 }
 
 test "stars that another tab earns during the search are asked about, even if this one slept" {
-  tab = open_chartered([jazz_night])
+  tab = open_with_old_charters([jazz_night])
   start_editing(tab, "Jazz Night")
   click_all(tab, [sextant_travels, "Save changes"])
   record = saved_text(id_of(jazz_night), jazz_packing)
@@ -300,14 +285,14 @@ test "stars that another tab earns during the search are asked about, even if th
 
 test "an edit doesn't undo another tab's Remove or new puzzle, however late that came" {
   set_time_limit(120s)
-  tab = open_with_both()
+  tab = open_jazz_and_nook()
   other = open_tab("/")
   (is_removed, is_asking) = (each(true, false), each(true, false))
   start_editing(tab, "Jazz Night")
   tab.type("Name", "Blues")
   if is_asking {
     tab.click("Wall at column 1, row 1")
-    save(tab)
+    press_save(tab)
   }
 
   if is_removed {
@@ -318,7 +303,7 @@ test "an edit doesn't undo another tab's Remove or new puzzle, however late that
   }
 
   before = saves(other)
-  if is_asking { tab.click(accept) } else { save(tab) }
+  if is_asking { tab.click(accept) } else { press_save(tab) }
   expect tab.is_visible("This charter has been changed or removed in another tab.")
   expect saves(tab) == before and tab.value("Name") == "Blues"
 }
@@ -326,7 +311,7 @@ test "an edit doesn't undo another tab's Remove or new puzzle, however late that
 test "tabs that save edits at the same time lose no charter, and keep a puzzle once" {
   set_time_limit(120s)
   narrow = Design { ..nook, name: "Cranny", width: 3 }
-  tabs = [open_chartered([nook, jazz_night, narrow]), open_tab("/"), open_tab("/")]
+  tabs = [open_with_old_charters([nook, jazz_night, narrow]), open_tab("/"), open_tab("/")]
   for (tab, name) in [(tabs[0], "Nook"), (tabs[1], "Cranny"), (tabs[2], "Jazz Night")] {
     start_editing(tab, name)
     tab.type("Name", "New {name}")
@@ -352,12 +337,12 @@ fn fill_storage(tab: BrowserTab) {
 
 test "an edit that the browser has no room for leaves the stored charter its packing and stars" {
   set_time_limit(120s)
-  tab = open_with_both()
+  tab = open_jazz_and_nook()
   fill_storage(tab)
   start_editing(tab, "Jazz Night")
   tab.type("Name", "👨‍👩‍👧‍👦".repeat(30))
   tab.click(sextant_travels)
-  save(tab)
+  press_save(tab)
   tab.click(accept)
   expect perfect(tab) == [2, 2] and tab.is_visible("Your changes couldn't be saved on this device.")
   tab.reload()
@@ -366,7 +351,7 @@ test "an edit that the browser has no room for leaves the stored charter its pac
 }
 
 test "a charter is edited by keys alone, and the focus is never lost" {
-  tab = open_with_both()
+  tab = open_jazz_and_nook()
   tab.press_in("Charters", "enter")
   press_all(tab, "tab tab tab")
   expect tab.is_focused("Edit Jazz Night")
@@ -388,7 +373,7 @@ test "on a phone either way up, a finger can edit a charter, and no long name hi
   set_time_limit(120s)
   (width, height) = each((320, 568), (375, 720), (667, 375))
   name = "W".repeat(30)
-  open_chartered([Design { ..jazz_night, name }, nook], ridden: jazz_packing).close()
+  open_with_old_charters([Design { ..jazz_night, name }, nook], ridden: jazz_packing).close()
   tab = open_blank_tab()
   tab.add_touch_screen()
   tab.resize(width, height)
@@ -407,13 +392,13 @@ test "on a phone either way up, a finger can edit a charter, and no long name hi
 
   start_editing(tab, "Nook")
   click_all(tab, ["Start from", css("[role=menuitem]", text: name)])
-  save(tab)
+  press_save(tab)
   expect tab.has_text(css(".refused"), name) and not tab.overflows_horizontally(css("dialog"))
 }
 
 test "a double click on Save changes doesn't press Clear, which was behind it" {
   set_time_limit(120s)
-  tab = open_with_both()
+  tab = open_jazz_and_nook()
   tab.resize(1280, 720)
   clear = tab.bounding_box("Clear")
   start_editing(tab, "Jazz Night")

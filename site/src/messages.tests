@@ -1,9 +1,9 @@
 // Where messages go. The numbers are those of the cases in the ticket about that.
 import test_tabs { BoundingBox, BrowserTab, css, wait }
 import ./design { Design }
-import ./helpers/charter_steps { open_chartered }
+import ./helpers/charter_steps { open_with_old_charters, start_editing }
 import ./helpers/fixtures { address_of, jazz_night, jazz_packing }
-import ./helpers/page_steps { is_within, on_rack, resize }
+import ./helpers/page_steps { click_all, is_within, on_rack, resize }
 import ./luggage { Case }
 
 with test_tabs
@@ -20,7 +20,7 @@ fn expect_clear_of(tab: BrowserTab, window: BoundingBox, selector: Str) {
 test "7: a message about a link covers neither the floor, the buttons nor the verdict" {
   set_time_limit(120s)
   (width, height) = windows[each(0..windows.size)]
-  tab = open_chartered([jazz_night], packed: jazz_packing)
+  tab = open_with_old_charters([jazz_night], packed: jazz_packing)
   window = resize(tab, width, height)
   address = address_of(jazz_night)
   tab.visit(address)
@@ -29,7 +29,7 @@ test "7: a message about a link covers neither the floor, the buttons nor the ve
 
   tab.visit(address[..address.size - 5])
   wait(10s)
-  for target in ["Depart", "Skip ahead"] { tab.click(target) }
+  click_all(tab, ["Depart", "Skip ahead"])
   expect tab.texts(css(".toast > span")) == ["This link isn't a whole charter."]
   expect tab.count(css(".award .earned")) == 3 and tab.is_visible("Repack")
   expect_clear_of(tab, window, "#floor, .toolbar button, .board")
@@ -49,7 +49,7 @@ test "however many messages there are, on any floor, the newest shows and none c
     required: [:propeller],
   }
 
-  tab = open_chartered([design])
+  tab = open_with_old_charters([design])
   address = address_of(design)
   tab.set_storage_full(true)
   tab.press_in(on_rack(:propeller), "enter")
@@ -64,9 +64,9 @@ test "however many messages there are, on any floor, the newest shows and none c
 }
 
 test "a message that's still up leaves the workshop's fields and its footer clear" {
-  tab = open_chartered([jazz_night])
+  tab = open_with_old_charters([jazz_night])
   tab.visit("/#charter-")
-  for target in ["Charters", "Edit Jazz Night"] { tab.click(target) }
+  start_editing(tab, "Jazz Night")
   for (width, height) in windows + [(1280, 800), (900, 600)] {
     expect_clear_of(
       tab,

@@ -5,7 +5,7 @@ import ./helpers/charter_steps {
 }
 import ./helpers/fixtures { jazz_night, jazz_packing, too_hard }
 import ./helpers/layouts { piece }
-import ./helpers/page_steps { place_of, total }
+import ./helpers/page_steps { click_all, place_of, total }
 import ./luggage { Case, Piece }
 import ./route { legs }
 
@@ -18,9 +18,7 @@ fn clear(tab: BrowserTab) {
 }
 
 fn copy_leg(tab: BrowserTab, name: Str) {
-  for target in ["Charters", "Workshop", "Start from", css("[role=menuitem]", text: name)] {
-    tab.click(target)
-  }
+  click_all(tab, ["Charters", "Workshop", "Start from", css("[role=menuitem]", text: name)])
 
   press_make(tab)
 }
@@ -28,7 +26,7 @@ fn copy_leg(tab: BrowserTab, name: Str) {
 // Goes back to the list, which has to be empty, and returns to the workshop.
 fn expect_no_charter(tab: BrowserTab) {
   tab.click("Back")
-  expect tab.has_text(css("dialog"), "You have none yet.") and saves(tab)[0] is none
+  expect tab.has_text(css("dialog"), "You have none yet.") and saves(tab).charters is none
   tab.click("Workshop")
 }
 
@@ -106,7 +104,7 @@ test "4: a leg, its copy and another charter of the same name keep their own sta
   set_time_limit(120s)
   tab = open_tab("/")
   expect ride(tab, legs[0].perfect_layout().pieces) == 3
-  before = ["drafts", "records"].map(key => tab.stored(:local, key))
+  before = saves(tab).packings_and_bests()
   copy_leg(tab, "Little Wobbling")
   expect station(tab) == "Little Wobbling" and tab.is_visible("A charter, to")
   expect perfect(tab) == [4, 2] and tab.count(css(".piece, .best")) == 0
@@ -118,7 +116,7 @@ test "4: a leg, its copy and another charter of the same name keep their own sta
   expect listing(tab) == [("Little Wobbling", 3)] and tab.count(css(".piece")) == 3
   remove(tab, 1)
   expect total(tab) == 3 and place_of(tab, :boots) == "column 3, row 1, turned 90°"
-  expect ["drafts", "records"].map(key => tab.stored(:local, key)) == before
+  expect saves(tab).packings_and_bests() == before
 }
 
 test "5: a copy of any leg has that leg's perfect" {
@@ -145,9 +143,7 @@ test "7: making a puzzle that I have opens mine, and one more case to travel mak
   expect station(tab) == "Jazz Night" and tab.count(css(".piece")) == 3
   expect listing(tab) == [("Jazz Night", 3)]
 
-  for target in ["Charters", "Copy Jazz Night", "The sextant case must travel"] {
-    tab.click(target)
-  }
+  click_all(tab, ["Charters", "Copy Jazz Night", "The sextant case must travel"])
 
   press_make(tab)
   expect perfect(tab) == [2, 2] and tab.count(css(".piece")) == 0

@@ -1,9 +1,10 @@
 // Tabs that save at the same moment. A browser has no lock on its storage, so neither sees what the
 // other writes, and of two writes to one key the later stands.
-import test_tabs { BrowserTab, open_blank_tab, wait }
+import test_tabs { BrowserTab, open_blank_tab }
 import ./design { Design }
 import ./helpers/charter_steps {
-  everything_saved, listing, make_charter, open_chartered, remove, station,
+  edit_charter, everything_saved, follow, listing, make_charter, open_with_old_charters, remove,
+  station,
 }
 import ./helpers/fixtures { address_of, jazz_duet, jazz_night, jazz_packing, nook, pantry }
 
@@ -15,21 +16,12 @@ type Deed = follow(Design) | make(Design) | rename(Text) | widen(Text) | remove(
 
 fn perform(tab: BrowserTab, deed: Deed) {
   match deed {
-    :follow(design) => tab.visit(address_of(design))
+    :follow(design) => follow(tab, address_of(design))
     :make(design) => make_charter(tab, design)
     :rename(name) => edit_charter(tab, name, "Renamed", columns: 4)
     :widen(name) => edit_charter(tab, name, "Wider", columns: 5)
     :remove(row) => remove(tab, row)
   }
-
-  wait(100ms)
-}
-
-fn edit_charter(tab: BrowserTab, name: Str, new_name: Str, columns: Int) {
-  for target in ["Charters", "Edit {name}"] { tab.click(target) }
-  tab.type("Name", new_name)
-  tab.type("Columns", "{columns}")
-  tab.click("Save changes")
 }
 
 fn write(tab: BrowserTab, writes: Stored) {
@@ -59,7 +51,7 @@ fn race(stored: Stored, early: Deed, late: Deed, browser: Str) -> List<BrowserTa
 
 // The first two were saved by an earlier version, and the last by this one.
 fn three_charters() -> Stored {
-  tab = open_chartered([jazz_night, nook], ridden: jazz_packing)
+  tab = open_with_old_charters([jazz_night, nook], ridden: jazz_packing)
   perform(tab, :follow(jazz_duet))
   everything_saved(tab)
 }

@@ -1,8 +1,8 @@
 // Links. The numbers are those of the cases in the ticket that asked for them.
-import test_tabs { BrowserTab, css, open_tab, wait }
+import test_tabs { css, open_tab, wait }
 import ./design { Design }
 import ./helpers/charter_steps {
-  everything_saved, listing, open_chartered, perfect, remove, ride, station,
+  everything_saved, follow, listing, open_with_old_charters, perfect, remove, ride, station,
 }
 import ./helpers/fixtures { address_of, forged, jazz_night, jazz_packing, too_hard }
 import ./helpers/page_steps { open_leg }
@@ -11,14 +11,9 @@ with test_tabs
 
 const odd_name = "Zoë's <b>#1</b> & 50% 列車"
 
-fn follow(tab: BrowserTab, address: Str) {
-  tab.visit(address)
-  wait(100ms)
-}
-
 test "6: a link gives a friend the puzzle and its name alone, and only once" {
   set_time_limit(120s)
-  mine = open_chartered([Design { ..jazz_night, name: odd_name }])
+  mine = open_with_old_charters([Design { ..jazz_night, name: odd_name }])
   expect ride(mine, jazz_packing) == 3
   mine.click("Share")
   shown = mine.value("The link")
@@ -48,7 +43,7 @@ test "6: a link gives a friend the puzzle and its name alone, and only once" {
 
 test "7: a link to a puzzle that I have opens mine" {
   set_time_limit(120s)
-  tab = open_chartered([jazz_night])
+  tab = open_with_old_charters([jazz_night])
   expect ride(tab, jazz_packing) == 3
   tab.click("Teeter Cross, 0 stars")
   follow(tab, address_of(Design { ..jazz_night, name: odd_name }))
@@ -120,7 +115,7 @@ test "going back or forward doesn't bring back a charter that was removed" {
 
 test "any charter in the list can be shared, but not a leg of the line" {
   other = Design { ..jazz_night, name: "Other", width: 5 }
-  tab = open_chartered([jazz_night, other])
+  tab = open_with_old_charters([jazz_night, other])
   tab.click("Teeter Cross, 0 stars")
   expect not tab.is_visible("Share")
   tab.click("Charters")

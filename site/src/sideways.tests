@@ -1,7 +1,7 @@
 // A phone that's on its side.
 import test_tabs { BoundingBox, BrowserTab, css, open_tab }
 import ./design { Design }
-import ./helpers/charter_steps { open_chartered }
+import ./helpers/charter_steps { open_with_old_charters }
 import ./helpers/page_steps { is_within, open_packed, resize }
 import ./luggage { Case }
 import ./route { legs }
@@ -69,7 +69,7 @@ test "on any phone, so are a charter's, with the longest names on its rack and t
   set_time_limit(120s)
   rack: List<Case> = [:trombone, :saddle, :propeller, :sextant, :antlers, :saxophone, :trunk]
   (columns, rows) = each((3, 6), (9, 3))
-  tab = open_chartered([
+  tab = open_with_old_charters([
     Design { name: "Odd", width: columns, height: rows, rack, required: [:propeller] },
   ])
   for (width, height, _) in phones {

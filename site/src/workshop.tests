@@ -1,5 +1,5 @@
 import test_tabs { BrowserTab, css, open_blank_tab, open_tab }
-import ./helpers/charter_steps { open_chartered }
+import ./helpers/charter_steps { open_with_old_charters }
 import ./helpers/fixtures { jazz_night }
 
 with test_tabs
@@ -48,7 +48,7 @@ test "the floor has 3 to 9 columns and 3 to 6 rows, and any square can be a wall
 }
 
 test "a design starts from any leg or charter, or from an empty car, and outlasts the workshop" {
-  tab = open_chartered([jazz_night])
+  tab = open_with_old_charters([jazz_night])
   tab.click("Charters")
   tab.click("Copy Jazz Night")
   expect chosen(tab) == ["Hatbox", "Valise", "Sextant case", "Saxophone case"]

@@ -5,12 +5,15 @@ import ../design { Design }
 import ../logbook { Logbook }
 import ../luggage { Piece }
 import ../words
-import ./fixtures { add_charter }
-import ./page_steps { pack, ride_to_the_end, saved_text }
+import ./fixtures { add_charter, jazz_night, jazz_packing, nook }
+import ./page_steps { click_all, pack, ride_to_the_end, saved_text }
 
-// Opens a browser that has these charters, on the first of them. It has been ridden with the cases
-// that are given, and they're still aboard, unless others have been packed.
-pub fn open_chartered(
+// Opens a browser that has these charters as an earlier version stored them, all on the first
+// shelf. To give one a shelf of its own, as this version does, use `make_charter` or `follow`.
+//
+// It's on the first of them. That has been ridden with the cases that are given, and they're still
+// aboard, unless others have been packed.
+pub fn open_with_old_charters(
   designs: [Design],
   ridden: [Piece] = [],
   packed: [Piece] = [],
@@ -33,15 +36,25 @@ pub fn open_chartered(
   tab
 }
 
+// Jazz Night is open, and has its three stars and its perfect packing. Nook has neither.
+pub fn open_jazz_and_nook() -> BrowserTab {
+  open_with_old_charters([jazz_night, nook], ridden: jazz_packing)
+}
+
+pub fn follow(tab: BrowserTab, address: Str) {
+  tab.visit(address)
+  wait(100ms)
+}
+
 // Goes from the train to the workshop, and enters this design there.
 pub fn enter_design(tab: BrowserTab, design: Design) {
-  for target in ["Charters", "Workshop"] { tab.click(target) }
+  click_all(tab, ["Charters", "Workshop"])
   fill_in(tab, design)
 }
 
 // Replaces whatever is in the workshop with this design.
 pub fn fill_in(tab: BrowserTab, design: Design) {
-  for target in ["Start from", "An empty car"] { tab.click(target) }
+  click_all(tab, ["Start from", "An empty car"])
   tab.type("Name", design.name)
   tab.type("Columns", "{design.width}")
   tab.type("Rows", "{design.height}")
@@ -58,6 +71,20 @@ pub fn press_make(tab: BrowserTab) {
 pub fn make_charter(tab: BrowserTab, design: Design) {
   enter_design(tab, design)
   press_make(tab)
+}
+
+pub fn start_editing(tab: BrowserTab, name: Str) { click_all(tab, ["Charters", "Edit {name}"]) }
+
+pub fn press_save(tab: BrowserTab) {
+  tab.click("Save changes")
+  wait(100ms)
+}
+
+pub fn edit_charter(tab: BrowserTab, name: Str, new_name: Str, columns: Int? = none) {
+  start_editing(tab, name)
+  tab.type("Name", new_name)
+  if columns is some(count) { tab.type("Columns", "{count}") }
+  press_save(tab)
 }
 
 pub fn station(tab: BrowserTab) -> Text { tab.texts(css("aside h2")).join("") }
@@ -88,11 +115,15 @@ pub fn ride(tab: BrowserTab, pieces: [Piece]) -> Int {
   stars
 }
 
-// All that's stored of the charters, if anything is, and then of the packings and the bests.
-pub fn saves(tab: BrowserTab) -> List<Text?> {
+// The texts that are in storage. `charters` has every shelf's, one after another.
+pub data Saves { charters: Text?, packings: Text?, bests: Text? }
+
+pub fn Saves.packings_and_bests(self) -> (Text?, Text?) { (@packings, @bests) }
+
+pub fn saves(tab: BrowserTab) -> Saves {
   shelves = everything_saved(tab).filter(it => it.0.starts_with("charters")).filter_map(it => it.1)
   charters: Text? = if shelves.is_empty() { none } else { shelves.join("") }
-  [charters, tab.stored(:local, "drafts"), tab.stored(:local, "records")]
+  Saves { charters, packings: tab.stored(:local, "drafts"), bests: tab.stored(:local, "records") }
 }
 
 pub fn everything_saved(tab: BrowserTab) -> List<(Text, Text?)> {

@@ -45,6 +45,10 @@ pub fn place_of(tab: BrowserTab, case: Case) -> Text {
   tab.name_of(on_floor(case)).replace("{case.label}, ", "")
 }
 
+pub fn click_all(tab: BrowserTab, targets: [Str]) {
+  for target in targets { tab.click(target) }
+}
+
 pub fn press_all(tab: BrowserTab, keys: Str) {
   for key in keys.split(' ') { tab.press(key) }
 }
