@@ -1,5 +1,5 @@
 #!/bin/sh
-# The ticket's 20 tries of each case. Run it from the project's folder.
+# Tries each case in test/links.py 20 times. Run it from the project's folder.
 set -e
 stet build site
 SITE=site/tmp/site test/links.py 20

@@ -1,5 +1,5 @@
 #!/usr/bin/env python3
-"""Case 5 of the ticket about high contrast, and each screen on the way. It judges by the pixels on the screen."""
+"""In a contrast theme, stars can be counted and buttons read on each screen. It judges by the pixels."""
 import json
 
 from chromium import JAZZ_NIGHT, Chromium, serve

@@ -1,5 +1,5 @@
 #!/usr/bin/env python3
-"""Cases 3 and 4 of the ticket about lost links. Its argument is how many times to try each."""
+"""Links that open together lose no charter. Its argument is how many times to try each case."""
 import sys
 
 from chromium import JAZZ_NIGHT, NOOK, PANTRY, Chromium, serve

@@ -1,6 +1,6 @@
 #!/usr/bin/env python3
-"""The cases of the ticket about quick presses on Undo and Redo. Unlike a page test, it can make a
-long run that the browser counts as one."""
+"""Quick presses on Undo, Redo and other buttons. Unlike a page test, it can make a long
+run that the browser counts as one."""
 import time
 
 from chromium import Chromium, serve

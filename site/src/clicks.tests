@@ -1,4 +1,4 @@
-// Double clicks and double taps. The numbers are those of the cases in the ticket about them.
+// Double clicks and double taps.
 import random
 import test_tabs { BoundingBox, BrowserTab, css, open_tab, wait }
 import ./design { Design }
@@ -73,7 +73,7 @@ const hall = Design {
   required: [:carpetbag],
 }
 
-test "1: a double click on Stop saves no edit, and leaves it in the workshop" {
+test "a double click on Stop saves no edit, and leaves it in the workshop" {
   set_time_limit(120s)
   how = each(Double.counted, Double.uncounted(:mouse), Double.uncounted(:finger))
   tab = open_with_old_charters([jazz_night], packed: jazz_packing)
@@ -91,7 +91,7 @@ test "1: a double click on Stop saves no edit, and leaves it in the workshop" {
   expect tab.count(css(".parquet")) == 12 and tab.count(css(".piece")) == 3
 }
 
-test "2: nor does it make a charter, but a double click on Make charter makes one" {
+test "a double click on Stop makes no charter, but a double click on Make charter makes one" {
   set_time_limit(120s)
   tab = open_tab("/")
   enter_design(tab, hall)
@@ -104,7 +104,7 @@ test "2: nor does it make a charter, but a double click on Make charter makes on
   expect station(tab) == "Hall" and tab.count(css(".piece")) == 0 and listing(tab) == [("Hall", 0)]
 }
 
-test "6: a double click anywhere on a charter's row opens it as it was left" {
+test "a double click anywhere on a charter's row opens it as it was left" {
   set_time_limit(120s)
   pointer = each(Pointer.mouse, Pointer.finger)
   tab = open_with_old_charters([jazz_night], packed: [piece(:saxophone, 0, 0, turns: 1)])
@@ -179,7 +179,7 @@ test "whichever button closes a panel, the second half of a double click does no
   expect_second_half_to_do_nothing(tab, pointer, x, y)
 }
 
-test "nor does it after a click on the margin around a panel, or on a link's Stop" {
+test "the second half of a double click does nothing on a panel's margin, or on a link's Stop" {
   set_time_limit(120s)
   pointer = each(Pointer.mouse, Pointer.finger)
   tab = open_jazz_and_nook()
@@ -194,7 +194,27 @@ test "nor does it after a click on the margin around a panel, or on a link's Sto
   expect_second_half_to_do_nothing(tab, pointer, stop.0, stop.1)
 }
 
-test "nor does it to Undo or Redo, though a later press on that spot counts" {
+test "a double click on Save changes doesn't press Clear, which was behind it" {
+  set_time_limit(120s)
+  tab = open_jazz_and_nook()
+  tab.resize(1280, 720)
+  clear = tab.bounding_box("Clear")
+  start_editing(tab, "Jazz Night")
+  tab.type("Name", "Blues")
+  button = tab.bounding_box("Save changes")
+  tab.point_at("Save changes", clear.x - button.x + 10.0, clear.y - button.y + 10.0)
+
+  // The last of these comes too late to be part of a double click.
+  for (pause, cases_left) in [(0s, 3), (200ms, 3), (1s, 0)] {
+    wait(pause)
+    tab.pointer_down()
+    tab.pointer_up()
+    expect station(tab) == "Blues" and tab.count(css(".piece")) == cases_left
+    if cases_left > 0 { expect tab.is_focused("Charters") }
+  }
+}
+
+test "a double click that closes a panel doesn't reach Undo or Redo, though a later press does" {
   set_time_limit(120s)
   how = each(Double.counted, Double.uncounted(:mouse), Double.uncounted(:finger))
   tab = open_with_old_charters([jazz_night], packed: [piece(:hatbox, 1, 1)])
@@ -216,7 +236,7 @@ test "nor does it to Undo or Redo, though a later press on that spot counts" {
   }
 }
 
-test "nor does it where Depart has scrolled the page, and brought the map under the pointer" {
+test "a double click on Depart doesn't press the map, which has scrolled under the pointer" {
   tab = open_jazz_and_nook()
   tab.resize(667, 260)
   stop = middle(tab.bounding_box(css(".stop:nth-child(10)")))
@@ -225,7 +245,7 @@ test "nor does it where Depart has scrolled the page, and brought the map under 
   expect tab.is_visible("The next stop is Jazz Night.")
 }
 
-test "a click elsewhere counts at once, and one on the same spot after half a second" {
+test "once a panel closes, a click elsewhere counts at once, and on that spot after half a second" {
   pointer = each(Pointer.mouse, Pointer.finger)
   tab = open_jazz_and_nook()
   resize_for(tab, pointer)

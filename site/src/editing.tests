@@ -1,4 +1,4 @@
-// Editing a charter. The numbers are those of the cases in the ticket that asked for it.
+// Editing a charter.
 import test_tabs { BrowserTab, css, open_blank_tab, open_tab, wait }
 import ./design { Design }
 import ./helpers/charter_steps {
@@ -34,7 +34,7 @@ fn expect_jazz_as_it_began(tab: BrowserTab, name: Str) {
   expect listing(tab) == [(name, 3), ("Nook", 0)]
 }
 
-test "1: a new name, or no change at all, keeps the packing, the stars and the place in the list" {
+test "a new name, or no change at all, keeps the packing, the stars and the place in the list" {
   tab = open_jazz_and_nook()
   tab.click("Teeter Cross, 0 stars")
   start_editing(tab, "Jazz Night")
@@ -52,7 +52,7 @@ test "1: a new name, or no change at all, keeps the packing, the stars and the p
   expect saves(tab) == before and tab.count(css(".toast")) == 0
 }
 
-test "2: a new puzzle costs the stars, and only once I've accepted that" {
+test "a new puzzle costs the stars, and only once I've accepted that" {
   tab = open_jazz_and_nook()
   before = saves(tab)
   have_the_sextant_travel(tab)
@@ -71,7 +71,7 @@ test "2: a new puzzle costs the stars, and only once I've accepted that" {
   }
 }
 
-test "3: a refusal leaves the charter as it was, and one with no stars is saved without a question" {
+test "a refused edit changes nothing, and a charter with no stars is saved without a question" {
   tab = open_jazz_and_nook()
   before = saves(tab)
   walls: List<Str> = ["Wall at column 2, row 1", "Wall at column 1, row 2"]
@@ -87,7 +87,7 @@ test "3: a refusal leaves the charter as it was, and one with no stars is saved 
     and saves(tab).packings_and_bests() == before.packings_and_bests()
 }
 
-test "4: going back drops the edit, and the workshop then makes a new charter" {
+test "going back drops the edit, and the workshop then makes a new charter" {
   tab = open_jazz_and_nook()
   before = saves(tab)
   start_editing(tab, "Jazz Night")
@@ -116,7 +116,7 @@ fn share(tab: BrowserTab) -> Text {
   "/#{fragment}"
 }
 
-test "5: each link gives the charter as it was when it was shared" {
+test "each link gives the charter as it was when it was shared" {
   set_time_limit(120s)
   tab = open_jazz_and_nook()
   first = share(tab)
@@ -140,7 +140,7 @@ test "5: each link gives the charter as it was when it was shared" {
   expect tab.count(css(".piece")) == 0
 }
 
-test "6: another tab shows a new name, and leaves a new puzzle for the first leg" {
+test "another tab shows a new name, and leaves a new puzzle for the first leg" {
   set_time_limit(120s)
   first = open_jazz_and_nook()
   second = open_tab("/")
@@ -246,7 +246,7 @@ test "an edit into another charter's puzzle is refused without a question, and c
   expect tab.is_visible("Editing “{name}”") and saves(tab) == before
 }
 
-test "so is one into the puzzle of a charter that can't be read, whose stars can still come back" {
+test "an edit into an unreadable charter's puzzle is refused, and its stars can still come back" {
   tab = open_with_old_charters([jazz_night, jazz_duet], ridden: jazz_packing)
   tab.store(
     :local,
@@ -394,24 +394,4 @@ test "on a phone either way up, a finger can edit a charter, and no long name hi
   click_all(tab, ["Start from", css("[role=menuitem]", text: name)])
   press_save(tab)
   expect tab.has_text(css(".refused"), name) and not tab.overflows_horizontally(css("dialog"))
-}
-
-test "a double click on Save changes doesn't press Clear, which was behind it" {
-  set_time_limit(120s)
-  tab = open_jazz_and_nook()
-  tab.resize(1280, 720)
-  clear = tab.bounding_box("Clear")
-  start_editing(tab, "Jazz Night")
-  tab.type("Name", "Blues")
-  button = tab.bounding_box("Save changes")
-  tab.point_at("Save changes", clear.x - button.x + 10.0, clear.y - button.y + 10.0)
-
-  // The last of these comes too late to be part of a double click.
-  for (pause, cases_left) in [(0s, 3), (200ms, 3), (1s, 0)] {
-    wait(pause)
-    tab.pointer_down()
-    tab.pointer_up()
-    expect station(tab) == "Blues" and tab.count(css(".piece")) == cases_left
-    if cases_left > 0 { expect tab.is_focused("Charters") }
-  }
 }

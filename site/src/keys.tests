@@ -144,7 +144,7 @@ test "on any case, wherever it is, a click that no pointer made does just what E
   }
 }
 
-test "neither Enter nor such a click moves a case on the floor while another is in the hand" {
+test "neither Enter nor a click that no pointer made moves a case while another is in the hand" {
   tab = open_packed("Jostle Green", [piece(:banjo, 0, 0)])
   lift_from_rack(tab, :satchel, 4.0, 3.0)
   tab.press_in(on_floor(:banjo), "enter")

@@ -1,4 +1,4 @@
-// Where messages go. The numbers are those of the cases in the ticket about that.
+// Where messages go.
 import test_tabs { BoundingBox, BrowserTab, css, wait }
 import ./design { Design }
 import ./helpers/charter_steps { open_with_old_charters, start_editing }
@@ -17,7 +17,7 @@ fn expect_clear_of(tab: BrowserTab, window: BoundingBox, selector: Str) {
   expect tab.bounding_boxes(css(selector)).all(box => not box.overlaps(area))
 }
 
-test "7: a message about a link covers neither the floor, the buttons nor the verdict" {
+test "a message about a link covers neither the floor, the buttons nor the verdict" {
   set_time_limit(120s)
   (width, height) = windows[each(0..windows.size)]
   tab = open_with_old_charters([jazz_night], packed: jazz_packing)

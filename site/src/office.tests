@@ -1,4 +1,4 @@
-// Making charters. The numbers are those of the cases in the ticket that asked for them.
+// Making charters.
 import test_tabs { BrowserTab, css, open_tab, wait }
 import ./helpers/charter_steps {
   enter_design, listing, make_charter, perfect, press_make, remove, ride, saves, station,
@@ -37,7 +37,7 @@ fn hinted(label: Str) -> Piece {
   piece(case, numbers[0] - 1, numbers[1] - 1, turns: numbers[2] / 90)
 }
 
-test "1: Jazz Night has stars of its own, and outlasts a reload" {
+test "Jazz Night has stars of its own, and outlasts a reload" {
   set_time_limit(120s)
   tab = open_tab("/")
   make_charter(tab, jazz_night)
@@ -53,7 +53,7 @@ test "1: Jazz Night has stars of its own, and outlasts a reload" {
   expect listing(tab) == [("Jazz Night", 3)]
 }
 
-test "2: a case too many costs a star, and the hints earn all three" {
+test "a case too many costs a star, and the hints earn all three" {
   set_time_limit(120s)
   tab = open_tab("/")
   rack: List<Case> = [:boots, :carpetbag, :antlers, :hatbox]
@@ -72,7 +72,7 @@ test "2: a case too many costs a star, and the hints earn all three" {
   expect ride(tab, hints) == 3
 }
 
-test "3: a design that nothing can hold is refused, and stays to be mended" {
+test "a design that nothing can hold is refused, and stays to be mended" {
   tab = open_tab("/")
   make_charter(tab, Design { ..jazz_night, rack: [:hatbox, :valise], required: [:hatbox] })
   expect tab.is_visible("Nothing can hold this luggage still.")
@@ -86,7 +86,7 @@ test "3: a design that nothing can hold is refused, and stays to be mended" {
   expect tab.is_visible("Nothing can hold this luggage still.")
 }
 
-test "3: an unfinished design can't be made, by the button or by Enter" {
+test "an unfinished design can't be made, by the button or by Enter" {
   (design, reason) = each(
     (Design { ..jazz_night, required: [] }, "It still needs a case that must travel."),
     (Design { ..jazz_night, name: "   " }, "It still needs a name."),
@@ -100,7 +100,7 @@ test "3: an unfinished design can't be made, by the button or by Enter" {
   expect_no_charter(tab)
 }
 
-test "4: a leg, its copy and another charter of the same name keep their own stars and packing" {
+test "a leg, its copy and another charter of the same name keep their own stars and packing" {
   set_time_limit(120s)
   tab = open_tab("/")
   expect ride(tab, legs[0].perfect_layout().pieces) == 3
@@ -119,7 +119,7 @@ test "4: a leg, its copy and another charter of the same name keep their own sta
   expect saves(tab).packings_and_bests() == before
 }
 
-test "5: a copy of any leg has that leg's perfect" {
+test "a copy of any leg has that leg's perfect" {
   set_time_limit(120s)
   tab = open_tab("/")
   var perfects = List<List<Int?>>()
@@ -132,7 +132,7 @@ test "5: a copy of any leg has that leg's perfect" {
   expect perfects[11] == [25, 5] and perfects[10] == [35, 4]
 }
 
-test "7: making a puzzle that I have opens mine, and one more case to travel makes another" {
+test "making a puzzle that I have opens mine, and one more case to travel makes another" {
   set_time_limit(120s)
   tab = open_tab("/")
   make_charter(tab, jazz_night)

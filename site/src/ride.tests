@@ -16,7 +16,7 @@ test "a layout that's braced every way scores its bare floor" {
   expect Ride(secure(), [:trombone]).score == Score { bare: 3, cases: 2 }
 }
 
-test "it doesn't score without the passenger's cases, even though nothing moves" {
+test "a layout doesn't score without the passenger's cases, even though nothing moves" {
   ride = Ride(secure(), [:trombone, :hatbox])
   expect ride.score is none and ride.left_behind == [:hatbox]
   expect Ride(packed(5, 2, []), [:hatbox]).score is none

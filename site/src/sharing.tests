@@ -1,4 +1,4 @@
-// Links. The numbers are those of the cases in the ticket that asked for them.
+// Sharing a charter, and opening its link.
 import test_tabs { css, open_tab, wait }
 import ./design { Design }
 import ./helpers/charter_steps {
@@ -11,7 +11,7 @@ with test_tabs
 
 const odd_name = "Zoë's <b>#1</b> & 50% 列車"
 
-test "6: a link gives a friend the puzzle and its name alone, and only once" {
+test "a link gives a friend the puzzle and its name alone, and only once" {
   set_time_limit(120s)
   mine = open_with_old_charters([Design { ..jazz_night, name: odd_name }])
   expect ride(mine, jazz_packing) == 3
@@ -41,7 +41,7 @@ test "6: a link gives a friend the puzzle and its name alone, and only once" {
   expect listing(friend) == []
 }
 
-test "7: a link to a puzzle that I have opens mine" {
+test "a link to a puzzle that I have opens mine" {
   set_time_limit(120s)
   tab = open_with_old_charters([jazz_night])
   expect ride(tab, jazz_packing) == 3
@@ -61,13 +61,13 @@ fn expect_refusal(address: Str, sentence: Str) {
   expect station(tab) == "Teeter Cross" and listing(tab) == [] and everything_saved(tab) == before
 }
 
-test "8: a link that's cut short saves nothing, and leaves me on my leg" {
+test "a link that's cut short saves nothing, and leaves me on my leg" {
   address = address_of(Design { ..jazz_night, name: odd_name })
   size = each(address.size - 1, address.size - 5, 40, 3)
   expect_refusal(address[..size], "This link isn't a whole charter.")
 }
 
-test "so does one that breaks a limit, or is nonsense" {
+test "a link that breaks a limit, or is nonsense, saves nothing, and leaves me on my leg" {
   text = each(
     forged(
       `{"name":"Wide","puzzle":{"width":10,"height":3,"walls":[],"required":["hatbox"],"spares":[]}}`
@@ -79,7 +79,7 @@ test "so does one that breaks a limit, or is nonsense" {
   expect_refusal("/#{text}", "This link isn't a whole charter.")
 }
 
-test "so does one whose puzzle is refused" {
+test "a link whose puzzle is refused saves nothing, and leaves me on my leg" {
   set_time_limit(180s)
   (design, sentence) = each(
     (Design { ..jazz_night, rack: [:saxophone] }, "Nothing can hold this luggage still."),
@@ -89,7 +89,7 @@ test "so does one whose puzzle is refused" {
   expect_refusal(address_of(design), sentence)
 }
 
-test "so does Stop, or Escape" {
+test "a link that's stopped, by Stop or Escape, saves nothing, and leaves me on my leg" {
   tab = open_leg("Teeter Cross")
   before = everything_saved(tab)
   tab.visit(address_of(jazz_night))

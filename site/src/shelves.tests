@@ -72,7 +72,7 @@ test "a charter that the browser refused is said not to be saved, and is once th
   expect names(tab) == ["Cranny", "Jazz Night", "Pantry"]
 }
 
-test "the same is said, once, of a leg, a packing, a best or the sound, until it's dismissed" {
+test "a leg, a packing, a best or the sound that isn't saved gets one warning, until dismissed" {
   tab = open_with_old_charters([jazz_night], packed: jazz_packing)
   tab.set_storage_full(true)
   tab.press_in(each("Teeter Cross, 0 stars", "Clear", "Depart", "Sound"), "enter")

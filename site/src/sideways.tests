@@ -65,7 +65,7 @@ test "on any phone, Skip ahead and then the whole verdict are in view beside the
   expect_in_view(tab, window, ".stage, .call, .choices")
 }
 
-test "on any phone, so are a charter's, with the longest names on its rack and the oddest floors" {
+test "on any phone, a charter's car, rack and Depart are in view, with long names and odd floors" {
   set_time_limit(120s)
   rack: List<Case> = [:trombone, :saddle, :propeller, :sextant, :antlers, :saxophone, :trunk]
   (columns, rows) = each((3, 6), (9, 3))

@@ -49,7 +49,7 @@ test "each leg's perfect is found, with a fiftieth of the work that's allowed" {
   }
 }
 
-test "with too little work it says so, and never gives another answer" {
+test "with too little work the solver says so, and never gives another answer" {
   design = Design { ..jazz_night, rack: jazz_night.rack[..each(3, 4)], width: each(4, 6) }
   puzzle = finished(design).puzzle
   answer = solve(puzzle, work_limit)
@@ -79,7 +79,7 @@ fn random_design(seed: Int, widest: Int, deepest: Int, cases: Int) -> Design {
   }
 }
 
-test "it agrees with riding every possible layout of a small car" {
+test "the solver agrees with riding every possible layout of a small car" {
   set_time_limit(120s)
   design = random_design(each(0..400), 5, 4, 4)
   floor = finished(design).puzzle.floor()

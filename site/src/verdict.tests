@@ -30,7 +30,7 @@ test "the verdict names every case that slid, however late and even if it slid b
   expect tab.texts(css(".lurch[aria-pressed=true] b")) == ["Left bend"]
 }
 
-test "it blames both a case that was left behind, and one that slid only as the train sped up" {
+test "the verdict blames both a case left behind, and one that slid only as the train sped up" {
   tab = open_packed("Teeter Cross", [piece(:camera, 3, 0)])
   ride_to_the_end(tab)
   expect call(tab) == [
@@ -39,7 +39,7 @@ test "it blames both a case that was left behind, and one that slid only as the 
   ]
 }
 
-test "it names each of the passenger's cases that's missing, and not the one that's aboard" {
+test "the verdict names each of the passenger's cases that's missing, and not the one aboard" {
   tab = open_packed("Rattle Gorge", [piece(:trombone, 0, 0)])
   ride_to_the_end(tab)
   expect call(tab)[1]
