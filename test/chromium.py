@@ -1,5 +1,5 @@
 """Drives the built site in a real Chromium, for what a page test can't do: run tabs at the very
-same time, count a long run of clicks, and force a contrast theme."""
+same time, count a long run of clicks, refuse a download, and force a contrast theme."""
 import base64
 import contextlib
 import functools
@@ -27,10 +27,15 @@ PANTRY = link("Pantry", 3, 3, ["hatbox"], ["valise", "golf", "satchel"])
 
 
 @contextlib.contextmanager
-def serve(delay=0):
+def serve(delay=0, is_refused=lambda path: False):
     """Gives the site's address. Each of its scripts takes `delay` seconds, and may be cached."""
 
     class Handler(http.server.SimpleHTTPRequestHandler):
+        def do_GET(self):
+            # A request that's refused has its connection closed without an answer.
+            if not is_refused(self.path):
+                super().do_GET()
+
         def end_headers(self):
             if self.path.startswith("/assets/"):
                 time.sleep(delay)

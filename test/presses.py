@@ -7,7 +7,7 @@ from chromium import Chromium, serve
 
 SIX = ["trunk", "carpetbag", "hatbox", "valise", "boots", "trombone"]
 UNDO, REDO, CLEAR = (f".tools button:nth-child({n})" for n in [1, 2, 3])
-SOUND = "[aria-label=Sound]"
+SOUND, DEPART = "[aria-label=Sound]", ".depart"
 
 
 def aboard(tab):
@@ -57,14 +57,16 @@ def expect_aboard(tab, places):
     tab.wait_until(lambda: aboard(tab) == places, f"just {list(places)} to be aboard, as they were put")
 
 
-def two_clicks_undo_two_moves(tab, first):
+def two_clicks_undo_two_moves(tab):
+    first = load_six(tab)
     click_quickly(tab, middle(tab, UNDO), 2)
     expect_aboard(tab, first(4))
     reload(tab)
     expect_aboard(tab, first(4))
 
 
-def six_taps_undo_and_redo_six(tab, first):
+def six_taps_undo_and_redo_six(tab):
+    first = load_six(tab)
     tab.call("Emulation.setDeviceMetricsOverride", width=375, height=667, deviceScaleFactor=2, mobile=True)
     tab.call("Emulation.setTouchEmulationEnabled", enabled=True)
     tap_quickly(tab, middle(tab, UNDO), 6)
@@ -73,21 +75,24 @@ def six_taps_undo_and_redo_six(tab, first):
     expect_aboard(tab, first(6))
 
 
-def clicks_after_the_last_move_do_nothing(tab, first):
+def clicks_after_the_last_move_do_nothing(tab):
+    first = load_six(tab)
     click_quickly(tab, middle(tab, UNDO), 8)
     expect_aboard(tab, {})
     click_quickly(tab, middle(tab, REDO), 2)
     expect_aboard(tab, first(2))
 
 
-def a_double_click_on_clear_is_one_move(tab, first):
+def a_double_click_on_clear_is_one_move(tab):
+    first = load_six(tab)
     click_quickly(tab, middle(tab, CLEAR), 2)
     expect_aboard(tab, {})
     click_quickly(tab, middle(tab, UNDO), 2)
     expect_aboard(tab, first(5))
 
 
-def undo_behind_a_panel_hears_no_second_half(tab, first):
+def undo_behind_a_panel_hears_no_second_half(tab):
+    first = load_six(tab)
     spot = middle(tab, UNDO)
     tab.click(".to-charters")
     tab.wait_for("dialog")
@@ -98,12 +103,24 @@ def undo_behind_a_panel_hears_no_second_half(tab, first):
     expect_aboard(tab, first(5))
 
 
-def a_double_click_switches_sound_once(tab, _):
+def a_double_click_switches_sound_once(tab):
     assert tab.each(SOUND, "it.ariaPressed") == ["true"]
     click_quickly(tab, middle(tab, SOUND), 2)
     assert tab.each(SOUND, "it.ariaPressed") == ["false"]
     reload(tab)
     assert tab.each(SOUND, "it.ariaPressed") == ["false"]
+
+
+def a_third_click_counts_on_sound_but_skips_no_ride(tab):
+    click_quickly(tab, middle(tab, SOUND), 3)
+    assert tab.each(SOUND, "it.ariaPressed") == ["true"]
+    tab.click("#rack-trombone")
+    tab.wait_for("#floor-trombone")
+    click_quickly(tab, middle(tab, DEPART), 3)
+    assert tab.texts(DEPART) == ["Skip ahead"] and tab.texts(".award") == []
+    time.sleep(1)
+    click_quickly(tab, middle(tab, DEPART), 1)
+    assert tab.texts(".call h3") == ["What a clatter!"]
 
 
 CASES = [
@@ -113,6 +130,7 @@ CASES = [
     a_double_click_on_clear_is_one_move,
     undo_behind_a_panel_hears_no_second_half,
     a_double_click_switches_sound_once,
+    a_third_click_counts_on_sound_but_skips_no_ride,
 ]
 
 with serve() as site, Chromium() as chromium:
@@ -122,4 +140,5 @@ with serve() as site, Chromium() as chromium:
             tab.call("Emulation.setDeviceMetricsOverride",
                      width=1280, height=720, deviceScaleFactor=1, mobile=False)
             print(check.__name__)
-            check(tab, load_six(tab))
+            tab.wait_for(".game")
+            check(tab)

@@ -2,8 +2,8 @@
 import test_tabs { BrowserTab, css, open_blank_tab, open_tab, wait }
 import ./design { Design }
 import ./helpers/charter_steps {
-  edit_charter, fill_in, follow, listing, open_jazz_and_nook, open_with_old_charters, perfect,
-  press_make, press_save, remove, saves, start_editing, station,
+  edit_charter, fill_in, follow, listing, make_charter, open_jazz_and_nook, open_with_old_charters,
+  perfect, press_make, press_save, remove, ride, saves, start_editing, station,
 }
 import ./helpers/fixtures { id_of, jazz_duet, jazz_night, jazz_packing, nook, too_hard }
 import ./helpers/page_steps { click_all, place_of, press_all, saved_text }
@@ -153,6 +153,25 @@ test "another tab shows a new name, and leaves a new puzzle for the first leg" {
   for _ in 0..2 {
     expect station(first) == "Jazz Morning" and perfect(first) == [2, 2]
     first.reload()
+  }
+}
+
+test "if two tabs name a charter, the later name stands, with the packing and the best" {
+  set_time_limit(120s)
+  first = open_tab("/")
+  first.resize(1280, 720)
+  make_charter(first, jazz_night)
+  expect ride(first, jazz_packing) == 3
+  tabs = [first, open_tab("/")]
+  for i, name in ["Blues", "Ragtime"] {
+    start_editing(tabs[i], "Jazz Night")
+    tabs[i].type("Name", name)
+  }
+
+  for tab in tabs { press_save(tab) }
+  for tab in tabs {
+    expect station(tab) == "Ragtime" and listing(tab) == [("Ragtime", 3)]
+    expect tab.count(css(".piece")) == 3 and tab.is_visible("Your best: 4 bare, with 3 cases.")
   }
 }
 

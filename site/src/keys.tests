@@ -25,6 +25,16 @@ test "a case is loaded, moved, turned and put back by the keys, and the focus go
   expect place_of(tab, :banjo) == "rack" and tab.is_focused(on_rack(:banjo))
 }
 
+test "Space loads a case and Backspace puts it back, where it keeps its turn" {
+  tab = open_leg("Jostle Green")
+  tab.press_in(on_rack(:banjo), "space")
+  expect place_of(tab, :banjo) == "column 2, row 2, turned 0°"
+  press_all(tab, "r backspace")
+  expect place_of(tab, :banjo) == "rack" and tab.is_focused(on_rack(:banjo))
+  tab.press("space")
+  expect place_of(tab, :banjo) == "column 2, row 1, turned 90°"
+}
+
 test "the page says so when a case has no room" {
   tab = open_leg("Little Wobbling")
   tab.press_in(on_rack(:saddle), "enter")

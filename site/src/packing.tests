@@ -1,7 +1,10 @@
 import random
 import test_tabs { BrowserTab, css, open_tab }
 import ./helpers/layouts { piece }
-import ./helpers/page_steps { on_floor, on_rack, open_packed, place_of, saved_text }
+import ./helpers/page_steps {
+  click_all, on_floor, on_rack, open_leg, open_packed, pack, place_of, ride_to_the_end, saved_text,
+  total,
+}
 
 with test_tabs
 
@@ -92,4 +95,19 @@ test "cases can still be packed, and moves undone, when the browser won't save t
   move_on(tab, :satchel)
   expect place_of(tab, :banjo) == "column 2, row 1, turned 0°" and place_of(tab, :satchel) != "rack"
   expect tab.is_visible("Your changes couldn't be saved on this device.")
+}
+
+test "Restore is a move that can be undone, and Undo doesn't outlast a reload" {
+  tab = open_leg("Little Wobbling")
+  tab.resize(1280, 720)
+  pack(tab, [piece(:trombone, 0, 0, turns: 2), piece(:boots, 2, 0, turns: 1)])
+  ride_to_the_end(tab)
+  click_all(tab, ["Repack", "Clear", "Restore"])
+  expect place_of(tab, :trombone) == "column 1, row 1, turned 180°"
+  expect place_of(tab, :boots) == "column 3, row 1, turned 90°"
+  tab.click("Undo")
+  expect tab.count(css(".piece")) == 0 and tab.is_enabled("Undo") and tab.is_enabled("Redo")
+  tab.reload()
+  expect tab.count(css(".piece")) == 0 and tab.is_disabled("Undo") and tab.is_disabled("Redo")
+  expect total(tab) == 3
 }

@@ -47,6 +47,15 @@ test "the floor has 3 to 9 columns and 3 to 6 rows, and any square can be a wall
   expect tab.count(css(".square")) == 27 and walls(tab) == 1
 }
 
+test "a wall that a narrower floor leaves out is back when the floor grows again" {
+  tab = open_workshop()
+  tab.click("Wall at column 6, row 4")
+  tab.type("Columns", "5")
+  expect walls(tab) == 0
+  tab.type("Columns", "6")
+  expect walls(tab) == 1 and tab.attribute("Wall at column 6, row 4", "aria-pressed") == "true"
+}
+
 test "a design starts from any leg or charter, or from an empty car, and outlasts the workshop" {
   tab = open_with_old_charters([jazz_night])
   tab.click("Charters")
