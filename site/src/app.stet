@@ -28,23 +28,16 @@ const config = site.Config { wasm: ["site/src/solver"] }
 // A ride is recorded only as it leaves, so the way that it ends can't change what it earns.
 claim never uses saved.keep_if_best except [journey.depart]
 
-// A charter is added only by the function that runs the search.
-claim never uses saved.add_charter except [office.settle]
-
-// Only these reach the shelves, so the claims on them here cover every change to a charter.
-claim never uses shelves.add except [saved.add_charter]
-claim never uses shelves.change except [saved.rename_charter, saved.replace_charter]
-claim never uses shelves.forget except [saved.remove_charter, saved.replace_charter]
-
-// A charter is edited only by the function that asks before it costs any stars.
-claim never uses saved.rename_charter except [office.revise]
-claim never uses saved.replace_charter except [office.revise]
+// There are four ways to change the stored charters. One is added only by the function that runs
+// the search, and is edited or removed only by those that ask before it costs any stars.
+claim never uses shelves.save except [shelves.add, shelves.rename, shelves.replace, shelves.remove]
+claim never uses shelves.add except [office.settle]
+claim never uses shelves.rename except [office.revise]
+claim never uses shelves.replace except [office.revise]
+claim never uses shelves.remove except [office.ask_to_remove, shelves.replace]
 
 // Only Remove and a new puzzle drop a packing or a best, so a new name can't.
-claim never uses saved.forget_saves except [saved.remove_charter, saved.replace_charter]
-
-// A charter is removed only by the action that asks first.
-claim never uses saved.remove_charter except [office.ask_to_remove]
+claim never uses saved.forget except [shelves.remove, shelves.replace]
 
 view Page() {
   <div

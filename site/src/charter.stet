@@ -1,4 +1,5 @@
-// A charter is a leg that a player has made. They're kept in a logbook of their own, oldest first.
+// A charter is a leg that a player has made. These are the rules for a logbook of them, oldest
+// first. The browser holds several such books, which shelves.stet reads and writes.
 import json { Json }
 import ./grid { Cell }
 import ./layout { Layout }

@@ -6,8 +6,8 @@ import ./journey
 import ./leg { Leg }
 import ./office
 import ./packing
-import ./saved
 import ./sharing { ShareButton }
+import ./shelves
 import ./stars { StarRow }
 import ./words
 import ./workshop { Workshop }
@@ -28,7 +28,7 @@ pub view Office() {
 }
 
 view CharterList() {
-  live charters = saved.all_charters()
+  live charters = shelves.all()
 
   <dialog.Dialog aria-labelledby="charters" on.close={office.leave()}>
     <div class="office" tabindex="-1">

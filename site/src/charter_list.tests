@@ -2,7 +2,7 @@
 import test_tabs { BrowserTab, css, open_tab, wait }
 import ./design { Design }
 import ./helpers/charter_steps {
-  Saves, listing, open_with_old_charters, perfect, remove, ride, saves, station,
+  Saves, listing, open_with_old_charters, perfect, remove_charter, ride, saves, station,
 }
 import ./helpers/fixtures { jazz_night, jazz_packing }
 import ./helpers/page_steps { click_all, on_floor, on_rack, pack, place_of, total }
@@ -71,7 +71,7 @@ test "Remove asks first, and then drops the charter, its packing and its best" {
   tab.click("Back to the train")
   expect saves(tab) == before and station(tab) == "Jazz Night"
 
-  remove(tab, 1)
+  remove_charter(tab, 1)
   expect station(tab) == "Little Wobbling" and listing(tab) == []
   expect saves(tab) == Saves { charters: none, packings: empty_book, bests: empty_book }
 }
@@ -84,7 +84,7 @@ test "any tab that's on a removed charter goes to the first leg, even from a rid
   elsewhere.click("Teeter Cross, 0 stars")
   riding.click("Depart")
   wait(1s)
-  remove(elsewhere, 1)
+  remove_charter(elsewhere, 1)
   for tab in [riding, packer] {
     expect station(tab) == "Little Wobbling" and tab.count(css(".piece, .board")) == 0
   }
@@ -147,7 +147,7 @@ test "a charter that can't be read costs no other, and stays in storage as it wa
   tab.store(:local, "charters", spoiled)
   tab.reload()
   expect tab.is_visible("Leg 1 of 12, to")
-  remove(tab, 1)
+  remove_charter(tab, 1)
   expect listing(tab) == [("Teeter Cross", 0)]
   expect (tab.stored(:local, "charters") else "").contains(`"case":"harp"`)
 

@@ -245,7 +245,7 @@ test "a double click on Depart doesn't press the map, which has scrolled under t
   expect tab.is_visible("The next stop is Jazz Night.")
 }
 
-test "once a panel closes, a click elsewhere counts at once, and on that spot after half a second" {
+test "as a panel closes, a click elsewhere counts at once, and on that spot after half a second" {
   pointer = each(Pointer.mouse, Pointer.finger)
   tab = open_jazz_and_nook()
   resize_for(tab, pointer)

@@ -3,7 +3,7 @@ import test_tabs { BrowserTab, css, open_blank_tab, open_tab, wait }
 import ./design { Design }
 import ./helpers/charter_steps {
   edit_charter, fill_in, follow, listing, make_charter, open_jazz_and_nook, open_with_old_charters,
-  perfect, press_make, press_save, remove, ride, saves, start_editing, station,
+  perfect, press_make, press_save, remove_charter, ride, saves, start_editing, station,
 }
 import ./helpers/fixtures { id_of, jazz_duet, jazz_night, jazz_packing, nook, too_hard }
 import ./helpers/page_steps { click_all, place_of, press_all, saved_text }
@@ -315,7 +315,7 @@ test "an edit doesn't undo another tab's Remove or new puzzle, however late that
   }
 
   if is_removed {
-    remove(other, 1)
+    remove_charter(other, 1)
   } else {
     have_the_sextant_travel(other)
     other.click(accept)

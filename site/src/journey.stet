@@ -5,6 +5,7 @@ import ./packing
 import ./ride { Lurch, Ride, Score, Slide }
 import ./route { legs }
 import ./saved
+import ./shelves
 import ./sound
 import ./timetable
 
@@ -69,9 +70,10 @@ task follow_other_tabs {
 // A charter may be renamed, which leaves even a ride alone, or be removed or given another puzzle.
 // A tab that's sent away doesn't save where it went, or a reload would take the editor there too.
 task follow_charter {
-  restart on saved.find(packing.leg_id)
+  run while packing.leg.charter is not none
+  restart on shelves.find(packing.leg_id)
 
-  if saved.find(packing.leg_id) is none { show(legs[0]) } else { packing.take_saved_name() }
+  if shelves.find(packing.leg_id) is none { show(legs[0]) } else { packing.take_saved_name() }
 }
 
 pub fn toggle(choice: Lurch) {
@@ -79,7 +81,7 @@ pub fn toggle(choice: Lurch) {
 }
 
 pub fn depart() {
-  if not @is_packing or packing.aboard.pieces.is_empty() or saved.is_removed(packing.leg) { return }
+  if not @is_packing or packing.aboard.pieces.is_empty() or shelves.is_removed(packing.leg) { return }
   @best_at_departure = saved.best_score(packing.leg)
   saved.keep_if_best(packing.leg, packing.aboard)
   @trip = Ride(packing.aboard, packing.leg.required)

@@ -9,6 +9,7 @@ import ./leg { Leg }
 import ./luggage { Piece }
 import ./puzzle { Proposal, Puzzle }
 import ./saved
+import ./shelves
 import ./solver
 
 pub type Room = list | workshop
@@ -112,12 +113,12 @@ fn search(puzzle: Puzzle) -> List<Piece> {
 pub fn settle(proposal: Proposal) -> Leg {
   puzzle = proposal.puzzle
   var is_new = false
-  if saved.find_afresh(puzzle.id()) is none {
+  if shelves.find_afresh(puzzle.id()) is none {
     perfect = await search(puzzle)
-    is_new = saved.add_charter(proposal, perfect)
+    is_new = shelves.add(proposal, perfect)
   }
 
-  leg = saved.find(puzzle.id()) else panic("a perfect layout doesn't score")
+  leg = shelves.find(puzzle.id()) else panic("a perfect layout doesn't score")
   if not is_new {
     toasts.show("You already have this puzzle, as “{leg.station}”.")
   }
@@ -128,11 +129,11 @@ pub fn settle(proposal: Proposal) -> Leg {
 // The charter as it is once the edit is saved, or none if the player would rather keep its stars.
 fn revise(leg: Leg, proposal: Proposal) -> Leg? {
   if proposal.puzzle.id() == leg.id() {
-    saved.rename_charter(proposal)
-    return saved.find(leg.id()) else panic("a renamed charter can't be read")
+    shelves.rename(proposal)
+    return shelves.find(leg.id()) else panic("a renamed charter can't be read")
   }
 
-  saved.check_replacing(leg, proposal.puzzle)
+  shelves.check_replacing(leg, proposal.puzzle)
   perfect = await search(proposal.puzzle)
 
   // The question comes last, so that it covers any stars that were earned during the search.
@@ -148,7 +149,7 @@ fn revise(leg: Leg, proposal: Proposal) -> Leg? {
     if not is_sure { return none }
   }
 
-  saved.replace_charter(leg, proposal, perfect)
+  shelves.replace(leg, proposal, perfect)
 }
 
 pub action ask_to_remove(leg: Leg) {
@@ -161,5 +162,5 @@ pub action ask_to_remove(leg: Leg) {
     is_destructive: true,
   )
 
-  if is_sure { saved.remove_charter(leg) }
+  if is_sure { shelves.remove(leg) }
 }

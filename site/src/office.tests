@@ -1,7 +1,7 @@
 // Making charters.
 import test_tabs { BrowserTab, css, open_tab, wait }
 import ./helpers/charter_steps {
-  enter_design, listing, make_charter, perfect, press_make, remove, ride, saves, station,
+  enter_design, listing, make_charter, perfect, press_make, remove_charter, ride, saves, station,
 }
 import ./helpers/fixtures { jazz_night, jazz_packing, too_hard }
 import ./helpers/layouts { piece }
@@ -112,9 +112,9 @@ test "a leg, its copy and another charter of the same name keep their own stars 
   make_charter(tab, Design { ..jazz_night, name: "Little Wobbling" })
   expect ride(tab, jazz_packing) == 3
   expect listing(tab) == [("Little Wobbling", 0), ("Little Wobbling", 3)]
-  remove(tab, 1)
+  remove_charter(tab, 1)
   expect listing(tab) == [("Little Wobbling", 3)] and tab.count(css(".piece")) == 3
-  remove(tab, 1)
+  remove_charter(tab, 1)
   expect total(tab) == 3 and place_of(tab, :boots) == "column 3, row 1, turned 90°"
   expect saves(tab).packings_and_bests() == before
 }

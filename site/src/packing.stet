@@ -7,8 +7,9 @@ import ./luggage { Case, Piece, Turns }
 import ./placing
 import ./route
 import ./saved
+import ./shelves
 
-pub var leg = saved.last_leg()
+pub var leg = last_leg()
 
 // This stays the same when a charter is renamed.
 pub live leg_id = @leg.id()
@@ -17,7 +18,7 @@ pub live leg_id = @leg.id()
 pub live leg_index: Int? = route.legs.find(@leg)
 pub live is_last_leg = @leg_index == route.legs.size - 1
 pub live next_leg: Leg? = if @leg_index is some(index) { route.legs.get(index + 1) } else { none }
-pub var aboard = saved.draft(saved.last_leg())
+pub var aboard = saved.draft(last_leg())
 pub var history = undo.History<Layout>.new()
 
 // Neither Undo, a drag nor what was saved brings in another leg's car or cases.
@@ -25,6 +26,12 @@ tested claim @aboard.floor == @leg.floor()
   and @aboard.pieces.all(piece => @leg.rack().has(piece.case))
 
 var rack_turns = Map<Case, Turns>()
+
+fn last_leg() -> Leg {
+  id = saved.last_leg_id()
+  if route.legs.first_where(it => it.id() == id) is some(on_the_line) { return on_the_line }
+  shelves.find(id) else route.legs[0]
+}
 
 pub fn open(next: Leg) {
   @leg = next
@@ -82,7 +89,7 @@ fn change_to(next: Layout) {
 
 // A tab that was asleep may not have heard of another's moves until it makes its own.
 fn save_move(before: Layout) {
-  if saved.is_removed(@leg) or saved.keep_move(@leg, before, @aboard) { return }
+  if shelves.is_removed(@leg) or saved.keep_move(@leg, before, @aboard) { return }
   take_saved_draft()
   toasts.show("This car was repacked in another tab.")
 }
@@ -95,5 +102,5 @@ pub fn take_saved_draft() {
 
 // It's still the same puzzle, so the car and its Undo stay.
 pub fn take_saved_name() {
-  if saved.find(@leg_id) is some(renamed) { @leg = renamed }
+  if shelves.find(@leg_id) is some(renamed) { @leg = renamed }
 }

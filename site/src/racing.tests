@@ -3,8 +3,8 @@
 import test_tabs { BrowserTab, open_blank_tab }
 import ./design { Design }
 import ./helpers/charter_steps {
-  edit_charter, everything_saved, follow, listing, make_charter, open_with_old_charters, remove,
-  station,
+  edit_charter, everything_saved, follow, listing, make_charter, open_with_old_charters,
+  remove_charter, station,
 }
 import ./helpers/fixtures { address_of, jazz_duet, jazz_night, jazz_packing, nook, pantry }
 
@@ -20,7 +20,7 @@ fn perform(tab: BrowserTab, deed: Deed) {
     :make(design) => make_charter(tab, design)
     :rename(name) => edit_charter(tab, name, "Renamed", columns: 4)
     :widen(name) => edit_charter(tab, name, "Wider", columns: 5)
-    :remove(row) => remove(tab, row)
+    :remove(row) => remove_charter(tab, row)
   }
 }
 

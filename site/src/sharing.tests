@@ -2,7 +2,7 @@
 import test_tabs { css, open_tab, wait }
 import ./design { Design }
 import ./helpers/charter_steps {
-  everything_saved, follow, listing, open_with_old_charters, perfect, remove, ride, station,
+  everything_saved, follow, listing, open_with_old_charters, perfect, remove_charter, ride, station,
 }
 import ./helpers/fixtures { address_of, forged, jazz_night, jazz_packing, too_hard }
 import ./helpers/page_steps { open_leg }
@@ -35,7 +35,7 @@ test "a link gives a friend the puzzle and its name alone, and only once" {
   friend.reload()
   wait(100ms)
   expect station(friend) == "Teeter Cross"
-  remove(friend, 1)
+  remove_charter(friend, 1)
   friend.reload()
   wait(100ms)
   expect listing(friend) == []
@@ -106,7 +106,7 @@ test "going back or forward doesn't bring back a charter that was removed" {
   tab = open_tab("/")
   follow(tab, address_of(jazz_night))
   expect station(tab) == "Jazz Night"
-  remove(tab, 1)
+  remove_charter(tab, 1)
   tab.back()
   tab.forward()
   wait(1s)

@@ -1,7 +1,7 @@
 import test_tabs { BrowserTab, css, open_tab, wait }
 import ./design { Design }
 import ./helpers/charter_steps {
-  edit_charter, follow, listing, open_with_old_charters, remove, saves, start_editing,
+  edit_charter, follow, listing, open_with_old_charters, remove_charter, saves, start_editing,
 }
 import ./helpers/fixtures { address_of, jazz_duet, jazz_night, jazz_packing, nook, pantry }
 
@@ -29,7 +29,7 @@ test "charters from several tabs stay oldest first, past the ninth and after one
   })
 
   for i, design in designs { follow(tabs[i % 2], address_of(design)) }
-  remove(tabs[0], 1)
+  remove_charter(tabs[0], 1)
   follow(tabs[1], address_of(designs[0]))
   for tab in tabs {
     expect names(tab) == (designs[1..] + designs[..1]).map(it => it.name)

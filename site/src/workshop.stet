@@ -13,7 +13,7 @@ import ./office
 import ./outline { unit }
 import ./puzzle
 import ./route
-import ./saved
+import ./shelves
 import ./words
 
 pub view Workshop() {
@@ -86,7 +86,7 @@ view StartingPoints() {
     view label() { "Start from" <Icon name={icons.chevron_down}/> }
     <menus.MenuItem on.click={office.redesign(Design {})}>"An empty car"</menus.MenuItem>
     <Copies title="The line" legs={route.legs}/>
-    <Copies title="Your charters" legs={saved.all_charters()}/>
+    <Copies title="Your charters" legs={shelves.all()}/>
   </menus.Menu>
 }
 

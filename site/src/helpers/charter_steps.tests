@@ -131,7 +131,7 @@ pub fn everything_saved(tab: BrowserTab) -> List<(Text, Text?)> {
 }
 
 // The rows count from 1.
-pub fn remove(tab: BrowserTab, row: Int) {
+pub fn remove_charter(tab: BrowserTab, row: Int) {
   tab.click("Charters")
   tab.click(css(".charters li:nth-child({row}) [aria-label^=Remove]"))
   tab.click(css("dialog.confirm .danger"))
