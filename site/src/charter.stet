@@ -78,7 +78,7 @@ pub fn find(book: Logbook, id: Str) -> Leg? {
     leg.charter is some(proposal) and leg.id() == id and is_sound(leg, proposal)
   }
 
-  claim if not book.by_station.has(id) { result is none }
+  claim if not book.by_id.has(id) { result is none }
 
   entry = try entry_at(book, id)
   if entry.proposal.puzzle.id() != id { return none }
@@ -86,35 +86,33 @@ pub fn find(book: Logbook, id: Str) -> Leg? {
 }
 
 fn entry_at(book: Logbook, id: Str) -> Entry? {
-  json.try_decode<Entry>((try book.by_station.get(id)).text())
+  json.try_decode<Entry>((try book.by_id.get(id)).text())
 }
 
-pub fn all(book: Logbook) -> List<Leg> { book.by_station.keys().filter_map(id => find(book, id)) }
+pub fn all(book: Logbook) -> List<Leg> { book.by_id.keys().filter_map(id => find(book, id)) }
 
 // One book with the charters of all these. Each has the place where it first comes, and the first
 // of its entries that can be read.
 pub fn gather(books: [Logbook]) -> Logbook {
   // No charter is lost, and none is made up.
   claim every book in books {
-    every id, _ in book.by_station { result.by_station.has(id) }
+    every id, _ in book.by_id { result.by_id.has(id) }
   }
 
-  claim every id, entry in result.by_station {
-    any book in books { book.by_station.get(id) == entry }
+  claim every id, entry in result.by_id {
+    any book in books { book.by_id.get(id) == entry }
   }
 
   var whole = Logbook {}
   for at, book in books {
-    for id, entry in book.by_station {
+    for id, entry in book.by_id {
       invariant every earlier in books[..at] {
-        every other, _ in earlier.by_station { whole.by_station.has(other) }
+        every other, _ in earlier.by_id { whole.by_id.has(other) }
       }
 
-      invariant every other, _ in book.by_station {
-        _rest.has(other) or whole.by_station.has(other)
-      }
+      invariant every other, _ in book.by_id { _rest.has(other) or whole.by_id.has(other) }
 
-      if find(whole, id) is none { whole.by_station[id] = copy entry }
+      if find(whole, id) is none { whole.by_id[id] = copy entry }
     }
   }
 
@@ -126,12 +124,12 @@ pub fn add(edit book: Logbook, proposal: Proposal, perfect: [Piece]) -> Bool {
   claim result == (find(old book, proposal.puzzle.id()) is none)
   claim if not result { identical(book, old book) }
   claim every other: Text {
-    other == proposal.puzzle.id() or book.by_station.get(other) == (old book).by_station.get(other)
+    other == proposal.puzzle.id() or book.by_id.get(other) == (old book).by_id.get(other)
   }
 
   id = proposal.puzzle.id()
   if find(book, id) is not none { return false }
-  book.by_station[id] = json.encode_raw(Entry { proposal, perfect })
+  book.by_id[id] = json.encode_raw(Entry { proposal, perfect })
   true
 }
 
@@ -152,9 +150,9 @@ pub fn Clash.sentence(self) -> Text {
 pub fn rename(edit book: Logbook, proposal: Proposal) {
   claim succeeds == (find(old book, proposal.puzzle.id()) is not none)
   claim if fails { identical(book, old book) }
-  claim book.by_station.keys() == (old book).by_station.keys()
+  claim book.by_id.keys() == (old book).by_id.keys()
   claim every other: Text {
-    other == proposal.puzzle.id() or book.by_station.get(other) == (old book).by_station.get(other)
+    other == proposal.puzzle.id() or book.by_id.get(other) == (old book).by_id.get(other)
   }
 
   // It can still be read, and only its name is different.
@@ -169,7 +167,7 @@ pub fn rename(edit book: Logbook, proposal: Proposal) {
   entry = entry_at(book, id) else panic("a charter has no entry")
   spec was = entry
   renamed = Entry { ..entry, proposal }
-  book.by_station[id] = json.encode_raw(renamed)
+  book.by_id[id] = json.encode_raw(renamed)
   prove if entry_at(book, id) returns again { again == renamed }
   proof only_the_name_differs(was.proposal, proposal, was.perfect)
 }
@@ -198,28 +196,28 @@ pub proof fn a_name_costs_nothing(leg: Leg, proposal: Proposal, saves: Logbook) 
 pub fn check_replacing(book: Logbook, id: Str, puzzle: Puzzle) {
   if find(book, id) is none { fail Clash.gone }
   if find(book, puzzle.id()) is some(other) { fail Clash.taken(other.station) }
-  if book.by_station.has(puzzle.id()) { fail Clash.taken_unreadably }
+  if book.by_id.has(puzzle.id()) { fail Clash.taken_unreadably }
 }
 
 // Puts a charter with another puzzle in the place of the one with this id.
 pub fn replace(edit book: Logbook, id: Str, proposal: Proposal, perfect: [Piece]) {
-  spec before = (old book).by_station
+  spec before = (old book).by_id
   spec new_id = proposal.puzzle.id()
   claim succeeds == (find(old book, id) is not none and not before.has(new_id))
   claim if fails { identical(book, old book) }
   claim if succeeds {
-    book.by_station.keys() == before.keys().map(key => if key == id { new_id } else { key })
+    book.by_id.keys() == before.keys().map(key => if key == id { new_id } else { key })
   }
 
   // A new name alone never starts a charter again.
   claim if new_id == id { fails }
 
   // No other charter is lost or overwritten, whether or not it can be read.
-  claim every other, entry in before { other == id or book.by_station.get(other) == entry }
+  claim every other, entry in before { other == id or book.by_id.get(other) == entry }
 
   check_replacing(book, id, proposal.puzzle)
   entry = json.encode_raw(Entry { proposal, perfect })
-  book.by_station = with_replaced(book.by_station, id, proposal.puzzle.id(), entry)
+  book.by_id = with_replaced(book.by_id, id, proposal.puzzle.id(), entry)
 }
 
 fn with_replaced(

@@ -47,7 +47,7 @@ test "any entry leaves the other charters alone, and is mended by making its puz
   jazz = add_charter(edit book, jazz_night)
   other = add_charter(edit book, Design.copy_of(legs[0]))
   spoiled = json.fill(`{"proposal":?,"perfect":?}`, finished(jazz_night), junk.tree())
-  book.by_station[jazz.id()] =
+  book.by_id[jazz.id()] =
     json.decode<json.RawJson>(if is_whole { json.encode(junk.tree()) } else { spoiled })
   expect all(book) == [other]
   expect add_charter(edit book, jazz_night) == jazz and all(book) == [jazz, other]
@@ -56,7 +56,7 @@ test "any entry leaves the other charters alone, and is mended by making its puz
 test "an entry that's filed under another's id is no charter" {
   var book = Logbook {}
   jazz = add_charter(edit book, jazz_night)
-  book.by_station[legs[0].id()] = book.by_station.get(jazz.id()) else panic("it wasn't kept")
+  book.by_id[legs[0].id()] = book.by_id.get(jazz.id()) else panic("it wasn't kept")
   expect all(book) == [jazz]
 }
 
@@ -77,7 +77,7 @@ test "a charter with a new puzzle keeps its place, wherever that is" {
   replace(edit book, made[place].id(), finished(jazz_duet), perfect_pieces(jazz_duet))
   made[place] =
     leg_for(finished(jazz_duet), perfect_pieces(jazz_duet)) else panic("it doesn't score")
-  expect all(book) == made and book.by_station.size == 3
+  expect all(book) == made and book.by_id.size == 3
 }
 
 test "an edit can't bring back a charter that has gone, or overwrite another" {
@@ -86,7 +86,7 @@ test "an edit can't bring back a charter that has gone, or overwrite another" {
   expect replace(edit book, jazz.id(), finished(nook), perfect_pieces(nook)) fails Clash.taken(
     "Nook"
   )
-  book.by_station[other.id()] = json.encode_raw("spoiled")
+  book.by_id[other.id()] = json.encode_raw("spoiled")
   expect replace(
     edit book,
     jazz.id(),
@@ -104,16 +104,16 @@ test "an edit can't bring back a charter that has gone, or overwrite another" {
     finished(jazz_duet),
     perfect_pieces(jazz_duet),
   ) fails Clash.gone
-  expect book.by_station.keys() == [other.id()]
+  expect book.by_id.keys() == [other.id()]
 }
 
 test "gathered books have each charter once, where it first came, by its first readable entry" {
   var books = List.filled(3, Logbook {})
   (jazz, other) = (add_charter(edit books[0], jazz_night), add_charter(edit books[0], nook))
-  books[0].by_station[jazz.id()] = json.encode_raw("spoiled")
+  books[0].by_id[jazz.id()] = json.encode_raw("spoiled")
   duet = add_charter(edit books[1], jazz_duet)
   _ = add_charter(edit books[1], Design { ..nook, name: "Twin" })
   _ = add_charter(edit books[2], jazz_night)
-  books[2].by_station[duet.id()] = json.encode_raw("spoiled")
+  books[2].by_id[duet.id()] = json.encode_raw("spoiled")
   expect all(gather(books)) == [jazz, other, duet] and all(gather([])) == []
 }

@@ -81,7 +81,10 @@ pub fn toggle(choice: Lurch) {
 }
 
 pub fn depart() {
-  if not @is_packing or packing.aboard.pieces.is_empty() or shelves.is_removed(packing.leg) { return }
+  if not @is_packing or packing.aboard.pieces.is_empty() or shelves.is_removed(packing.leg) {
+    return
+  }
+
   @best_at_departure = saved.best_score(packing.leg)
   saved.keep_if_best(packing.leg, packing.aboard)
   @trip = Ride(packing.aboard, packing.leg.required)

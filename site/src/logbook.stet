@@ -1,5 +1,8 @@
-// A layout for each leg, as it's kept in the browser. Scores aren't kept, but are earned again from
-// the layouts, so whatever is in storage, none can break the rules.
+// An entry for each leg, as it's kept in the browser. In the books of packings and of bests, which
+// the methods here read, an entry is a list of pieces. In a book of charters it's a charter.Entry.
+//
+// Scores aren't kept, but are earned again from the layouts, so whatever is in storage, none can
+// break the rules.
 import format
 import json { Json }
 import ./layout { Layout }
@@ -7,13 +10,14 @@ import ./leg { Leg }
 import ./luggage { Piece }
 import ./ride { Ride, Score }
 
-// Each entry is a list of pieces, unless it was damaged or another version wrote it. So it's held
-// as it was written, and is read only when its own leg is asked for. The keys are the legs' ids.
-pub data Logbook { by_station: Map<Text, json.RawJson> = Map() }
+// A leg's id is its station, or a charter's puzzle. An entry may be damaged, or from another
+// version, so it's held as it was written, and is read only when its own leg is asked for.
+pub data Logbook { by_id: Map<Text, json.RawJson> = Map() }
 
+// Saves call the entries "by_station", whatever their ids are.
 pub Logbook is Json {
   fn put_to(self, edit out: json.Out, _: format.Levels) {
-    out.put_json((edit text) => text.add(json.fill(`{"by_station":?}`, @by_station)))
+    out.put_json((edit text) => text.add(json.fill(`{"by_station":?}`, @by_id)))
   }
 
   fn get_from<I: format.Reader of json.In>(edit input: I, _: format.Levels) -> Logbook? {
@@ -21,12 +25,12 @@ pub Logbook is Json {
   }
 }
 
-// Any JSON will do for an entry, and if a station has two, the later one stands. So nothing that's
+// Any JSON will do for an entry, and if a leg has two, the later one stands. So nothing that's
 // saved for one leg can spoil the whole text.
 fn split_into_entries(text: Str) -> Logbook? {
   doc = json.parse_with(text, json.Options { allow_duplicates: true, keep_deeper_raw: true })
   var book = Logbook {}
-  for entry in doc.at("by_station").entries() { book.by_station[entry.name] = entry.value.raw() }
+  for entry in doc.at("by_station").entries() { book.by_id[entry.name] = entry.value.raw() }
   book
 }
 
@@ -45,21 +49,21 @@ spec fn is_for(layout: Layout, leg: Leg) -> Bool {
 
 spec fn differs_only_at(before: Logbook, after: Logbook, leg: Leg) -> Bool {
   every id: Text {
-    id == leg.id() or after.by_station.get(id) == before.by_station.get(id)
+    id == leg.id() or after.by_id.get(id) == before.by_id.get(id)
   }
 }
 
 pub fn Logbook.layout(self, leg: Leg) -> Layout {
   claim is_for(result, leg)
-  claim if not @by_station.has(leg.id()) { result.pieces.is_empty() }
+  claim if not @by_id.has(leg.id()) { result.pieces.is_empty() }
 
   // An entry that can't be read starts afresh.
-  claim if @by_station.get(leg.id()) is some(entry) and not result.pieces.is_empty() {
+  claim if @by_id.get(leg.id()) is some(entry) and not result.pieces.is_empty() {
     any pieces: List<Piece> { json.means(entry.text(), pieces) }
   }
 
   floor = leg.floor()
-  entry = @by_station.get(leg.id()) else return Layout(floor)
+  entry = @by_id.get(leg.id()) else return Layout(floor)
   pieces = json.try_decode<List<Piece>>(entry.text()) else return Layout(floor)
   Layout.of(floor, pieces.filter(piece => {
     leg.rack().has(piece.case) and 0 <= piece.at.x < floor.width and 0 <= piece.at.y < floor.height
@@ -68,7 +72,7 @@ pub fn Logbook.layout(self, leg: Leg) -> Layout {
 
 // Nothing that's saved for one leg can cost a player another leg's packing, and so its score.
 pub proof fn only_its_own_entry_counts(book: Logbook, other: Logbook, leg: Leg) {
-  claim if book.by_station.get(leg.id()) == other.by_station.get(leg.id())
+  claim if book.by_id.get(leg.id()) == other.by_id.get(leg.id())
       and book.layout(leg) returns here
       and other.layout(leg) returns there {
     here == there
@@ -82,7 +86,7 @@ pub fn Logbook.score(self, leg: Leg) -> Score? {
   }
 
   // Nobody has a score for a leg on which nothing was kept.
-  claim if not @by_station.has(leg.id()) { result is none }
+  claim if not @by_id.has(leg.id()) { result is none }
 
   Ride(@layout(leg), leg.required).score
 }
@@ -97,7 +101,7 @@ fn Logbook.keep(edit self, leg: Leg, layout: Layout) {
     fail WrongLeg {}
   }
 
-  @by_station[leg.id()] = json.encode_raw(layout.pieces)
+  @by_id[leg.id()] = json.encode_raw(layout.pieces)
 }
 
 // Keeps a move that turned `from` into `to`. Returns false if the leg has been repacked since.
@@ -136,9 +140,9 @@ pub fn Logbook.keep_if_best(edit self, leg: Leg, layout: Layout) {
 }
 
 pub fn Logbook.forget(edit self, leg: Leg) {
-  claim not @by_station.has(leg.id())
+  claim not @by_id.has(leg.id())
   claim differs_only_at(old self, self, leg)
 
   id = leg.id()
-  @by_station.retain((other, _) => other != id)
+  @by_id.retain((other, _) => other != id)
 }

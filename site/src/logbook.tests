@@ -17,7 +17,7 @@ test "a record is only replaced by a better layout that scores" {
 
 test "saved cases that couldn't be there are left out" {
   var book = Logbook {}
-  book.by_station[legs[0].station] = json.encode_raw([
+  book.by_id[legs[0].station] = json.encode_raw([
     piece(:hatbox, 3, 2), piece(:boots, Int.max_value(), 0), piece(:tuba, 0, 0),
     piece(:saddle, 0, 0),
   ])

@@ -46,8 +46,8 @@ test "a worse ride in another tab doesn't cost the best one, which can be brough
 
 test "a saved record earns stars only if it would score today" {
   var book = Logbook {}
-  book.by_station["Little Wobbling"] = json.encode_raw([piece(:trombone, 0, 0)])
-  book.by_station["Teeter Cross"] = json.encode_raw(legs[1].perfect_layout().pieces)
+  book.by_id["Little Wobbling"] = json.encode_raw([piece(:trombone, 0, 0)])
+  book.by_id["Teeter Cross"] = json.encode_raw(legs[1].perfect_layout().pieces)
   tab = open_leg("Little Wobbling")
   tab.store(:local, "records", json.encode(book))
   expect tab.is_visible("Teeter Cross, 3 stars") and tab.texts(css(".total")) == ["★ 3 / 36"]

@@ -104,13 +104,13 @@ fn change(id: Str, make_change: fn(edit Logbook) fails Clash) -> Bool {
 // on another. A new shelf has none, and the one that gives a charter its place may have an entry
 // that can't be read.
 fn with_shown_entry(take book: Logbook, id: Str) -> Logbook {
-  if @gathered.by_station.get(id) is some(entry) { book.by_station[id] = copy entry }
+  if @gathered.by_id.get(id) is some(entry) { book.by_id[id] = copy entry }
   book
 }
 
 // There are several if it arrived in two tabs at once, or was made again when it couldn't be read.
 fn keys_with(id: Str) -> List<Text> {
-  @shelves.keys().filter(key => @shelves[key].book.by_station.has(id))
+  @shelves.keys().filter(key => @shelves[key].book.by_id.has(id))
 }
 
 // It sorts after every key that this tab has seen, whatever the clock says.
@@ -152,7 +152,7 @@ fn read_again_for(id: Str) {
 fn save() {
   for key in @shelves.keys().filter(it => not @shelves[it].is_saved) {
     unsaved = copy @shelves[key].book
-    stored: Text? = if unsaved.by_station.is_empty() { none } else { json.encode(unsaved) }
+    stored: Text? = if unsaved.by_id.is_empty() { none } else { json.encode(unsaved) }
     if Storage.set(:local, key, stored) { @shelves[key] = Shelf { book: unsaved, stored } }
   }
 }
