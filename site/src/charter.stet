@@ -36,9 +36,7 @@ pub fn leg_for(proposal: Proposal, perfect: [Piece]) -> Leg? {
   puzzle = proposal.puzzle
   floor = puzzle.floor()
   rack = puzzle.required + puzzle.spares
-  layout = Layout.of(floor, perfect.filter(piece => {
-    rack.has(piece.case) and 0 <= piece.at.x < floor.width and 0 <= piece.at.y < floor.height
-  }))
+  layout = Layout.of_stored(floor, rack, perfect)
 
   leg = Leg {
     station: proposal.name,

@@ -59,6 +59,14 @@ pub fn Layout.of(floor: Floor, pieces: [Piece]) -> Layout {
   layout
 }
 
+// The same for pieces from storage, which may name any case and any place. `Layout.of` adds a
+// piece's cells to its place to see if it fits, and for a place far outside the car that overflows.
+pub fn Layout.of_stored(floor: Floor, rack: [Case], pieces: [Piece]) -> Layout {
+  Layout.of(floor, pieces.filter(piece => {
+    rack.has(piece.case) and 0 <= piece.at.x < floor.width and 0 <= piece.at.y < floor.height
+  }))
+}
+
 pub fn Layout.find(self, case: Case) -> Piece? {
   claim if result is some(piece) {
     piece.case == case and @pieces.has(piece)

@@ -65,9 +65,7 @@ pub fn Logbook.layout(self, leg: Leg) -> Layout {
   floor = leg.floor()
   entry = @by_id.get(leg.id()) else return Layout(floor)
   pieces = json.try_decode<List<Piece>>(entry.text()) else return Layout(floor)
-  Layout.of(floor, pieces.filter(piece => {
-    leg.rack().has(piece.case) and 0 <= piece.at.x < floor.width and 0 <= piece.at.y < floor.height
-  }))
+  Layout.of_stored(floor, leg.rack(), pieces)
 }
 
 // Nothing that's saved for one leg can cost a player another leg's packing, and so its score.
