@@ -23,7 +23,7 @@ tested claim if @trip?.score is some(earned) {
 }
 
 // The car that's being packed is the one that's saved, whichever tab saved it.
-tested claim if @trip is none { packing.aboard == saved.draft(packing.leg) }
+tested claim if @trip is none { packing.aboard == saved.packing(packing.leg) }
 
 var chosen: Lurch? = none
 var best_at_departure: Score? = none
@@ -62,9 +62,9 @@ pub live stars = legs.map(leg => stars_on(leg))
 // A ride keeps the layout that it left with, and catches up afterward.
 task follow_other_tabs {
   run while @is_packing
-  restart on saved.draft(packing.leg)
+  restart on saved.packing(packing.leg)
 
-  if packing.aboard != saved.draft(packing.leg) { packing.take_saved_draft() }
+  if packing.aboard != saved.packing(packing.leg) { packing.take_saved_packing() }
 }
 
 // A charter may be renamed, which leaves even a ride alone, or be removed or given another puzzle.

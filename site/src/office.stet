@@ -22,39 +22,41 @@ pub table Refusal | sentence: Str {
 
 pub var room: Room? = none
 
-// A design, and why it was refused, if it has been tried.
-data Work { design: Design = Design {}, refusal: Text? = none }
+// A design, and why it was refused, if it has been submitted.
+data Form { design: Design = Design {}, refusal: Text? = none }
 
-// It stays while the workshop is shut, or is used for an edit, until it has been made.
-var unmade = Work {}
+data Edit { original: Leg, form: Form }
 
-// The charter that's being edited, and its edit. Leaving the workshop drops them.
-pub var edited: Leg? = none
-var unsaved = Work {}
+// It stays while the workshop is shut, or is used for an edit, until its charter has been made.
+var new_charter_form = Form {}
 
-live work = if @edited is none { @unmade } else { @unsaved }
-pub live draft = @work.design
-pub live refusal = @work.refusal
+// Leaving the workshop drops it.
+var current_edit: Edit? = none
+
+live shown_form = @current_edit?.form else @new_charter_form
+pub live shown_design = @shown_form.design
+pub live refusal = @shown_form.refusal
+pub live charter_being_edited = @current_edit?.original
 
 var is_asking = false
-pub live is_searching = make.running and not @is_asking
+pub live is_searching = submit.running and not @is_asking
 
-fn set_work(next: Work) {
-  if @edited is none { @unmade = next } else { @unsaved = next }
+fn set_shown_form(form: Form) {
+  if edit @current_edit is some(it) { it.form = form } else { @new_charter_form = form }
 }
 
-// A search is called off when the player leaves the workshop, or changes the draft.
+// A search is called off when the player leaves the workshop, or changes the design.
 pub fn enter(next: Room?) {
-  make.stop()
+  submit.stop()
   @room = next
-  @edited = none
+  @current_edit = none
 }
 
 pub fn leave() { enter(none) }
 
 pub fn redesign(design: Design) {
-  make.stop()
-  set_work(Work { design })
+  submit.stop()
+  set_shown_form(Form { design })
 }
 
 pub fn start_from(design: Design) {
@@ -64,8 +66,7 @@ pub fn start_from(design: Design) {
 
 pub fn start_editing(leg: Leg) {
   enter(:workshop)
-  @edited = leg
-  redesign(Design.copy_of(leg))
+  @current_edit = Edit { original: leg, form: Form { design: Design.copy_of(leg) } }
 }
 
 pub fn open(leg: Leg) {
@@ -73,16 +74,16 @@ pub fn open(leg: Leg) {
   journey.go_to(leg)
 }
 
-// Makes the draft into a charter, or saves it as the one that's being edited.
-pub action make() {
+// Makes the design into a charter, or saves it as the one that's being edited.
+pub action submit() {
   skip if running
 
-  design = copy @draft
+  design = copy @shown_design
   proposal = design.proposal() else return
-  set_work(Work { design })
+  set_shown_form(Form { design })
   @is_asking = false
   leg = {
-    match @edited {
+    match @charter_being_edited {
       some(original) => await revise(original, proposal) else return
       none => await settle(proposal)
     }
@@ -92,10 +93,10 @@ pub action make() {
       Clash(clash) => clash.sentence()
     }
 
-    return set_work(Work { design, refusal: sentence })
+    return set_shown_form(Form { design, refusal: sentence })
   }
 
-  set_work(Work {})
+  set_shown_form(Form {})
   open(leg)
 }
 

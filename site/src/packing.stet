@@ -18,7 +18,7 @@ pub live leg_id = @leg.id()
 pub live leg_index: Int? = route.legs.find(@leg)
 pub live is_last_leg = @leg_index == route.legs.size - 1
 pub live next_leg: Leg? = if @leg_index is some(index) { route.legs.get(index + 1) } else { none }
-pub var aboard = saved.draft(last_leg())
+pub var aboard = saved.packing(last_leg())
 pub var history = undo.History<Layout>.new()
 
 // Neither Undo, a drag nor what was saved brings in another leg's car or cases.
@@ -35,7 +35,7 @@ fn last_leg() -> Leg {
 
 pub fn open(next: Leg) {
   @leg = next
-  take_saved_draft()
+  take_saved_packing()
   @rack_turns.clear()
 }
 
@@ -90,13 +90,13 @@ fn change_to(next: Layout) {
 // A tab that was asleep may not have heard of another's moves until it makes its own.
 fn save_move(before: Layout) {
   if shelves.is_removed(@leg) or saved.keep_move(@leg, before, @aboard) { return }
-  take_saved_draft()
+  take_saved_packing()
   toasts.show("This car was repacked in another tab.")
 }
 
 // Undo is cleared, since it would take back what was packed elsewhere.
-pub fn take_saved_draft() {
-  @aboard = saved.draft(@leg)
+pub fn take_saved_packing() {
+  @aboard = saved.packing(@leg)
   @history.clear()
 }
 

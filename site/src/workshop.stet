@@ -18,10 +18,10 @@ import ./words
 
 pub view Workshop() {
   <dialog.Dialog class="bench" aria-labelledby="workshop" on.close={office.enter(:list)}>
-    <form class="workshop" on.submit={office.make()}>
+    <form class="workshop" on.submit={office.submit()}>
       <div class="heading">
         <h2 id="workshop" tabindex="-1" autofocus>
-          if office.edited is some(leg) {
+          if office.charter_being_edited is some(leg) {
             "Editing “" <bdi>{leg.station}</bdi> "”"
           } else {
             "The workshop"
@@ -40,8 +40,8 @@ pub view Workshop() {
 }
 
 view Footer() {
-  live missing = office.draft.what_is_missing()
-  live is_edit = office.edited is not none
+  live missing = office.shown_design.what_is_missing()
+  live is_edit = office.charter_being_edited is not none
 
   <footer>
     <p role="status" class.refused={office.refusal is not none}>
@@ -72,11 +72,11 @@ fn stop_if_searching(event: PointerEvent) {
   if not office.is_searching { return }
   event.prevent_default()
   clicks.spend_button()
-  office.make.stop()
+  office.submit.stop()
 }
 
 fn change(make_change: fn(edit Design)) {
-  var design = copy office.draft
+  var design = copy office.shown_design
   make_change(edit design)
   office.redesign(design)
 }
@@ -108,19 +108,19 @@ view Particulars() {
       <input
         dir="auto"
         autocomplete="off"
-        value={office.draft.name}
+        value={office.shown_design.name}
         on.input={change(it => it.name = copy value)}
       />
     </label>
     <label>
       "Columns"
-      <select value={office.draft.width} on.change={change(it => it.width = value)}>
+      <select value={office.shown_design.width} on.change={change(it => it.width = value)}>
         for count in 3..=9 { <option value="{count}">"{count}"</option> }
       </select>
     </label>
     <label>
       "Rows"
-      <select value={office.draft.height} on.change={change(it => it.height = value)}>
+      <select value={office.shown_design.height} on.change={change(it => it.height = value)}>
         for count in 3..=6 { <option value="{count}">"{count}"</option> }
       </select>
     </label>
@@ -130,7 +130,7 @@ view Particulars() {
 // Tab stops at one square, and the arrows lead to the others.
 view FloorPlan() {
   var last_focused = Cell(0, 0)
-  live floor = Floor { width: office.draft.width, height: office.draft.height }
+  live floor = Floor { width: office.shown_design.width, height: office.shown_design.height }
   live tab_stop = if @floor.is_open(@last_focused) { @last_focused } else { Cell(0, 0) }
 
   fn step(direction: Direction) {
@@ -149,7 +149,7 @@ view FloorPlan() {
     on.keydown.down.prevent={step(:right)}
   >
     for cell in @floor.open_cells() key (cell.x, cell.y) {
-      is_wall = office.draft.walls.has(cell)
+      is_wall = office.shown_design.walls.has(cell)
       <button
         id="square-{cell.x}-{cell.y}"
         type="button"
@@ -172,7 +172,7 @@ view FloorPlan() {
 view Catalog() {
   <section aria-labelledby="catalog">
     <h3 id="catalog" class="eyebrow">
-      "The rack: {office.draft.rack.size} chosen, of {puzzle.most_cases} at most"
+      "The rack: {office.shown_design.rack.size} chosen, of {puzzle.most_cases} at most"
     </h3>
     <div class="catalog">
       for case in Case.all { <Offer case={case}/> }
@@ -181,7 +181,8 @@ view Catalog() {
 }
 
 view Offer(case: Case) {
-  (is_chosen, is_required) = (office.draft.rack.has(case), office.draft.required.has(case))
+  (is_chosen, is_required) =
+    (office.shown_design.rack.has(case), office.shown_design.required.has(case))
 
   <div class="offer" class.chosen={is_chosen}>
     <button
