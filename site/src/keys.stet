@@ -1,6 +1,7 @@
 // Playing by the keyboard.
 import widgets/shortcuts { Command }
 import widgets/toasts
+import ./clicks
 import ./grid { Direction }
 import ./hand
 import ./journey
@@ -72,7 +73,7 @@ pub fn press_on_case(event: KeyEvent, case: Case) {
 
 // A click that no pointer made comes from a screen reader or a voice, and does what Enter does.
 pub fn click_on_floor_case(event: PointerEvent, case: Case) {
-  if event.click_count > 0 or hand.grip is not none { return }
+  if clicks.kind(event) != :no_pointer or hand.grip is not none { return }
   Window.focus("floor-{case.name}")
   perform(:place, case)
 }

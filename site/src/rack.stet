@@ -1,5 +1,6 @@
 // The rack, which keeps a slot for each case even while that's aboard.
 import ./case_art { CaseArt }
+import ./clicks
 import ./hand
 import ./journey
 import ./keys
@@ -29,7 +30,7 @@ view Slot(case: Case) {
     disabled={not is_within_reach}
     on.pointerdown={if is_within_reach { hand.press(event, case) }}
     on.pointermove={hand.move(event)}
-    on.click={if event.click_count == 0 { keys.load(case) }}
+    on.click={if clicks.kind(event) == :no_pointer { keys.load(case) }}
     on.keydown={keys.press_on_case(event, case)}
   >
     <svg viewBox="-205 -205 410 410" aria-hidden="true">

@@ -51,7 +51,7 @@ pub view SoundButton() {
     aria-label="Sound"
     data-tip="Sound"
     aria-pressed={@is_on.value}
-    on.click={if not clicks.is_second_half(event) { @is_on.set(not @is_on.value) }}
+    on.click={if clicks.kind(event) != :second { @is_on.set(not @is_on.value) }}
   >
     <Icon name={if @is_on.value { icons.volume_2 } else { icons.volume_x }}/>
   </button>

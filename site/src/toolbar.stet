@@ -1,5 +1,6 @@
 // The buttons that act on the whole layout.
 import icons { Icon }
+import ./clicks
 import ./hints
 import ./journey
 import ./packing
@@ -35,9 +36,10 @@ pub view Toolbar() {
   </div>
 }
 
-// The second half of a double click on Depart doesn't skip the ride.
+// The rest of a run of clicks on Depart doesn't skip the ride.
 fn depart_or_skip(event: PointerEvent) {
-  if journey.is_packing { journey.depart() } else if event.click_count < 2 { journey.arrive() }
+  if journey.is_packing { return journey.depart() }
+  if clicks.kind(event) is :no_pointer | :first { journey.arrive() }
 }
 
 view Tool(label: Str, icon: icons.Drawing, applies: Bool, on.use) {

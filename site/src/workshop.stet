@@ -68,10 +68,10 @@ view Footer() {
 
 // The second half of a double click neither stops a search nor starts one again.
 fn stop_if_searching(event: PointerEvent) {
-  if clicks.is_second_half(event) { return event.prevent_default() }
+  if clicks.kind(event) == :second { return event.prevent_default() }
   if not office.is_searching { return }
   event.prevent_default()
-  clicks.spend_button()
+  clicks.treat_as_gone()
   office.submit.stop()
 }
 
