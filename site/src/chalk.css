@@ -7,7 +7,7 @@
 .resting-place { stroke: var(--loose); stroke-width: 5; stroke-dasharray: 2 13 }
 
 .bare { animation: appear 320ms cubic-bezier(0.3, 1.6, 0.6, 1) backwards }
-.bare circle { fill: #ffd95e; stroke: #b9861c; stroke-width: 5 }
+.bare circle { fill: var(--earned); stroke: #b9861c; stroke-width: 5 }
 .bare text { fill: #63430a; font: 700 36px var(--font-heading); text-anchor: middle }
 
 @keyframes appear { from { scale: 0 } }

@@ -19,7 +19,7 @@ h2 { font-size: 1.6rem; outline: none }
 footer { display: flex; flex-wrap: wrap; justify-content: space-between; gap: 8px }
 
 .charters { display: grid; grid-template-columns: minmax(0, 1fr); gap: 8px; overflow-y: auto; padding: 4px; list-style: none }
-li { margin: 0; border: 1px solid #d8c9a3; border-left: 3px solid var(--brass); border-radius: 9px; background: #fffbf0 }
+li { margin: 0; border: 1px solid var(--paper-edge); border-left: 3px solid var(--brass); border-radius: 9px; background: var(--paper-light) }
 li[aria-current="true"] { border-color: var(--livery) }
 
 .open { display: grid; grid-template-columns: minmax(0, 1fr) auto; gap: 0 10px; align-items: center; width: 100%; padding: 8px 12px; text-align: left }
@@ -28,7 +28,7 @@ li[aria-current="true"] { border-color: var(--livery) }
 .open small { color: var(--muted-foreground); font-size: 0.82rem }
 .earnings { grid-area: 1 / 2 / 3; padding: 3px 10px; border-radius: 14px; background: var(--livery-dark) }
 
-.deeds { display: flex; justify-content: end; border-top: 2px dashed #e6dabb }
+.deeds { display: flex; justify-content: end; border-top: 2px dashed var(--paper-dark) }
 .deeds > :global(button) { gap: 5px; padding-inline: 10px; font-size: 0.85rem }
 
 @media (max-width: 860px), (max-height: 500px) {

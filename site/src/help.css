@@ -7,7 +7,7 @@
   border: 2px solid var(--brass);
   border-radius: 12px;
   background: var(--paper);
-  box-shadow: 0 3px 8px #10201a44;
+  box-shadow: 0 3px 8px var(--ground-shadow);
   font-size: 1rem;
   line-height: 1.3;
   text-align: center;

@@ -3,7 +3,7 @@
 .dashes { fill: none; stroke: #fff; stroke-width: 4; stroke-dasharray: 12 10 }
 
 text {
-  fill: #33211a;
+  fill: var(--ink);
   stroke: var(--paper);
   stroke-width: 5;
   stroke-linejoin: round;

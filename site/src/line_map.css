@@ -8,7 +8,7 @@ nav { flex: 1; display: grid; grid-auto-flow: column; grid-auto-columns: 1fr; ga
   min-width: 0;
   padding: 2px 0;
   border-radius: 0;
-  background: linear-gradient(#d9b45f77 0 0) 0 15px / 100% 3px no-repeat;
+  background: linear-gradient(var(--brass-half) 0 0) 0 15px / 100% 3px no-repeat;
   color: var(--paper);
   font-size: 0.75rem;
 }
@@ -27,7 +27,7 @@ nav { flex: 1; display: grid; grid-auto-flow: column; grid-auto-columns: 1fr; ga
 .stop:hover b { background: var(--livery) }
 .stop[aria-current="step"] b { background: var(--brass); color: var(--livery-dark) }
 
-.total { margin: 0 0 0 auto; color: #ffd95e; font-weight: 700; white-space: nowrap }
+.total { margin: 0 0 0 auto; color: var(--earned); font-weight: 700; white-space: nowrap }
 
 @media (max-width: 860px), (max-height: 500px) {
   nav { order: 1; flex-basis: 100%; max-width: none }

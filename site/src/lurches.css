@@ -10,9 +10,9 @@ p { margin: 0; font-size: 0.85rem }
   gap: 0 8px;
   align-items: center;
   padding: 6px 8px;
-  border: 1px solid #d8c9a3;
+  border: 1px solid var(--paper-edge);
   border-radius: 9px;
-  background: #fffbf0;
+  background: var(--paper-light);
   font-size: 0.88rem;
   line-height: 1.2;
   text-align: left;

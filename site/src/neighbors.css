@@ -1,4 +1,4 @@
-.shadow { fill: #10201a44 }
+.shadow { fill: var(--ground-shadow) }
 .iron { fill: #272b30 }
 .buffer { fill: #79818b }
 .red { fill: #92322e; stroke: #4d1917; stroke-width: 4 }

@@ -5,7 +5,7 @@
   gap: 4px;
   padding: 8px 12px 10px;
   border-top: 4px solid var(--brass);
-  background: repeating-linear-gradient(#5d4030 0 26px, #4d3427 26px 29px);
+  background: var(--rack-wood);
   box-shadow: inset 0 8px 12px -6px #0008;
   user-select: none;
 }
@@ -27,13 +27,13 @@
 }
 
 .slot:enabled { cursor: grab; touch-action: none }
-.slot:enabled:hover { background: #ffffff14 }
+.slot:enabled:hover { background: var(--rack-hover) }
 .slot:focus-visible { outline: 2px solid var(--brass) }
 
 .slot svg { width: 100%; max-width: 116px; height: auto; overflow: visible }
 .slot.taken svg { opacity: 0.3 }
 .slot small { padding: 1px 8px; border-radius: 9px; color: #e6d2b0; font-size: 0.75rem }
-.slot.required small { background: #c12b2b; color: #fff }
+.slot.required small { background: var(--must-travel); color: #fff }
 
 @media (max-width: 860px), (max-height: 500px) {
   .rack { flex-wrap: wrap; gap: 0; padding-inline: 4px }

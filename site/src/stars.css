@@ -1,5 +1,5 @@
 .stars { color: #ffffff2e; line-height: 1; white-space: nowrap }
-.earned { color: #ffd95e }
+.earned { color: var(--earned) }
 
 /* A contrast theme gives them all one color, so those that aren't earned are hollow. */
 @media (forced-colors: active) {

@@ -6,7 +6,7 @@ h2 { margin: 0; font-size: 1.6rem; line-height: 1.15; overflow-wrap: anywhere }
 q { font: italic 1.02rem / 1.3 var(--font-heading) }
 cite { display: block; color: var(--muted-foreground); font-size: 0.85rem; font-style: normal }
 
-.figures { display: grid; grid-template-columns: 1fr 1fr; gap: 6px; margin: 0; padding: 10px 0; border-block: 2px dashed #d8c9a3 }
+.figures { display: grid; grid-template-columns: 1fr 1fr; gap: 6px; margin: 0; padding: 10px 0; border-block: 2px dashed var(--paper-edge) }
 .figures div { display: flex; flex-wrap: wrap; align-items: baseline; gap: 0 8px }
 .figures dt { flex-basis: 100% }
 .figures dd { margin: 0; font-size: 0.85rem }

@@ -8,7 +8,7 @@ section { display: grid; grid-template-columns: minmax(0, 1fr); gap: 8px }
 .copies p { padding: 8px 8px 2px }
 
 .particulars { display: grid; grid-template-columns: minmax(0, 1fr) 4.4rem 4.4rem; gap: 8px }
-.particulars :is(input, select) { min-width: 0; background-color: #fffbf0 }
+.particulars :is(input, select) { min-width: 0; background-color: var(--paper-light) }
 
 .floor-plan {
   justify-self: center;
@@ -21,12 +21,12 @@ section { display: grid; grid-template-columns: minmax(0, 1fr); gap: 8px }
   border-radius: 16px;
   outline: 1.5px solid var(--brass);
   outline-offset: -6px;
-  background: #b08d5e;
+  background: var(--floor-wood);
 }
 
 .square { display: block; min-height: 0; padding: 0; border-radius: 0; touch-action: manipulation }
 .square svg { display: block; width: 100%; height: auto }
-.square:focus-visible { outline: 3px solid #0b57ff; outline-offset: -3px }
+.square:focus-visible { outline: 3px solid var(--floor-focus); outline-offset: -3px }
 .advice { margin: 0; font-size: 0.85rem; text-align: center }
 
 .catalog {
@@ -36,20 +36,20 @@ section { display: grid; grid-template-columns: minmax(0, 1fr); gap: 8px }
   padding: 6px;
   border-top: 4px solid var(--brass);
   border-radius: 0 0 10px 10px;
-  background: repeating-linear-gradient(#5d4030 0 26px, #4d3427 26px 29px);
+  background: var(--rack-wood);
   user-select: none;
 }
 
 /* The tag's row is always there, so that choosing a case moves no other. */
 .offer { display: grid; grid-template: 1fr 28px / minmax(0, 1fr); border-radius: 10px; color: var(--paper) }
-.offer.chosen { background: var(--paper); color: #33211a }
+.offer.chosen { background: var(--paper); color: var(--ink) }
 .offer:not(.chosen) .pick { grid-row: span 2; padding-bottom: 28px }
 .pick { display: grid; align-content: start; justify-items: center; gap: 0; padding: 4px 0 0; border-radius: 10px; color: inherit; font-size: 0.72rem; line-height: 1.25; text-align: center }
 .pick svg { width: 64px; height: 50px }
 .pick:focus-visible { outline: 3px solid var(--brass) }
-.duty { display: flex; align-items: center; justify-content: center; gap: 3px; border-radius: 0 0 10px 10px; background: #e6dabb; font-size: 0.7rem; white-space: nowrap; cursor: pointer }
+.duty { display: flex; align-items: center; justify-content: center; gap: 3px; border-radius: 0 0 10px 10px; background: var(--paper-dark); font-size: 0.7rem; white-space: nowrap; cursor: pointer }
 .duty input { margin: 0 }
-.duty.required { background: #c12b2b; color: #fff }
+.duty.required { background: var(--must-travel); color: #fff }
 
 footer {
   grid-column: 1 / -1;
@@ -62,7 +62,7 @@ footer {
   gap: 6px 8px;
   margin: 0;
   padding: 10px 0;
-  border-top: 2px dashed #d8c9a3;
+  border-top: 2px dashed var(--paper-edge);
   background: var(--paper);
 }
 
@@ -77,7 +77,7 @@ footer p { flex: 1 1 16rem; margin: 0; font-size: 0.95rem; line-height: 1.25; ov
 
 @media (hover: hover) {
   .square:hover { filter: brightness(1.08) }
-  .offer:not(.chosen):hover { background: #ffffff14 }
+  .offer:not(.chosen):hover { background: var(--rack-hover) }
 }
 
 @media (max-width: 860px), (max-height: 500px) {
