@@ -30,13 +30,3 @@ li[aria-current="true"] { border-color: var(--livery) }
 
 .deeds { display: flex; justify-content: end; border-top: 2px dashed var(--paper-dark) }
 .deeds > :global(button) { gap: 5px; padding-inline: 10px; font-size: 0.85rem }
-
-@media (max-width: 860px), (max-height: 500px) {
-  .to-charters { flex-direction: column; gap: 0; padding: 0 2px 0 6px; border: 0; font-size: 0.7rem; line-height: 1.1 }
-  .to-charters > :global(svg) { color: var(--brass); font-size: 1.05rem }
-}
-
-/* Four buttons only fit across a narrow phone with their icons on top. */
-@media (max-width: 460px) {
-  .deeds > :global(button) { flex: 1; flex-direction: column; gap: 0; height: auto; padding: 4px 0; font-size: 0.75rem }
-}

@@ -18,8 +18,3 @@
 .help > * { margin: 0 }
 h2 { font-size: 1.6rem; outline: none }
 ol { display: grid; gap: 6px; padding-left: 20px }
-
-@media (max-width: 860px), (max-height: 500px) {
-  .welcome { top: 3px; padding: 2px 10px; font-size: 0.78rem }
-  .welcome b { display: block }
-}

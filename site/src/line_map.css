@@ -28,9 +28,3 @@ nav { flex: 1; display: grid; grid-auto-flow: column; grid-auto-columns: 1fr; ga
 .stop[aria-current="step"] b { background: var(--brass); color: var(--livery-dark) }
 
 .total { margin: 0 0 0 auto; color: var(--earned); font-weight: 700; white-space: nowrap }
-
-@media (max-width: 860px), (max-height: 500px) {
-  nav { order: 1; flex-basis: 100%; max-width: none }
-  .stop { font-size: 0.55rem }
-  .stop b { width: 25px; height: 25px; margin-top: 2px }
-}

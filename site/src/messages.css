@@ -17,22 +17,5 @@
 
 .messages > :global(.toast) { flex: none; margin: 0; border-color: var(--brass); box-shadow: none; animation: none; overflow-wrap: anywhere }
 
-/* They end in the scenery above the car, and grow up over the header. */
-@media (max-width: 860px), (max-height: 500px) {
-  .messages {
-    --room: calc(84px + min(10vw, 7dvh));
-    --toasts-inset: auto 6px calc(100% - var(--room) - 2px);
-    width: auto;
-  }
-
-  .messages > :global(.toast) { padding-block: 2px; font-size: 0.8rem; line-height: 1.2 }
-}
-
-/* There they'd cover the workshop's fields or its footer, so in a dialog they go to the top. */
+/* In a dialog they go to the top in any window, clear of the workshop's fields and its footer. */
 :global(dialog) .messages { --toasts-inset: 2px max(6px, 50% - 240px) auto; --room: 20dvh; width: auto }
-
-/* Beside the rack, the floor is never higher than a fifth of the way down. */
-@media (max-height: 500px) and (min-width: 560px) and (min-aspect-ratio: 5/3) {
-  .messages { --room: calc(20dvh - 4px); --toasts-inset: 2px auto auto 6px; flex-wrap: wrap; width: fit-content; max-width: calc(100vw - 12px) }
-  .messages > :global(.toast) { width: calc(var(--stage-width) - 15px) }
-}

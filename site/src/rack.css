@@ -34,16 +34,3 @@
 .slot.taken svg { opacity: 0.3 }
 .slot small { padding: 1px 8px; border-radius: 9px; color: #e6d2b0; font-size: 0.75rem }
 .slot.required small { background: var(--must-travel); color: #fff }
-
-@media (max-width: 860px), (max-height: 500px) {
-  .rack { flex-wrap: wrap; gap: 0; padding-inline: 4px }
-  .slot { flex-basis: min(25%, 104px); font-size: 0.75rem }
-  .slot svg { max-width: 78px }
-}
-
-/* Two rows of slots have to fit between the header and Depart. */
-@media (max-height: 500px) and (min-width: 560px) and (min-aspect-ratio: 5/3) {
-  .rack { padding-block: 2px }
-  .slot { flex-basis: 25%; padding-bottom: 2px }
-  .slot svg { max-width: clamp(32px, 50dvh - 125px, 78px) }
-}

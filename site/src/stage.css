@@ -9,15 +9,6 @@
 /* The view box is fitted to the car, and the scenery spills out of it to fill the stage. */
 #train { position: absolute; inset: 0; margin: auto; width: 100%; height: 100%; overflow: visible; outline: none; touch-action: none }
 
-/* On a phone the car stays in sight while the player scrolls down to the lurches. */
-@media (max-width: 860px) {
-  .stage { position: sticky; top: 0; z-index: 2 }
-}
-
-@media (max-height: 500px) and (min-width: 560px) and (min-aspect-ratio: 5/3) {
-  .stage { position: fixed; inset: 0 auto 0 0; width: var(--stage-width); border-right: 3px solid var(--brass) }
-}
-
 .meadow { --ground: #a9c873; --patch: #b9d483; --leaf: #5c9450; --leaf-light: #7cb05e; --speck: #fffbe6 }
 .orchard { --ground: #d3bd6c; --patch: #dfcc81; --leaf: #c5672f; --leaf-light: #e18f3c; --speck: #b83a2c }
 .forest { --ground: #6c9468; --patch: #7aa172; --leaf: #2b5c47; --leaf-light: #3f7a59; --speck: #c9cdb8 }

@@ -24,9 +24,3 @@ button:focus-visible { outline: 2px solid var(--paper); outline-offset: 2px }
 .brass { background: var(--brass); color: var(--livery-dark); font-weight: 700 }
 
 @keyframes stamp { from { scale: 0.2; opacity: 0 } }
-
-@media (max-width: 860px), (max-height: 500px) {
-  .board { padding-inline: 14px }
-  .award { flex-basis: 100%; font-size: 2rem; text-align: center }
-  h3 { font-size: 1.5rem }
-}

@@ -79,20 +79,3 @@ footer p { flex: 1 1 16rem; margin: 0; font-size: 0.95rem; line-height: 1.25; ov
   .square:hover { filter: brightness(1.08) }
   .offer:not(.chosen):hover { background: var(--rack-hover) }
 }
-
-@media (max-width: 860px), (max-height: 500px) {
-  :global(dialog.bench) { inset: 0; width: 100%; max-width: none; height: 100dvh; max-height: none; margin: 0; border: 0; border-radius: 0 }
-  .workshop { gap: 8px 16px; padding: 8px 12px 0 }
-  h2 { font-size: 1.3rem }
-  footer { padding-block: 6px }
-}
-
-@media (max-width: 860px) and (min-height: 501px), (max-width: 559px) {
-  .workshop { grid-template-columns: minmax(0, 1fr) }
-}
-
-@media (max-height: 500px) and (min-width: 560px) {
-  :global(dialog.bench) { scroll-padding-bottom: 64px }
-  .workshop { grid-template-columns: repeat(2, minmax(0, 1fr)) }
-  .floor-plan { width: min(100%, var(--columns) * 36px + 20px) }
-}
