@@ -1,70 +1,121 @@
 # Luggage Around the Bend
 
-A puzzle in twelve legs, and any that you make yourself. Wedge as few cases as you can into a train's
-luggage car, so that none slides when it brakes, speeds up and swings both ways. It's a page of HTML
-and SVG, written in Stet, whose pages are experimental. It has only been tried in Chromium.
+This is a puzzle about packing a train's luggage car. The train brakes, speeds up and swings both ways, and any
+case that isn't braced slides across the floor. You wedge the cases so that none can move, and try to leave as
+much floor bare as you can. The line has twelve puzzles, which are called legs. You can also make legs of your
+own, called charters, and send them to friends.
 
-    stet run --watch    # serves the page, and prints its address
-    stet release        # writes the site to site/dist
-    stet prove --thorough && stet test --thorough --scripts
-    slow/links.sh       # opens links together 80 times, which the line above does 8 times
+The game is a page of HTML and SVG. It's written in Stet, whose pages are experimental, and it has only been
+tried in Chromium.
 
-## How to play
+## Start it, and win the first leg
 
-Drag cases between the rack and the floor, and tap one to turn it. Those with a red tag must travel.
-Choose a lurch to see who blocks whom, and press **Depart** to ride. **Hint** chalks a perfect layout
-on the floor, a case at a time, and costs nothing. The **?** button lists the keys. Legs can be played
-in any order, and the browser remembers each one's packing and best ride. Tabs that are on the same leg
-pack the same car, and a move in one clears the others' Undo.
+Run this in the project's folder, and open the address that it prints.
 
-A click that no pointer made, as from a screen reader or a voice, does what Enter does: it loads a case
-from the rack, and moves one on the floor to its next place. A tap by mouse or finger only turns it.
+    stet run --watch
 
-When a click or a tap closes a list, a question, the verdict or any other panel, or scrolls the page, that
-spot takes no presses for half a second. So the second half of a double click does nothing to what was behind
-it, even to Undo or Redo. Stop's spot is the same. Sound ignores the second half of a double click too, but counts
-a third click and every key. Two quick taps on a case still turn it twice.
+The game opens on Little Wobbling, with an empty car and a rack of four cases. The trombone case has a red tag,
+so it must travel. The others are spares to brace it with.
 
-Otherwise each press on Undo or Redo, by mouse or by finger, takes back or puts back one move, however soon it
-follows the last. Presses after the last move do nothing.
+1. Click the trombone case twice. Each click gives it a quarter turn.
+2. Drag it into the top left corner of the floor, onto the squares marked T below.
+3. Click the boot box once, and drag it onto the squares marked B.
+4. Press **Depart**, and watch the ride or press **Skip ahead**.
 
-Messages keep clear of the floor, the verdict, Depart and the buttons beside it. They're above those buttons in a
-wide window, and above the car on a phone, where several cover the header. Over a dialog they're at the top. The
-newest comes first, and if there are too many for their room, they scroll.
+```
+T T T B
+T . B B
+. . B .
+```
 
-In a contrast theme, stars that are earned are solid and the rest are hollow.
+Whichever way the train throws them, each case is stopped by a wall, or by the other case and then a wall. You
+earn three stars, and the verdict says:
 
-On a phone that's on its side, the car stays on the left, and the rack and Depart are beside it, all in
-view without scrolling. The ticket and the lurches are below Depart.
+    Perfectly packed!
+    2 cases stayed put, with 4 squares of bare floor. Nobody could leave more.
 
-## The rules
+Press **Next leg** to go on, or choose any leg from the map at the top.
+
+## What you can rely on
+
+The heart of the puzzle is proved, for any floor and layout. Cases never overlap, exactly those that aren't
+braced slide, and a layout scores exactly when the passenger's cases are aboard and nothing moves. It's also
+proved that no ride makes your best worse, that saving one leg touches no other, and that a link is read back
+as the puzzle that was shared.
+
+It's only tested that no layout beats a leg's or a charter's "perfect". The page itself is only tested too: what
+it draws, what clicks and keys do, and how it uses the browser's storage. The full lists are under
+[What's proved](#whats-proved) and [What's only tested](#whats-only-tested).
+
+## The rules of the puzzle
 
 - A case stays still only if a chain of contacts leads from it to a wall, in the direction that it's
   thrown. Cupboards and pillars are walls. There's no friction, so touching side by side holds nothing.
-- Every other case slides by whole squares, without turning, until it's held. Each lurch finds the
-  cases where the last one left them. Afterward the player's own layout is put back.
+- Every other case slides by whole squares, without turning, until it's held. Each of a ride's four lurches
+  finds the cases where the last one left them. Afterward your own layout is put back.
 - A layout scores if the passenger's cases are all aboard and nothing moves, and that earns a star.
-  Coming within one square of the most bare floor possible earns two. Matching it, with the fewest
-  cases possible, earns three.
+- A leg's perfect is the most bare floor that a scoring layout can leave, with the fewest cases that leave that
+  much bare. Coming within one square of that floor earns two stars, and matching both numbers earns three.
+  Fewer cases may score and yet cover more floor. Take Jazz Night, a charter of 4 columns by 3 rows where the
+  saxophone case must travel, and the hatbox, the valise and the sextant case are spare. Two cases can score
+  there, with 2 squares bare, but its perfect has three, with 4 bare.
+- Your best on a leg is the ride with the most bare floor. Fewer cases break a tie, and in a dead heat the
+  earlier ride stands.
+
+## What must always hold
+
+- A perfect can be reached, and no layout beats it, whatever a link says.
+- No ride makes a best worse.
+- Nothing that's saved for one leg or charter changes another's stars or packing. That includes making, opening,
+  playing, editing and removing a charter.
+- An update loses nothing. What an earlier version saved is still there, with the charters in the same order.
+  A layout that earned stars earns as many, and a link goes on working.
+- A link gives exactly the puzzle that was shared, or none. Opening it never costs another charter, whatever
+  other tabs are doing.
+- A new name alone never costs a charter its packing or its stars.
+- An edit that isn't saved changes nothing.
+- Each press on Undo or Redo is one move, while there are moves left. So a run of presses leaves the same
+  packing, on the floor and saved, whether it's quick or slow.
+- A double click on any other button, or on a charter's row, saves nothing that a single click wouldn't.
+
+## The finer rules
+
+### Controls
+
+- You drag cases between the rack and the floor, and each click or tap on one turns it. The **?** button lists
+  the keys.
+- Choosing a lurch shows who blocks whom. **Hint** chalks a perfect layout on the floor, a case at a time, and
+  costs nothing. **Restore** brings back your best layout. Both it and **Clear** can be undone.
+- A click that no pointer made, as from a screen reader or a voice, does what Enter does. It loads a case
+  from the rack, and moves one on the floor to its next place.
+- When a click or a tap closes a panel, such as a list, a question or the verdict, or scrolls the page, or presses
+  Stop, that spot takes no presses for half a second. So the second half of a double click does nothing to what
+  was behind it, even to Undo or Redo.
+- Sound ignores the second half of a double click, but counts a third click and every key. A run of clicks on
+  Depart doesn't skip the ride.
+
+### Saving
+
+- The browser remembers each leg's packing and best. Tabs that are on the same leg pack the same car, and a move
+  in one clears the others' Undo.
 - A ride counts once the train has left, and earns the same however it ends: by arriving, Skip ahead,
   Escape, another leg, a reload or closing the tab. The tab that's riding shows the new stars and best
   only once the ride has arrived or been left, and other tabs show them at once. A packing that never
   departed earns nothing.
-- A leg's best ride is the one with the most bare floor. Fewer cases break a tie, and in a dead heat the
-  earlier ride stands. So a best never gets worse.
-- Nothing that's saved for one leg can cost another leg's stars or packing. An entry that can't be read
-  costs only that leg's best or that leg's packing, which starts afresh. Saving on other legs leaves it
-  in storage, along with any for a station that this version doesn't know, so a version that can read
-  them gets them back. If the whole text can't be read, the game starts afresh.
-- A layout that earned stars earns as many after an update.
+- A packing or a best that can't be read starts afresh. Saving on other legs leaves it in storage, along with
+  any for a station that this version doesn't know, so a version that can read them gets them back. If the
+  whole text can't be read, the game starts afresh.
+- A charter that can't be read is left out of the list, and stays in storage too. Making its puzzle
+  again, or opening its link, brings it back with its packing and stars.
 
-## Charters
+### Charters
 
-A charter is a leg of your own. **Charters** lists yours, oldest first, and leads to the workshop.
+**Charters** lists yours, oldest first, and leads to the workshop, where they're designed.
 
 - A design has a floor of 3 to 9 columns by 3 to 6 rows, with any squares as walls, and a rack of 1 to 7
   different cases, of which at least one must travel. It starts from an empty car, or from a copy of
   any leg or charter. A charter's rack is always in the game's own order, with those that must travel first.
+  A wall that a smaller floor leaves out comes back if the floor grows again.
 - Its name has 1 to 30 characters, after trimming. A character is what a reader takes for one, such as a
   letter with its accents, or a whole emoji. A name of over 1,920 bytes counts as too long, so that a link
   can't fill the browser's storage with accents.
@@ -81,7 +132,7 @@ A charter is a leg of your own. **Charters** lists yours, oldest first, and lead
   of a leg has stars of its own.
 - **Edit** opens the workshop on a charter's design. **Save changes** has Make charter's limits, refusals and
   Stop, and opens the charter, which keeps its place in the list. The twelve legs can't be edited.
-  - If the puzzle is the same, there's no search, and it keeps its packing and its best. Any other tab that's on
+  - If the puzzle is the same, there's no search, and only the name changes. Any other tab that's on
     it shows the new name, and keeps its ride, its hints and its Undo.
   - Otherwise its perfect is worked out afresh, and it starts again with an empty car and no stars. If it has
     stars to lose once the search has succeeded, the page asks first. Any other tab that was on it goes to the
@@ -97,31 +148,25 @@ A charter is a leg of your own. **Charters** lists yours, oldest first, and lead
   else, so no later edit changes it. Opening it works out the perfect afresh, and adds and opens the charter,
   once. After a link that isn't whole, Stop or a refusal, nothing is saved, and you're on the leg that you
   were last on. Links that open together are all added, and every tab lists them in the same order.
-- A charter whose own entry can't be read is left out of the list, and stays in storage. Making its puzzle
-  again, or opening its link, brings it back with its packing and stars.
 
-These must always hold:
+### The screen
 
-- A charter's perfect can be reached, and no layout beats it, whatever a link says.
-- Making, opening, playing, editing or removing a charter never changes the stars or packing of any other
-  charter or leg.
-- Opening a link never costs another charter, whatever other tabs are doing.
-- What an earlier version saved is still there after an update, with the charters in the same order.
-- A new name alone never costs a charter its packing or its stars.
-- An edit that isn't saved changes nothing.
-- A run of presses on Undo or Redo leaves the same packing, on the floor and saved, whether it's quick or slow.
-- A double click on any other button, or on a charter's row, saves nothing that a single click wouldn't.
-- A link gives exactly the puzzle that was shared, or none, and goes on working after an update.
+- Messages keep clear of the floor, the verdict, Depart and the buttons beside it. They're above those buttons in a
+  wide window, and above the car on a phone, where several cover the header. Over a dialog they're at the top. The
+  newest comes first, and if there are too many for their room, they scroll.
+- On a phone that's on its side, the car stays on the left, and the rack and Depart are beside it, all in
+  view without scrolling. The passenger's ticket and the lurches are below Depart.
+- In a contrast theme, stars that are earned are solid and the rest are hollow.
 
 ## Limits
 
 - Undo doesn't outlast a reload or a change of leg. So a packing that Clear or Restore replaced is then
   gone, unless it's the leg's best.
 - A browser that's killed may lose its last minute of saves.
-- Each new charter has a storage key of its own. But the packings share one, and so do the bests, and the charters
-  from before that change. If two tabs change one of those within a few milliseconds, one change may be lost.
-  Opening a link changes none of them.
-- A version from before that change lists only those older charters, and leaves the others in storage.
+- All the packings share one storage key, and all the bests another. Each new charter has a key of its own, but
+  early versions of the game kept every charter under one, and any that they made are still there. If two tabs
+  change a shared key within a few milliseconds, one change may be lost. Opening a link changes none of them.
+- Those early versions list only the charters under that one key, and leave the others in storage.
 - On a phone that has been scrolled down, a message may lie over the car.
 - At 320 by 568 and 568 by 320, a move may shift the toolbar by 15 pixels, as "must travel" wraps on the rack. So a
   run of presses on the edge of Undo or Redo may slip off the button.
@@ -131,7 +176,7 @@ These must always hold:
 - A charter's perfect layout is saved with it. Each time that it's read, it's checked to score, but isn't
   searched for again. So someone who edits their own storage can give themselves an easier perfect.
 - The search is downloaded when it's first needed. If it can't be, the page says so, and makes no
-  charter and saves no new puzzle.
+  charter and saves no new puzzle. You can try again without a reload.
 - A link that has lost everything after its `#` is just the game's address, and opens it without a word.
 - No real screen reader has been tried.
 
@@ -198,65 +243,81 @@ the browser's storage. So it isn't proved that an edit that's stopped or dropped
 
 ## What's only tested
 
-- The cases' shapes and turns, which way each lurch throws, and reading a leg's plan.
-- That each leg has a station of its own. Saves are filed under its name.
-- That no update to the twelve legs costs stars. released.tests lists them as they were released, and
+**The puzzles**
+
+- Tests check the cases' shapes and turns, which way each lurch throws, and how a leg's plan is read. They also
+  check that each leg has a station of its own, since saves are filed under its name.
+- An exhaustive search checks that each leg's perfect can be reached, and that nothing bares more floor or uses
+  fewer cases. That search is itself compared with riding every layout of the first two legs.
+- The charters' search has to find a perfect that no layout beats, and to be right when it says "Nothing can
+  hold". It's compared with riding every layout of 400 small designs, with the separate search above on 300
+  designs of up to 9 by 6, and with the twelve legs. It's also tested that running out of work never changes an answer.
+- In case the claims misread the brief, sliding is compared with a model that knows nothing of
+  chains, and pushes every possible group of cases.
+
+**Saves and updates**
+
+- Tests split the saved text into entries and write them back as they were, whatever JSON they hold. They also
+  open what the first version saved.
+- released.tests checks that no update to the twelve legs costs stars. It lists them as they were released, and
   fails if a station is renamed, a floor or a case's shape at any turn changes, a case leaves a rack or
-  becomes required, or a "perfect" gets higher.
-- Splitting the saved text into entries and writing them back as they were, whatever JSON they hold, and
-  that what the first version saved still opens.
-- That each leg's "perfect" can be reached, and that nothing bares more floor or uses fewer cases. An
-  exhaustive search checks every leg, and is itself compared with riding every layout of the first two.
-- That no layout beats a charter's perfect, and that "Nothing can hold" is true. The search is compared with
-  riding every layout of 400 small designs, with the separate search above on 300 designs of up to 9 by 6,
-  and with the twelve legs. It's also tested that running out of work never changes an answer.
-- That a design that lacks nothing can be made, that a charter that's added can be read, and the list's order.
-- That a link with one character changed is refused, and that links and saved charters outlast an update.
-  released.tests has one of each as released, and a puzzle that needs nine tenths of the limit of work.
-- The workshop, the list, Stop, Share, Remove and opening a link, by mouse, touch and keys and in several tabs.
-  The compiler also checks that only `office.settle` adds a charter, and only `office.ask_to_remove` removes one.
-  A refused clipboard and a search that can't be downloaded were only tried by hand.
-- Edit: that it asks before it costs stars, that an edit that isn't saved changes nothing, and what other tabs do,
-  including ones that edit or remove at the same time. The compiler also checks that only `office.revise` saves an
-  edit, and that only Remove and a new puzzle call `saved.forget_saves`, which drops a packing and a best.
-- That a link loses no charter, and undoes nothing, when another tab opens a link, makes, edits or removes a charter
-  at the same moment. racing.tests tries both orders of each, and test/links.py opens links together in Chromium.
-- That each press on Undo or Redo is one move, by mouse and by finger. clicks.tests draws runs of them at several
-  speeds, and test/presses.py makes runs of up to eight that Chromium counts as runs.
-- That a double click saves only what a single click does, for the other buttons of eight screens, and that its
-  second half does nothing behind a panel, by mouse and by finger (clicks.tests).
-- That messages keep clear of the game at 1280 by 720, 375 by 667 and 844 by 390 (messages.tests).
-- That stars can be counted and buttons read in a light and a dark contrast theme. test/contrast.py reads the
-  pixels, with Chromium's own themes and not a real system's.
-- Which place a case is given, and that one is found when there's room.
-- That each case is drawn going its own distance. On one rough ride for each leg, at four frames a
-  second, none is drawn in a wall or over another.
-- That the verdict names every case that slid or was left behind, and no other.
-- That the layout doesn't change during a ride, is otherwise the one that's saved, and always belongs
-  to the leg that's open, and that once the train has left, the saved best is at least as good as its
-  ride. These are `tested claim`s, which every page test checks after each event.
-- That two tabs show the same car, and that neither can undo the other's move.
-- That a click that no pointer made does what Enter does, and that a tap only turns a case.
-- That every leg fits on a phone that's on its side, in five sizes from 667 by 375 to 932 by 430.
-- That the keys' focus is drawn over the chalk, and is never behind the car in a small window.
-- That a ride earns the same by every way of leaving it, and that its stars don't show early. The
-  compiler also checks that only `journey.depart` calls `saved.keep_if_best`.
-- The rest of what the page shows and does: dragging, touch, keys, Undo, hints, the chains, saving, and
-  a phone's screen. One test plays the whole line with the mouse. When the thuds come is tested, but
-  nobody has listened to the sounds.
+  becomes required, or a perfect gets higher. It also has a link and a saved charter as they were released, and a
+  puzzle that needs nine tenths of the limit of work.
+- After each event, every page test checks four `tested claim`s. The layout doesn't change during a ride, is
+  otherwise the one that's saved, and always belongs to the leg that's open. Once the train has left, the saved
+  best is at least as good as its ride.
+- Tests check that a ride earns the same by every way of leaving it, and that its stars don't show early. They
+  check that two tabs show the same car, and that neither can undo the other's move.
 
-In case the claims misread the brief, sliding is also compared with a model that knows nothing of
-chains, and pushes every possible group of cases.
+**Charters**
 
-## What's checked as it runs
+- Tests check that a design that lacks nothing can be made, that a charter that's added can be read, that the
+  list is in order, and that a link with one character changed is refused.
+- The workshop, the list, Stop, Share, Remove and opening a link are tried by mouse, touch and keys, and in
+  several tabs. test/download.py refuses the search's download. A refused clipboard was only tried by hand.
+- Tests check that Edit asks before it costs stars, that an edit that isn't saved changes nothing, and what other
+  tabs do, including ones that edit or remove at the same time.
+- racing.tests opens a link as another tab opens one too, or makes, edits or removes a charter. It checks, in both
+  orders, that no charter is lost and nothing is undone. test/links.py opens links together in Chromium.
 
-The page panics if a plan draws a case in the wrong shape, if a chain or an outline that it's drawing
-has a gap, if a case is in two parts, if it tries to save a layout for the wrong leg, if the search
-offers a layout that doesn't score, or if a charter that it's renaming can't be read back. Indexes and sums that weren't proved safe are checked too.
+**The page**
+
+- clicks.tests draws runs of presses on Undo and Redo at several speeds, by mouse and by finger, and
+  test/presses.py makes runs of up to eight that Chromium counts as runs.
+- clicks.tests compares a double click with a single one for the other buttons of eight screens, and checks that
+  its second half does nothing behind a panel, by mouse and by finger.
+- Tests check that a click that no pointer made does what Enter does, and that a tap only turns a case. They check
+  which place a case is given, and that one is found when there's room.
+- Tests check that each case is drawn going its own distance, and that the verdict names every case that slid or
+  was left behind, and no other. On one rough ride for each leg, at four frames a second, none is drawn in a wall
+  or over another.
+- messages.tests checks that messages keep clear of the game at 1280 by 720, 375 by 667 and 844 by 390.
+  sideways.tests fits every leg on a phone that's on its side, in five sizes from 667 by 375 to 932 by 430.
+- Tests check that the keys' focus is drawn over the chalk, and is never behind the car in a small window.
+- test/contrast.py checks that stars can be counted and buttons read in a light and a dark contrast theme. It
+  reads the pixels, with Chromium's own themes and not a real system's.
+- Other tests cover dragging, touch, keys, Undo, hints, the chains, saving and a phone's screen, and one plays the
+  whole line with the mouse. When the thuds come is tested, but nobody has listened to the sounds.
+
+## What else is checked
+
+The compiler checks, by the claims in app.stet, which functions can change what's saved. Only `journey.depart`
+records a ride. Only `office.settle` adds a charter, only `office.revise` saves an edit, and only that and
+`office.ask_to_remove` take a charter away. Only Remove and a new puzzle call `saved.forget`, which drops a packing
+and a best.
+
+As it runs, the page panics if a plan draws a case in the wrong shape, if a chain or an outline that it's drawing
+has a gap, if a case is in two parts, if it tries to save a layout for the wrong leg, if the search offers a
+layout that doesn't score, or if a charter that it's renaming can't be read back. Indexes and sums that weren't
+proved safe are checked too.
 
 ## The code
 
-It's all in site/src, with each file's tests and styles beside it. The scripts in test/ need Python 3 and Chromium.
+It's all in site/src, with each file's tests and styles beside it. These commands check it, and need Python 3
+and Chromium.
+
+    stet prove --thorough && stet test --thorough --scripts
+    slow/links.sh       # opens links together 80 times, which the line above does 8 times
 
 | Part | Files |
 |-|-|
@@ -264,8 +325,11 @@ It's all in site/src, with each file's tests and styles beside it. The scripts i
 | The puzzles | leg, route. To add one, draw its plan in route.stet, and route.tests says if it can be beaten. Once it has been released, list it in released.tests, which then guards its stars |
 | Charters | design, puzzle, link, charter, and solver, which runs as Wasm in a worker |
 | Other plain functions | placing, logbook, timetable, track, trail, outline, cues, words |
-| The state | packing, hand, keys, clicks, journey, saved, shelves, office |
+| The state | packing, hand, keys, clicks, journey, office. Before you add a button, read the top of clicks.stet |
+| The browser's storage | saved has the packings and the bests, and shelves has the charters |
 | The views | app, and the rest |
+| The styles | site/style.css names the shared colors, and app.css sets out the layouts for each size of window |
+| What tests share | helpers/ has the steps, the fixtures and the exhaustive search, and no tests |
 
 The page uses Stet's look, icons, dialog, menus, toasts, tooltips, shortcuts and extra/undo. It leaves
 extra/sortable, which orders a list and can't drop a shape on a grid. It also leaves widgets/tabs for
