@@ -122,10 +122,9 @@ it draws, what clicks and keys do, and how it uses the browser's storage. The fu
 - **Make charter** works out the perfect, and opens the charter with an empty car. The search never
   guesses. Stop, a puzzle that nothing can hold and one that's too hard to check all make no charter,
   and leave the design in the workshop. Changing the design or leaving the workshop stops the search too.
-- **The limit of work is 10,000,000 tries,** each of which puts one case down. It's the same on every machine,
-  and took 4 seconds on the one where it was measured. The hardest of the twelve legs, Corkscrew Summit, takes
-  102,074 tries and a tenth of a second. Those that were found to pass the limit have seven cases, mostly small,
-  on an open floor of 9 by 6.
+- The search gives up after 10,000,000 tries, each of which puts one case down. That limit is the same on every
+  machine, and took 4 seconds where it was measured. The hardest of the twelve legs takes 102,074 tries. The designs
+  that were found to pass it have seven cases, mostly small, on an open floor of 9 by 6.
 - A charter plays by all of a leg's rules. Its stars stay out of the line's total, and it has no Next leg.
 - Two charters are the same puzzle when their floors, their racks and the cases that must travel are the
   same. Making or opening one that you have opens yours, and says so. Names tell nothing apart, and a copy
@@ -182,134 +181,56 @@ it draws, what clicks and keys do, and how it uses the browser's storage. The fu
 
 ## What's proved
 
-These hold for any floor and layout. A ride is proved to end, but not to end without a panic, and no
-proof says anything about a call that panics.
+These hold for any floor and layout. A ride is proved to end, but no proof says anything about a call that panics.
 
-- **Packing** (layout.stet). No case is in a wall, on another case or aboard twice. A case can be put
-  down exactly where it has room. Putting one down or taking it off changes neither the floor nor any
-  other case, and brings no other aboard. Loading a list of cases skips just those that have no room.
-  The bare floor is every open square that's under no case, once each.
-- **Placing** (placing.stet). If a place is found for a case that's dropped, loaded, turned or nudged,
-  it's for that same case, and has room.
-- **Holding** (bracing.stet). A case is found to be held exactly when it has a chain of contacts to a
-  wall, and the chain that's found is a real one.
-- **Sliding** (sliding.stet, and `Slide` in ride.stet). Every lurch, in a ride or a preview, moves exactly
-  the cases that have no such chain. They go straight that way, by whole squares and without turning,
-  never through a wall or each other, and every case ends up held. The distance that's worked out for
-  each case is its own.
-- **Riding** (ride.stet). The four lurches come in order. The first finds the player's layout, and each
-  other one finds the cases where the last left them. A case counts as having moved exactly when some
-  lurch found it loose, and as left behind exactly when it's required and isn't aboard.
-- **Scoring** (ride.stet, leg.stet). A layout scores exactly when every required case is aboard and
-  every case is held all four ways, so a ride that doesn't score always has a case to blame. The score
-  is the number of bare squares and of cases. Stars follow the rule above, so long as no layout bares more
-  than the leg's "perfect", and a better score never earns fewer.
-- **Saves** (logbook.stet), for legs and charters alike.
-  - Whatever is in storage, a leg's packing and best are on its own floor, with only its rack's cases, and
-    score by the rule above. If nothing was saved for it, or that can't be read, its car is empty.
-  - Only a layout that belongs to the leg can be saved, and it's read back as it was.
-  - A ride replaces the best exactly when it scores better, so a best never gets worse.
-  - A move is saved exactly when the saved packing is still the one that it was made on.
-  - Saving or dropping one leg's entry touches no other, even one that can't be read. No other entry
-    affects what a leg reads back.
-- **Which is which** (design.stet, puzzle.stet, charter.stet). A design's puzzle has just its floor, its
-  walls, its rack and its cases that must travel. Two charters share their saves exactly when all those are
-  the same, and none shares with a leg of the line. Adding a charter touches no other, and changes nothing
-  if you already have its puzzle.
-- **The list** (charter.stet). Charters are stored under several keys. The list that's gathered from them has an
-  entry for every puzzle that's under any of them, and no entry that isn't stored. The proofs of adding and
-  editing are about a single list. Which key is then written (shelves.stet), the order across keys, and which
-  of a puzzle's entries is shown are only tested.
-- **Editing** (charter.stet).
-  - A new name alone never costs a charter its packing or its stars. What's proved is that renaming changes
-    only the name, and that packing and stars don't depend on it. That the page treats such an edit as a
-    renaming is only tested.
-  - A new puzzle that has passed its search takes the old one's place in the list, unless the charter is gone
-    or the list already has that puzzle. That its name and perfect are stored, and that its car and stars
-    start afresh, are only tested.
-  - Neither kind of edit touches another charter in the list, and one that the list refuses leaves it as it was.
-- **A charter's perfect can be reached** (charter.stet). It's the score of a layout that scores on that
-  charter's floor, with its cases. That holds because it's checked each time that the charter is read, which
-  is always before it opens. That no layout beats it is only tested.
-- **Links** (link.stet). What's written after the `#` is read back as the same puzzle and name. Cut short anywhere,
-  it's refused. Nothing is accepted but the very text that would be written for a puzzle and name within the limits.
-
-The proofs take as given the cases' shapes and turns, which way each lurch throws, and each leg's
-station, floor, rack and "perfect". Two steps that the rules for charters rely on are only tested: that Edit
-and Copy start from the charter's own design, and that a puzzle's walls become the walls of its car.
-
-No proof covers the page itself: what it draws, what a click or a key does, what it passes to the rules, or
-the browser's storage. So it isn't proved that an edit that's stopped or dropped changes nothing.
+- **Packing** (layout, placing). No case is in a wall, on another or aboard twice. A case can be put down exactly
+  where it has room, and moving one changes no other. A place that's found for a case that's dropped, loaded,
+  turned or nudged has room. The bare floor is every open square that's under no case.
+- **Riding** (bracing, sliding, ride). The four lurches come in order, each from where the last left off. Each moves
+  exactly the cases that have no chain of contacts to a wall. They go straight, never through a wall or each other,
+  and all end up held. A case is blamed exactly when a lurch found it loose, or it must travel and isn't aboard.
+- **Scoring** (ride, leg). A layout scores exactly when every required case is aboard and every case is held all
+  four ways. Stars follow the rule above, so long as no layout bares more than the perfect, and a better score
+  never earns fewer.
+- **Saves** (logbook). Whatever is in storage, a leg's packing and best are on its own floor, with only its own
+  cases. A layout is read back as it was saved, and an entry that can't be read gives an empty car. A ride replaces
+  the best exactly when it scores better. A move is saved exactly when the saved packing is the one that it was
+  made on. Saving or dropping one leg's entry touches no other.
+- **Charters** (design, puzzle, charter). A design's puzzle has just its floor, walls and cases. Two charters share
+  saves exactly when those are the same, and none shares with a leg of the line. Within one list, adding or editing
+  a charter touches no other, and a refusal changes nothing. Renaming changes only the name, on which no packing or
+  star depends, and a new puzzle takes the old one's place. Gathering several lists loses no puzzle, and makes up
+  no entry.
+- **Perfects** (charter). A charter's perfect can be reached, because that's checked each time that it's read.
+- **Links** (link). What's written after the `#` is read back as the same puzzle and name. Nothing is accepted but
+  what would be written for a puzzle and name within the limits, and a link that's cut short is refused.
 
 ## What's only tested
 
-**The puzzles**
+- **The proofs take some things as given.** These are the cases' shapes and turns, which way each lurch throws,
+  and each leg's station, floor, rack and perfect.
+- **Perfects are checked by searching.** An exhaustive search checks each of the twelve legs, and is itself compared
+  with riding every layout of the first two. The charters' own search is compared with that one on 300 designs, and
+  with riding every layout of 400 small ones. Running out of work never changes its answer.
+- **Sliding is also compared with a model** that knows nothing of chains, in case the claims misread the brief.
+- **Updates are checked against released.tests.** It lists the legs, the cases, a link and a saved charter as they
+  were released, and fails on a change that would cost a player stars or break a link.
+- **Several steps around the proved rules aren't proved.** They include splitting the saved text into entries,
+  choosing which storage key to write and which of a puzzle's entries to show, and the list's order. They also
+  include copying a charter's design, turning its walls into a car, reading back a new charter, treating a new name
+  as a renaming, and starting a new puzzle afresh. Only tests show that a case is given a place when there's room,
+  and that a link with one character changed is refused.
+- **No proof covers the page.** Tests play it by mouse, touch and keys, in several tabs at once, and in windows
+  down to a small phone's. They check what it draws, says and saves, including that an edit that isn't saved changes
+  nothing. After each event, four `tested claim`s check that the car, the ride and the saves agree.
+- **The scripts in test/ drive a real Chromium.** They make long runs of clicks, open links together, refuse the
+  search's download, and read the pixels in Chromium's own contrast themes.
 
-- Tests check the cases' shapes and turns, which way each lurch throws, and how a leg's plan is read. They also
-  check that each leg has a station of its own, since saves are filed under its name.
-- An exhaustive search checks that each leg's perfect can be reached, and that nothing bares more floor or uses
-  fewer cases. That search is itself compared with riding every layout of the first two legs.
-- The charters' search has to find a perfect that no layout beats, and to be right when it says "Nothing can
-  hold". It's compared with riding every layout of 400 small designs, with the separate search above on 300
-  designs of up to 9 by 6, and with the twelve legs. It's also tested that running out of work never changes an answer.
-- In case the claims misread the brief, sliding is compared with a model that knows nothing of
-  chains, and pushes every possible group of cases.
+A refused clipboard was only tried by hand, and nobody has listened to the sounds.
 
-**Saves and updates**
-
-- Tests split the saved text into entries and write them back as they were, whatever JSON they hold. They also
-  open what the first version saved.
-- released.tests checks that no update to the twelve legs costs stars. It lists them as they were released, and
-  fails if a station is renamed, a floor or a case's shape at any turn changes, a case leaves a rack or
-  becomes required, or a perfect gets higher. It also has a link and a saved charter as they were released, and a
-  puzzle that needs nine tenths of the limit of work.
-- After each event, every page test checks four `tested claim`s. The layout doesn't change during a ride, is
-  otherwise the one that's saved, and always belongs to the leg that's open. Once the train has left, the saved
-  best is at least as good as its ride.
-- Tests check that a ride earns the same by every way of leaving it, and that its stars don't show early. They
-  check that two tabs show the same car, and that neither can undo the other's move.
-
-**Charters**
-
-- Tests check that a design that lacks nothing can be made, that a charter that's added can be read, that the
-  list is in order, and that a link with one character changed is refused.
-- The workshop, the list, Stop, Share, Remove and opening a link are tried by mouse, touch and keys, and in
-  several tabs. test/download.py refuses the search's download. A refused clipboard was only tried by hand.
-- Tests check that Edit asks before it costs stars, that an edit that isn't saved changes nothing, and what other
-  tabs do, including ones that edit or remove at the same time.
-- racing.tests opens a link as another tab opens one too, or makes, edits or removes a charter. It checks, in both
-  orders, that no charter is lost and nothing is undone. test/links.py opens links together in Chromium.
-
-**The page**
-
-- clicks.tests draws runs of presses on Undo and Redo at several speeds, by mouse and by finger, and
-  test/presses.py makes runs of up to eight that Chromium counts as runs.
-- clicks.tests compares a double click with a single one for the other buttons of eight screens, and checks that
-  its second half does nothing behind a panel, by mouse and by finger.
-- Tests check that a click that no pointer made does what Enter does, and that a tap only turns a case. They check
-  which place a case is given, and that one is found when there's room.
-- Tests check that each case is drawn going its own distance, and that the verdict names every case that slid or
-  was left behind, and no other. On one rough ride for each leg, at four frames a second, none is drawn in a wall
-  or over another.
-- messages.tests checks that messages keep clear of the game at 1280 by 720, 375 by 667 and 844 by 390.
-  sideways.tests fits every leg on a phone that's on its side, in five sizes from 667 by 375 to 932 by 430.
-- Tests check that the keys' focus is drawn over the chalk, and is never behind the car in a small window.
-- test/contrast.py checks that stars can be counted and buttons read in a light and a dark contrast theme. It
-  reads the pixels, with Chromium's own themes and not a real system's.
-- Other tests cover dragging, touch, keys, Undo, hints, the chains, saving and a phone's screen, and one plays the
-  whole line with the mouse. When the thuds come is tested, but nobody has listened to the sounds.
-
-## What else is checked
-
-The compiler checks, by the claims in app.stet, which functions can change what's saved. Only `journey.depart`
-records a ride. Only `office.settle` adds a charter, only `office.revise` saves an edit, and only that and
-`office.ask_to_remove` take a charter away. Only Remove and a new puzzle call `saved.forget`, which drops a packing
-and a best.
-
-As it runs, the page panics if a plan draws a case in the wrong shape, if a chain or an outline that it's drawing
-has a gap, if a case is in two parts, if it tries to save a layout for the wrong leg, if the search offers a
-layout that doesn't score, or if a charter that it's renaming can't be read back. Indexes and sums that weren't
-proved safe are checked too.
+The compiler checks which functions can record a ride, change a charter or drop a leg's saves, by the claims in
+app.stet. As it runs, the page checks each index and sum that wasn't proved safe. It also panics on signs of a bug,
+such as a layout saved for the wrong leg, or a search whose answer doesn't score.
 
 ## The code
 
